@@ -1,14 +1,4 @@
-fn minute(n: Int) -> Moment { Moment.epoch() + n * 1m }
-
-fn policy_with(windows: [(Int, Int)]) -> Policy {
-  Policy {
-    backoff: Backoff { first: 10m, longest: 60m },
-    blackouts: Blackouts.new(windows.map(((start, end)) => Window {
-      start: minute(start),
-      end: minute(end),
-    })),
-  }
-}
+import ./examples { minute, policy_with }
 
 test "the backoff doubles up to its longest" {
   backoff = Backoff { first: 10m, longest: 60m }

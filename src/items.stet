@@ -1,0 +1,132 @@
+// A failed charge, and the only ways in which it can change.
+import ./schedule { Jitter, Policy, Slot }
+
+// An id is sent in an HTTP header, and is the first word of its line in the report.
+pub type Id = Text
+  where not it.is_empty() and it.bytes.all(byte => byte is '!'..='~'),
+    "must be ASCII letters, digits or punctuation, with no spaces"
+
+pub type Reason = reached_cap | hard_decline
+pub type Status = due(Slot) | in_flight | settled | given_up(Reason)
+
+// How an attempt ended. After `:turned_away` the processor is known not to have tried the card.
+// After `:unanswered` it may have.
+pub type Outcome = approved | soft_decline | hard_decline | turned_away | unanswered
+
+pub type Item {
+  pub readonly id: Id,
+  pub readonly attempts: Size,  // This includes one that's in flight.
+  pub readonly cap: Size,
+  pub readonly status: Status,
+
+  // The number of the first attempt since the last answer. Later attempts repeat its idempotency
+  // key, so that the processor can't charge the card twice.
+  pub readonly open_attempt: Size? = none,
+}
+  // An item at its cap is never scheduled, and no attempt goes over the cap.
+  claim if @status is :due(_) { @attempts < @cap }
+  claim if @status is :in_flight { 1 <= @attempts <= @cap and @open_attempt is not none }
+
+// What an item's record says after a failed attempt.
+spec fn is_rescheduled(item: Item, policy: Policy, now: Moment) -> Bool {
+  if item.attempts >= item.cap {
+    item.status == :given_up(:reached_cap)
+  } else {
+    item.status is :due(slot)
+      and not policy.blackouts.covers(slot.at)
+      and slot.at >= now + policy.backoff.lower_bound(item.attempts)
+  }
+}
+
+fn after_failure(attempts: Size, cap: Size, policy: Policy, now: Moment, jitter: Jitter) -> Status {
+  if attempts >= cap { return :given_up(:reached_cap) }
+  :due(policy.next_attempt(attempts, now, jitter))
+}
+
+// An item as it comes back from the batch.
+pub data Declined { id: Id, attempts: Size, cap: Size }
+
+// The batch doesn't say when it last tried the card, so the first backoff counts from `now`.
+pub fn Item.new(declined: Declined, policy: Policy, now: Moment, jitter: Jitter) -> Item {
+  claim result.id == declined.id
+  claim result.attempts == declined.attempts and result.cap == declined.cap
+  claim is_rescheduled(result, policy, now)
+
+  Declined { id, attempts, cap } = declined
+  Item { id, attempts, cap, status: after_failure(attempts, cap, policy, now, jitter) }
+}
+
+pub fn Item.due_at(self) -> Moment? {
+  if @status is :due(slot) { slot.at } else { none }
+}
+
+// An attempt that was due outside the windows can still meet one, if the workers were busy or the
+// program wasn't running. This moves such an attempt to the window's end, and returns true.
+pub fn Item.postpone(edit self, policy: Policy, now: Moment) -> Bool {
+  claim self == Item { ..old self, status: @status }
+  claim result == (old @due_at() is some(at) and policy.blackouts.covers(max(at, now)))
+  claim if result {
+    @due_at() is some(at)
+      and old @due_at() is some(before)
+      and at >= before
+      and at > now
+      and not policy.blackouts.covers(at)
+  } else {
+    self == old self
+  }
+
+  due_at = @due_at() else return false
+  slot = policy.slot_for(max(due_at, now))
+  if slot.postponed_from is none { return false }
+  @status = :due(slot)
+  true
+}
+
+pub fn Item.begin_attempt(edit self) {
+  require @status is :due(_)
+  claim @status is :in_flight and @attempts == old @attempts + 1 and @attempts <= @cap
+  claim @id == old @id and @cap == old @cap
+  claim @open_attempt == (old @open_attempt else @attempts)
+
+  @attempts += 1
+  @open_attempt = @open_attempt else @attempts
+  @status = :in_flight
+}
+
+pub fn Item.idempotency_key(self) -> Text {
+  "{@id}:{@open_attempt else panic("only an open attempt is sent")}"
+}
+
+pub fn Item.end_attempt(edit self, outcome: Outcome, policy: Policy, now: Moment, jitter: Jitter) {
+  require @status is :in_flight
+  claim @id == old @id and @cap == old @cap
+  claim @attempts == if outcome is :turned_away { old @attempts - 1 } else { old @attempts }
+  claim match outcome {
+    :approved => @status is :settled
+    :hard_decline => @status == :given_up(:hard_decline)
+    :soft_decline | :turned_away | :unanswered => is_rescheduled(self, policy, now)
+  }
+
+  // A key that may have charged the card is kept until the processor says what became of it.
+  claim if outcome is :unanswered
+      or (outcome is :turned_away and old @open_attempt != old @attempts) {
+    @open_attempt == old @open_attempt
+  } else {
+    @open_attempt is none
+  }
+
+  is_still_open = match outcome {
+    :unanswered => true
+    :turned_away => @open_attempt != @attempts
+    :approved | :soft_decline | :hard_decline => false
+  }
+
+  if not is_still_open { @open_attempt = none }
+  if outcome is :turned_away { @attempts -= 1 }
+  @status = match outcome {
+    :approved => :settled
+    :hard_decline => :given_up(:hard_decline)
+    :soft_decline | :turned_away | :unanswered =>
+      after_failure(@attempts, @cap, policy, now, jitter)
+  }
+}

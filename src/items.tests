@@ -1,0 +1,52 @@
+import ./examples { minute, new_item, policy_with }
+
+// Makes an attempt that ends at minute 100, and returns the key that it was sent with.
+fn Item.attempt(edit self, outcome: Outcome) -> Text {
+  @begin_attempt()
+  key = @idempotency_key()
+  @end_attempt(outcome, policy_with([]), minute(100), 0)
+  key
+}
+
+test "an item that's loaded at or over its cap is given up at once" {
+  expect new_item("a", each(3, 4), 3).status == :given_up(:reached_cap)
+  expect new_item("a", 0, 0).status == :given_up(:reached_cap)
+}
+
+test "soft declines back off until the cap" {
+  var item = new_item("a", 1, 3)
+  expect item.due_at() == minute(10)
+  expect item.attempt(:soft_decline) == "a:2" and item.due_at() == minute(120)
+  expect item.attempt(:soft_decline) == "a:3" and item.status == :given_up(:reached_cap)
+}
+
+test "the last attempt can still settle" {
+  var item = new_item("a", 2, 3)
+  expect item.attempt(:approved) == "a:3" and item.status == :settled
+}
+
+test "a hard decline is given up below the cap" {
+  var item = new_item("a", 1, 9)
+  expect item.attempt(:hard_decline) == "a:2" and item.status == :given_up(:hard_decline)
+}
+
+test "an attempt that's turned away isn't counted" {
+  var item = new_item("a", 2, 3)
+  expect item.attempt(:turned_away) == "a:3"
+  expect item.attempts == 2 and item.due_at() == minute(120) and item.open_attempt is none
+}
+
+test "a key is repeated until it gets an answer" {
+  var item = new_item("a", 1, 9)
+  expect item.attempt(:unanswered) == "a:2"
+  expect item.attempt(:turned_away) == "a:2"
+  expect item.attempt(:soft_decline) == "a:2"
+  expect item.attempt(:approved) == "a:4"
+}
+
+test "an overdue item is postponed only while a window is open" {
+  var item = new_item("a", 1, 3)
+  policy = policy_with([(20, 30)])
+  expect not item.postpone(policy, minute(each(19, 30)))
+  expect item.postpone(policy, minute(20)) and item.due_at() == minute(30)
+}
