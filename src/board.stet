@@ -1,0 +1,77 @@
+// Where every item of a run is: waiting for its time, held by a worker, or finished. A worker takes
+// an item off the board to work on it, so there's nothing left for a second worker to take.
+import ./items { Id, Item }
+
+type Waiting { at: Moment, item: Item }
+
+pub type Board {
+  waiting: Heap<Waiting> = Heap(),
+  pub readonly held: Set<Id> = Set(),
+  finished: List<Item> = [],
+}
+  claim every entry in @waiting.items() { entry.item.due_at() == entry.at }
+  claim every id: Id { @places_of(id) <= 1 }
+
+// How many times the board has this item.
+pub spec fn Board.places_of(self, id: Id) -> Int {
+  @waiting.items().count(entry => entry.item.id == id)
+    + Int(@held.has(id))
+    + @finished.count(item => item.id == id)
+}
+
+fn is_due_before(a: Waiting, b: Waiting) -> Bool { a.at < b.at }
+
+pub fn Board.new(take items: List<Item>) -> Board {
+  claim every id: Id {
+    result.places_of(id) == Int((old items).any(item => item.id == id))
+  }
+
+  var board = Board {}, seen = Set<Id>()
+  for at, item in take items {
+    invariant every id: Id { board.places_of(id) == Int(seen.has(id)) }
+    invariant every id: Id { seen.has(id) == (old items)[..at].any(done => done.id == id) }
+
+    if not seen.add(item.id) { panic("the items have different ids") }
+    board.held.add(item.id)
+    board.release(item)
+  }
+
+  board
+}
+
+// When the earliest waiting item is due, or none if no item is waiting.
+pub fn Board.next_due(self) -> Moment? { (try @waiting.peek()).at }
+
+// Hands the earliest waiting item to the caller, who has to `release` it.
+pub fn Board.hold_next(edit self) -> Item {
+  claim not (old @held).has(result.id) and result.status is :due(_)
+  claim result.due_at() == old @next_due()
+  claim every id: Id { @held.has(id) == (id == result.id or (old @held).has(id)) }
+  claim every id: Id { @places_of(id) == (old self).places_of(id) }
+
+  entry = @waiting.pop(is_due_before) else panic("an item is waiting")
+  @held.add(entry.item.id)
+  entry.item
+}
+
+pub fn Board.release(edit self, take item: Item) {
+  require @held.has(item.id) and item.status is not :in_flight
+  claim every id: Id { @held.has(id) == (id != old item.id and (old @held).has(id)) }
+  claim every id: Id { @places_of(id) == (old self).places_of(id) }
+
+  @held.swap_remove(item.id)
+  if item.due_at() is some(at) {
+    @waiting.push(Waiting { at, item }, is_due_before)
+  } else {
+    @finished.push(item)
+  }
+}
+
+// Returns the items that no worker holds, in no particular order.
+pub fn Board.unheld(self) -> List<Item> {
+  claim every id: Id {
+    result.count(item => item.id == id) + Int(@held.has(id)) == @places_of(id)
+  }
+
+  @finished + @waiting.unordered().map(entry => entry.item)
+}

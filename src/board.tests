@@ -1,0 +1,20 @@
+import ./examples { minute, new_item, policy_with }
+
+test "items are handed out earliest first, and finished ones never" {
+  var board =
+    Board.new([new_item("c", 3, 9), new_item("x", 2, 2), new_item("a", 1, 9), new_item("b", 2, 9)])
+  expect board.next_due() == minute(10)
+  for id in ["a", "b", "c"] { expect board.hold_next().id == id }
+  expect board.next_due() is none
+  expect board.unheld().map(item => item.id) == ["x"]
+}
+
+test "a held item waits again once it's released" {
+  var board = Board.new([new_item("a", 1, 9)])
+  var item = board.hold_next()
+  item.begin_attempt()
+  item.end_attempt(:soft_decline, policy_with([]), minute(10), 0)
+  expect board.next_due() is none and board.held.has("a")
+  board.release(item)
+  expect board.next_due() == minute(30) and board.held.is_empty()
+}
