@@ -9,9 +9,9 @@ pub type Id = Text
 pub type Reason = reached_cap | hard_decline
 pub type Status = due(Slot) | in_flight | settled | given_up(Reason)
 
-// How an attempt ended. After `:turned_away` the processor is known not to have tried the card.
+// How an attempt ended. After `:not_tried` the processor is known not to have tried the card.
 // After `:unanswered` it may have.
-pub type Outcome = approved | soft_decline | hard_decline | turned_away | unanswered
+pub type Outcome = approved | soft_decline | hard_decline | not_tried | unanswered
 
 pub type Item {
   pub readonly id: Id,
@@ -100,16 +100,16 @@ pub fn Item.idempotency_key(self) -> Text {
 pub fn Item.end_attempt(edit self, outcome: Outcome, policy: Policy, now: Moment, jitter: Jitter) {
   require @status is :in_flight
   claim @id == old @id and @cap == old @cap
-  claim @attempts == if outcome is :turned_away { old @attempts - 1 } else { old @attempts }
+  claim @attempts == if outcome is :not_tried { old @attempts - 1 } else { old @attempts }
   claim match outcome {
     :approved => @status is :settled
     :hard_decline => @status == :given_up(:hard_decline)
-    :soft_decline | :turned_away | :unanswered => is_rescheduled(self, policy, now)
+    :soft_decline | :not_tried | :unanswered => is_rescheduled(self, policy, now)
   }
 
   // A key that may have charged the card is kept until the processor says what became of it.
   claim if outcome is :unanswered
-      or (outcome is :turned_away and old @open_attempt != old @attempts) {
+      or (outcome is :not_tried and old @open_attempt != old @attempts) {
     @open_attempt == old @open_attempt
   } else {
     @open_attempt is none
@@ -117,16 +117,15 @@ pub fn Item.end_attempt(edit self, outcome: Outcome, policy: Policy, now: Moment
 
   is_still_open = match outcome {
     :unanswered => true
-    :turned_away => @open_attempt != @attempts
+    :not_tried => @open_attempt != @attempts
     :approved | :soft_decline | :hard_decline => false
   }
 
   if not is_still_open { @open_attempt = none }
-  if outcome is :turned_away { @attempts -= 1 }
+  if outcome is :not_tried { @attempts -= 1 }
   @status = match outcome {
     :approved => :settled
     :hard_decline => :given_up(:hard_decline)
-    :soft_decline | :turned_away | :unanswered =>
-      after_failure(@attempts, @cap, policy, now, jitter)
+    :soft_decline | :not_tried | :unanswered => after_failure(@attempts, @cap, policy, now, jitter)
   }
 }

@@ -30,16 +30,16 @@ test "a hard decline is given up below the cap" {
   expect item.attempt(:hard_decline) == "a:2" and item.status == :given_up(:hard_decline)
 }
 
-test "an attempt that's turned away isn't counted" {
+test "an attempt in which the card was not tried isn't counted" {
   var item = new_item("a", 2, 3)
-  expect item.attempt(:turned_away) == "a:3"
+  expect item.attempt(:not_tried) == "a:3"
   expect item.attempts == 2 and item.due_at() == minute(120) and item.open_attempt is none
 }
 
 test "a key is repeated until it gets an answer" {
   var item = new_item("a", 1, 9)
   expect item.attempt(:unanswered) == "a:2"
-  expect item.attempt(:turned_away) == "a:2"
+  expect item.attempt(:not_tried) == "a:2"
   expect item.attempt(:soft_decline) == "a:2"
   expect item.attempt(:approved) == "a:4"
 }

@@ -1,0 +1,155 @@
+import sim
+import system { FakeLog }
+import ./examples { new_item, policy_with }
+import ./items { Declined }
+
+// Each id says how the processor answers it.
+const batch: List<Declined> = [
+  Declined { id: "approve", attempts: 1, cap: 4 },
+  Declined { id: "decline-a", attempts: 1, cap: 3 },
+  Declined { id: "decline-b", attempts: 0, cap: 2 },
+  Declined { id: "refuse", attempts: 1, cap: 4 },
+  Declined { id: "spent", attempts: 2, cap: 2 },
+]
+
+// What the processor and the journal have seen, apart from anything that the board says.
+type Observations {
+  calls: List<(Text, Moment)> = [],
+  active: List<Text> = [],  // An id is here once for each call about it that hasn't ended.
+  most_active: Int = 0,
+  charged_keys: Set<Text> = Set(),
+}
+
+shared port Seen = Observations { enter, leave, add_call, add_charge, now }
+
+fn Observations.enter(edit self, id: Str) {
+  @active.push(id)
+  @most_active = max(@most_active, @active.size)
+}
+
+fn Observations.leave(edit self, id: Str) {
+  _ = @active.remove(@active.find_where(each => each == id) else panic("it has entered"))
+}
+
+fn Observations.add_call(edit self, id: Str, at: Moment) { @calls.push((id, at)) }
+fn Observations.add_charge(edit self, key: Str) { @charged_keys.add(key) }
+fn Observations.now(self) -> Observations { self }
+
+fn Observations.times_of(self, id: Str) -> List<Moment> {
+  @calls.filter(call => call.0 == id).map(call => call.1)
+}
+
+fn stay_busy(id: Str, time: Duration) {
+  Seen.enter(id)
+  _ = tasks.sleep(time)
+  Seen.leave(id)
+}
+
+type FakeProcessor {}
+
+FakeProcessor is Processor {
+  fn retry(self, id: Str, idempotency_key: Str) -> Processor.retry {
+    if sim.should_fail("turn away") { return :answer(:not_tried) }
+    Seen.add_call(id, Clock.now())
+    if id == "approve" { Seen.add_charge(idempotency_key) }
+    stay_busy(id, 5s)
+    if sim.should_fail("lose the answer") { return :answer(:unanswered) }
+    :answer(match id {
+      "approve" => :approved
+      "refuse" => :hard_decline
+      else => :soft_decline
+    })
+  }
+}
+
+type FakeJournal {}
+
+FakeJournal is Journal {
+  fn record(self, item: Item) -> Journal.record {
+    if sim.should_fail("record") { return :failed("the disk is full") }
+    stay_busy(item.id, 1s)
+    :saved
+  }
+}
+
+fn loaded_board() -> Board {
+  Board.new(batch.map(item => new_item(item.id, item.attempts, item.cap, Clock.now())))
+}
+
+with Seen = Observations {}, Processor = FakeProcessor {}, Journal = FakeJournal {}
+with Work = loaded_board(), Log = FakeLog.new()
+
+fn statuses() -> List<Text> {
+  Work.unheld().map(item => "{item.id} {item.attempts} {item.status}").sorted()
+}
+
+fn no_item_is_over_its_cap() -> Bool {
+  batch.all(item => item.attempts + Seen.now().times_of(item.id).size <= item.cap)
+}
+
+fn no_item_has_two_holders() -> Bool {
+  active = Seen.now().active
+  Set.of(active).size == active.size and Work.unheld().all(item => not active.has(item.id))
+}
+
+test "three workers finish a batch side by side" {
+  run(3, policy_with([]), Clock.now() + 24h)
+  expect statuses() == [
+    "approve 2 settled",
+    "decline-a 3 given_up(reached_cap)",
+    "decline-b 2 given_up(reached_cap)",
+    "refuse 2 given_up(hard_decline)",
+    "spent 2 given_up(reached_cap)",
+  ]
+  expect Seen.now().calls.size == 6 and Seen.now().most_active == 3
+}
+
+test "whatever fails, the cap holds and no item has two holders" {
+  always(no_item_is_over_its_cap, () => always(no_item_has_two_holders, () => {
+    simulate(() => run(3, policy_with([]), Clock.now() + 24h) catch NotRecorded(_) {})
+  }))
+
+  expect Seen.now().charged_keys.size <= 1
+}
+
+test "a retry is made between its backoff and half as long again" {
+  sim.set_max_delay(0ms)
+  run(4, policy_with([]), Clock.now() + 24h)
+  [first, second] = Seen.now().times_of("decline-a") else panic("it has two attempts left")
+  expect 20m < second - first < 30m + 10s
+}
+
+test "attempts that meet a window wait for its end" {
+  start = Clock.now()
+  run(3, policy_with([(5, 90)], start), start + 24h)
+  expect Seen.now().calls.all(call => call.1 >= start + 90m)
+  expect Seen.now().calls[0].1 < start + 91m
+  expect Log.lines.count(line => line.contains("postponed")) == 4
+}
+
+test "a window that opens while an attempt is being recorded stops the call" {
+  start = Clock.now()
+  run(4, policy_with([(10, 60)], start + 500ms), start + 30m)
+  expect Seen.now().calls.is_empty() and not Journal.record.calls.is_empty()
+  expect Work.unheld()
+    .all(item => batch.has(Declined { id: item.id, attempts: item.attempts, cap: item.cap }))
+}
+
+test "the run ends as soon as nothing more is due in its time" {
+  start = Clock.now()
+  run(4, policy_with([]), start + 19m)
+  expect Clock.now() < start + 11m
+  expect Work.unheld().count(item => item.status is :due(_)) == 2
+}
+
+test "an attempt that can't be recorded isn't made" {
+  Journal.record.answer_next(each(:failed("the disk is full"), :timed_out))
+  expect run(1, policy_with([]), Clock.now() + 24h) fails NotRecorded { .. }
+  expect Seen.now().calls.is_empty()
+}
+
+test "a cancel lets the attempts in flight finish" {
+  _ = tasks.within(10m + 3s, () => run(2, policy_with([]), Clock.now() + 24h))
+  expect Seen.now().calls.size == 2
+  expect Work.unheld().size == batch.size and Work.unheld().all(item => item.open_attempt is none)
+}
