@@ -1,4 +1,5 @@
 // A failed charge, and the only ways in which it can change.
+import csv
 import ./schedule { Jitter, Policy, Slot }
 
 // An id is sent in an HTTP header, and is the first word of its line in the report.
@@ -45,6 +46,7 @@ fn after_failure(attempts: Size, cap: Size, policy: Policy, now: Moment, jitter:
 
 // An item as it comes back from the batch.
 pub data Declined { id: Id, attempts: Size, cap: Size }
+Declined is csv.Csv
 
 // The batch doesn't say when it last tried the card, so the first backoff counts from `now`.
 pub fn Item.new(declined: Declined, policy: Policy, now: Moment, jitter: Jitter) -> Item {

@@ -1,7 +1,9 @@
 // Picks the time of an item's next attempt, by exponential backoff, jitter and blackout windows.
+import csv
 
 // A window includes its start and not its end, so an attempt may be made as it ends.
 pub data Window { start: Moment, end: Moment } where start < end, "the end must be after the start"
+Window is csv.Csv
 
 // The windows may overlap or touch.
 pub type Blackouts { pub readonly windows: List<Window> }

@@ -1,0 +1,37 @@
+// Reads the two CSV files that an operator gives: the failed items, and the blackout windows.
+import csv
+import ./items { Declined, Id }
+import ./schedule { Blackouts, Window }
+
+pub type BadTable = missing_column(Text) | repeated_id(Id)
+
+pub BadTable is Shown {
+  fn text(self) -> LogLine {
+    match self {
+      :missing_column(name) => "the header row has no column {name}"
+      :repeated_id(id) => "the id {id} is in more than one row"
+    }
+  }
+}
+
+// Without the test of the header, a file that has one window and no header would read as empty.
+fn parse_table<T: csv.Csv + Owned>(text: Str) -> List<T> {
+  header = csv.named_reader(text, ',').names
+  for name in csv.column_names<T>() {
+    if not header.has(name) { fail BadTable.missing_column(name) }
+  }
+
+  csv.decode<T>(text, ',')
+}
+
+pub fn parse_items(text: Str) -> List<Declined> {
+  rows = parse_table<Declined>(text)
+  var seen = Set<Id>()
+  for row in rows {
+    if not seen.add(row.id) { fail BadTable.repeated_id(row.id) }
+  }
+
+  rows
+}
+
+pub fn parse_blackouts(text: Str) -> Blackouts { Blackouts.new(parse_table<Window>(text)) }

@@ -1,0 +1,34 @@
+import ./examples { minute }
+
+test "columns are found by name, and others are ignored" {
+  expect parse_items("cap,note,id,attempts\r\n4,\"low, funds\",ch_1,1\r\n")
+    == [Declined { id: "ch_1", attempts: 1, cap: 4 }]
+}
+
+test "an item with a bad id or count is refused, by its line" {
+  row = each(",1,4", "a b,1,4", "é,1,4", "a,-1,4", "a,1,", "a,1.5,4", "a,1,99999999999999999999")
+  expect parse_items("id,attempts,cap\nok,1,4\n{row}\n") fails csv.RecordError { line: 3, .. }
+}
+
+test "an id can't be loaded twice" {
+  expect parse_items("id,attempts,cap\na,1,4\nb,1,4\na,2,4\n") fails :repeated_id("a")
+}
+
+test "windows are read with their offsets" {
+  expect parse_blackouts("start,end\n1970-01-01T01:10:00+01:00,1970-01-01T00:30:00Z\n").windows
+    == [Window { start: minute(10), end: minute(30) }]
+  expect parse_blackouts("start,end\n").windows.is_empty()
+}
+
+test "a window that's empty, backward or has no offset is refused" {
+  end = each("2027-01-07T02:00:00Z", "2027-01-07T01:00:00Z", "2027-01-07T03:00:00", "")
+  expect parse_blackouts("start,end\n2027-01-07T02:00:00Z,{end}\n") fails csv.RecordError {
+    line: 2,
+    ..,
+  }
+}
+
+test "a file with no header isn't taken to have no windows" {
+  text = each("", "2027-01-07T02:00:00Z,2027-01-07T03:00:00Z\n")
+  expect parse_blackouts(text) fails :missing_column("start")
+}
