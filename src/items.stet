@@ -58,6 +58,32 @@ pub fn Item.new(declined: Declined, policy: Policy, now: Moment, jitter: Jitter)
   Item { id, attempts, cap, status: after_failure(attempts, cap, policy, now, jitter) }
 }
 
+// Brings an item that an earlier run saved up to date with its row in the items file. An attempt
+// that was in flight when that run died is taken to have got no answer.
+pub fn Item.resume(edit self, row: Declined, policy: Policy, now: Moment, jitter: Jitter) {
+  claim @id == old @id and @open_attempt == old @open_attempt and @status is not :in_flight
+  claim if old @status is :settled | :given_up(_) {
+    self == old self
+  } else {
+    @attempts == max(old @attempts, row.attempts)
+      and @cap == row.cap
+      and (@status is :due(_)) == (@attempts < @cap)
+  }
+
+  claim if old @status is :in_flight { is_rescheduled(self, policy, now) }
+  claim if @due_at() is some(at) { not policy.blackouts.covers(max(at, now)) }
+
+  attempts = max(@attempts, row.attempts)
+  status = match @status {
+    :settled | :given_up(_) => return
+    :due(_) if attempts == @attempts and attempts < row.cap => @status
+    :due(_) | :in_flight => after_failure(attempts, row.cap, policy, now, jitter)
+  }
+
+  self = Item { ..self, attempts, cap: row.cap, status }
+  _ = @postpone(policy, now)
+}
+
 pub fn Item.due_at(self) -> Moment? {
   if @status is :due(slot) { slot.at } else { none }
 }

@@ -50,3 +50,42 @@ test "an overdue item is postponed only while a window is open" {
   expect not item.postpone(policy, minute(each(19, 30)))
   expect item.postpone(policy, minute(20)) and item.due_at() == minute(30)
 }
+
+fn Item.resume_with(edit self, attempts: Size, cap: Size) {
+  @resume(Declined { id: @id, attempts, cap }, policy_with([]), minute(200), 0)
+}
+
+test "a later run keeps an item's count and its time" {
+  var item = new_item("a", 1, 4)
+  _ = item.attempt(:soft_decline)
+  item.resume_with(each(1, 2), 4)
+  expect item.attempts == 2 and item.due_at() == minute(120)
+}
+
+test "a later run follows a higher count or a lower cap in the file" {
+  var item = new_item("a", 1, 4)
+  item.resume_with(3, 4)
+  expect item.attempts == 3 and item.due_at() == minute(240)
+  item.resume_with(3, 2)
+  expect item.status == :given_up(:reached_cap)
+}
+
+test "a higher cap doesn't bring back an item that was given up" {
+  var item = new_item("a", 2, 2)
+  item.resume_with(0, 9)
+  expect item == new_item("a", 2, 2)
+}
+
+test "an attempt that a crash cut off is counted, and its key is repeated" {
+  var item = new_item("a", 1, 4)
+  item.begin_attempt()
+  item.resume_with(1, 4)
+  expect item.attempts == 2 and item.due_at() == minute(220)
+  expect item.attempt(:approved) == "a:2"
+}
+
+test "a later run moves an item out of a window that was added since" {
+  var item = new_item("a", 1, 4)
+  item.resume(Declined { id: "a", attempts: 1, cap: 4 }, policy_with([(5, 50)]), minute(1), 0)
+  expect item.due_at() == minute(50)
+}
