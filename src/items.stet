@@ -1,5 +1,6 @@
 // A failed charge, and the only ways in which it can change.
 import csv
+import json { Json }
 import ./schedule { Jitter, Policy, Slot }
 
 // An id is sent in an HTTP header, and is the first word of its line in the report.
@@ -28,7 +29,9 @@ pub type Item {
   claim if @status is :due(_) { @attempts < @cap }
   claim if @status is :in_flight { 1 <= @attempts <= @cap and @open_attempt is not none }
 
-// What an item's record says after a failed attempt.
+pub Item is Json { is_saved = true }
+
+// What has to be true of an item after a failed attempt.
 spec fn is_rescheduled(item: Item, policy: Policy, now: Moment) -> Bool {
   if item.attempts >= item.cap {
     item.status == :given_up(:reached_cap)
