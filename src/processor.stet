@@ -1,0 +1,61 @@
+// Calls the card processor over HTTP. README.md describes the API.
+import json { Json }
+import logging
+import web
+import ./items { Outcome }
+import ./workers { Processor }
+
+data Retry is Json { id: Text }
+
+type Verdict = approved | soft_decline | hard_decline
+data Reply is Json { result: Verdict }
+
+table outcome_for(verdict: Verdict) -> Outcome {
+  :approved     => :approved
+  :soft_decline => :soft_decline
+  :hard_decline => :hard_decline
+}
+
+// An attempt is only given back if it's certain that the card wasn't tried. Other 4xx statuses
+// don't show that, since some processors send one for a decline.
+fn was_not_tried(sent: web.SendResult) -> Bool {
+  sent.shows_not_done() and (sent.status() is none or sent.status() is some(401 | 403 | 404 | 429))
+}
+
+fn outcome_of(sent: web.SendResult) -> Outcome {
+  if was_not_tried(sent) { return :not_tried }
+  :response(response) = sent else return :unanswered
+  if not response.ok() { return :unanswered }
+  reply = json.decode<Reply>(response.body) catch _ { return :unanswered }
+  outcome_for(reply.result)
+}
+
+pub data HttpProcessor { api: web.Client }
+
+pub fn HttpProcessor.from_env() -> HttpProcessor {
+  api = web.from_env(url: "PROCESSOR_URL", bearer: "PROCESSOR_TOKEN")
+  HttpProcessor { api: web.Client { ..api, timeout: 25s } }
+}
+
+pub HttpProcessor is Processor {
+  fn retry(self, id: Str, idempotency_key: Str) -> Processor.retry {
+    body = json.encode(Retry { id })
+
+    // Without `:once`, the client may repeat a request that has a key, and nothing would count
+    // that.
+    call = web.Request {
+      method: "POST",
+      headers: [("idempotency-key", idempotency_key)],
+      body: :json(body),
+      effect: :once,
+    }
+
+    sent = @api.send("/retries", call)
+    outcome = outcome_of(sent)
+    if outcome is :not_tried | :unanswered {
+      logging.warn("no result from the processor", [("item", "{id}"), ("got", "{sent.describe()}")])
+    }
+
+    :answer(outcome)
+  }
+}

@@ -1,0 +1,28 @@
+import system { FakeLog }
+import web { Http }
+
+with Http = web.FakeHttp {}, Log = FakeLog.new()
+with Processor = HttpProcessor { api: web.Client { site: web.site("https://cards.example") } }
+
+test "a retry is one POST, with its id and its key" {
+  _ = Processor.retry("ch_1", "ch_1:2")
+  expect Http.sent.size == 1
+  expect Http.sent[0].header("idempotency-key") == "ch_1:2"
+  expect Http.sent[0].body == `{"id":"ch_1"}`.bytes
+}
+
+test "each verdict is read" {
+  verdict = each(Verdict.all)
+  expect outcome_of(web.reply(200, "\{\"result\":\"{verdict.name}\"}")).name == verdict.name
+}
+
+test "a refusal of the request itself isn't an attempt" {
+  expect outcome_of(web.reply(each(401, 403, 404, 429))) == :not_tried
+}
+
+test "anything else may have charged the card" {
+  expect outcome_of(web.reply(each(302, 400, 402, 409, 500, 503), `{"result":"approved"}`))
+    == :unanswered
+  expect outcome_of(web.reply(200, each("", "\{}", `{"result":"pending"}`))) == :unanswered
+  expect outcome_of(:timed_out) == :unanswered
+}
