@@ -1,0 +1,37 @@
+import ./examples { minute, new_item, policy_with }
+import ./items { Outcome }
+
+fn after(outcome: Outcome, id: Str, cap: Size) -> Item {
+  var item = new_item(id, 1, cap)
+  item.begin_attempt()
+  item.end_attempt(outcome, policy_with([(15, 45)]), minute(10), 0)
+  item
+}
+
+test "an empty report has its three counts" {
+  expect render([]) == "Settled: 0\nStill due: 0\nGiven up: 0\n"
+}
+
+test "items are grouped by status, and sorted by id" {
+  items = [
+    after(:unanswered, "f", 2),
+    after(:soft_decline, "e", 2),
+    after(:hard_decline, "d", 4),
+    after(:soft_decline, "c", 4),
+    new_item("b", 1, 4),
+    after(:approved, "a", 4),
+  ]
+
+  expect render(items) == """
+    Settled: 1
+      a  2 of 4 attempts
+    Still due: 2
+      b  1 of 4 attempts  next at 1970-01-01T00:10:00.000Z
+      c  2 of 4 attempts  next at 1970-01-01T00:45:00.000Z, after a blackout
+    Given up: 3
+      d  2 of 4 attempts  hard decline
+      e  2 of 2 attempts  reached its cap
+      f  2 of 2 attempts  reached its cap, MAY HAVE BEEN CHARGED: no answer for key f:2
+
+    """
+}
