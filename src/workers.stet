@@ -74,10 +74,18 @@ fn record(item: Item) {
   }
 }
 
-fn send(item: Item, policy: Policy) -> Outcome {
-  // A window may have opened while the attempt was being recorded.
+fn is_blackout_now(policy: Policy) -> Bool {
+  claim last Clock.now() returned now and result == policy.blackouts.covers(now)
+
   now = Clock.now()
-  if policy.blackouts.first_clear(now) != now { return :not_tried }
+  policy.blackouts.first_clear(now) != now
+}
+
+fn send(item: Item, policy: Policy) -> Outcome {
+  claim before Processor.retry(_, _) { last is_blackout_now(policy) returned false }
+
+  // A window may have opened while the attempt was being recorded.
+  if is_blackout_now(policy) { return :not_tried }
 
   outcome: Outcome = match Processor.retry(item.id, item.idempotency_key()) {
     :answer(answer) => answer
@@ -91,7 +99,7 @@ fn send(item: Item, policy: Policy) -> Outcome {
 fn attempt(take item: Item, policy: Policy) {
   require item.status is :in_flight
 
-  // The processor is called at most once, after the attempt is saved, and outside every window.
+  // The processor is called at most once, and only after the attempt is saved.
   claim Processor.retry.calls.size <= 1
   claim before Processor.retry(id, _) {
     last Journal.record(saved) returned :saved
@@ -100,9 +108,7 @@ fn attempt(take item: Item, policy: Policy) {
       and saved.attempts <= saved.cap
   }
 
-  claim before Processor.retry(_, _) {
-    last Clock.now() returned now and not policy.blackouts.covers(now)
-  }
+  claim never uses Processor except [send]
 
   record(item)
   outcome = send(item, policy)
