@@ -1,8 +1,8 @@
 // These tests run the real main on a simulated machine, against a fake processor. The machine's
 // clock starts just after 09:00 UTC on 2027-03-01.
 import server/scenarios {
-  CommandResult, FakeResponse, PeerRequest, Peers, peer_address, read_file, run_command, set_peer,
-  start_command, wait, write_file,
+  CommandResult, FakeResponse, PeerRequest, Peers, peer_address, read_file, run_command,
+  set_disk_fault, set_peer, start_command, wait, write_file,
 }
 
 const items_file = "id,attempts,cap\nbroke,1,3\npaid,1,4\nspent,2,2\nstolen,1,4\n"
@@ -132,5 +132,43 @@ test "bad input stops the run before any call" with scenarios {
     ended = run_command("{command}{options}")
     expect ended.exit_code == 2 and ended.stdout == "" and ended.stderr.contains(message)
     expect Peers.calls.is_empty() and read_file(file) == contents
+  })
+}
+
+// The fake processor checks the cap and the keys at every call.
+test "whatever fails, a later run finishes the batch within its caps" with scenarios {
+  with_tool(() => {
+    _ = simulate(() => run_command(command))
+    ended = run_command("{command} --for 48h")
+    expect ended.exit_code == 0 and ended.stdout.contains("Still due: 0")
+
+    // A card that was charged is never reported as if it wasn't.
+    expect ended.stdout.starts_with("Settled: 1\n  paid")
+      or ended.stdout.lines().any(line => line.starts_with("  paid") and line.contains("MAY HAVE"))
+  })
+}
+
+test "a run that's killed during a call has still counted it" with scenarios {
+  with_tool(() => {
+    write_file("items.csv", "id,attempts,cap\npaid,1,4\n")
+    set_peer("cards", :slow(10s))
+    first = start_command("{command} --backoff 1s")
+    wait(5s)
+    first.signal(:kill)
+    wait(1m)
+    expect run_command(command).stdout.starts_with("Settled: 1\n  paid  3 of 4 attempts\n")
+    expect Peers.calls.size == 2
+  })
+}
+
+test "a full disk stops the run before its next call" with scenarios {
+  with_tool(() => {
+    process = start_command(command)
+    wait(1m)
+    set_disk_fault(:full)
+    expect process.wait_for_exit(8h) == 3 and Peers.calls.is_empty()
+    expect process.stderr().contains("the journal can't be written")
+    set_disk_fault(:ok)
+    expect run_command(command).stdout == final_report
   })
 }
