@@ -11,7 +11,8 @@ import ./journal { JournalFile }
 import ./processor { HttpProcessor }
 import ./report
 import ./schedule { Backoff, Delay, Policy }
-import ./workers { Journal, Processor, Work }
+import ./throttle { Throttle }
+import ./workers { Journal, Pace, Processor, Work }
 
 // Retries declined card charges at PROCESSOR_URL, with PROCESSOR_TOKEN, and reports on them.
 data Options {
@@ -35,7 +36,7 @@ type WorkerCount = Int where it >= 1
 type RunTime = Duration where it >= 0s, "can't be negative"
 
 // The ways that a run can fail. Each one holds the message for the user.
-type Failure = cannot_start(Text) | cannot_write(Text)
+type Failure = processor_failing | cannot_start(Text) | cannot_write(Text)
 
 fn read_table<T: Owned, E: Shown>(file: cli.File, parse: fn(Str) -> T fails E) -> T {
   text = io.read_text(file.path()) catch e { fail Failure.cannot_start("{e}") }
@@ -88,7 +89,7 @@ fn run(options: Options) {
   _lock = lock_state(options.state.path())
   file = JournalFile { path: "{options.state.path()}/journal" }
   board = Board.new(load(rows, file, policy))
-  with Work = board, Journal = file, Processor = processor {
+  with Work = board, Pace = Throttle.new(), Journal = file, Processor = processor {
     workers.run(min(options.workers, rows.size), policy, Clock.now() + options.run_time) catch e {
       fail Failure.cannot_write("stopped, as the journal can't be written: {e.reason}")
     }
@@ -96,6 +97,8 @@ fn run(options: Options) {
     io.write_stdout(report.render(Work.unheld())) catch e {
       fail Failure.cannot_write("the report is incomplete: {e}")
     }
+
+    if Pace.is_failing() { fail Failure.processor_failing }
   }
 }
 
@@ -107,6 +110,7 @@ fn main() -> u8 {
   options = cli.read<Options>("payment-retry") catch e { return cli.report(e) }
   run(options) catch failure {
     return match failure {
+      :processor_failing => report_error(1, "the last call to the processor got no result")
       :cannot_start(message) => report_error(2, message)
       :cannot_write(message) => report_error(3, message)
     }

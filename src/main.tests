@@ -172,3 +172,24 @@ test "a full disk stops the run before its next call" with scenarios {
     expect run_command(command).stdout == final_report
   })
 }
+
+test "a processor that turns every call away costs no attempts, and isn't hammered" with scenarios {
+  with_tool(() => {
+    set_peer("cards", each(:down, :status(401), :status(429)))
+    ended = run_command("{command} --backoff 1s --for 10m")
+    expect ended.exit_code == 1 and ended.stdout.contains("Still due: 3")
+    expect 10 <= ended.stderr.count("attempt item=") <= 3 * 10
+
+    set_peer("cards", :ok)
+    expect run_command(command).stdout == final_report
+  })
+}
+
+test "calls that get no answer count against the cap, and are flagged" with scenarios {
+  with_tool(() => {
+    set_peer("cards", each(:stall, :drop, :status(500)))
+    ended = run_command(command)
+    expect ended.exit_code == 1 and ended.stderr.count("attempt item=") == 8
+    expect ended.stdout.count("reached its cap, MAY HAVE BEEN CHARGED") == 3
+  })
+}

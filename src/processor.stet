@@ -56,6 +56,12 @@ pub HttpProcessor is Processor {
       logging.warn("no result from the processor", [("item", "{id}"), ("got", "{sent.describe()}")])
     }
 
+    if outcome is :not_tried
+        and sent is :response(response)
+        and response.retry_after(Clock.now()) is some(time) {
+      return :busy(time)
+    }
+
     :answer(outcome)
   }
 }

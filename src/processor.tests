@@ -20,6 +20,11 @@ test "a refusal of the request itself isn't an attempt" {
   expect outcome_of(web.reply(each(401, 403, 404, 429))) == :not_tried
 }
 
+test "a refusal's Retry-After is passed on" {
+  Http.send.answer_next(:ok(web.reply(429, headers: [("retry-after", "90")])))
+  expect Processor.retry("ch_1", "ch_1:2") == :busy(90s)
+}
+
 test "anything else may have charged the card" {
   expect outcome_of(web.reply(each(302, 400, 402, 409, 500, 503), `{"result":"approved"}`))
     == :unanswered

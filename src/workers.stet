@@ -4,9 +4,11 @@ import tasks
 import ./board { Board }
 import ./items { Item, Outcome }
 import ./schedule { Jitter, Policy, jitter_steps }
+import ./throttle { Throttle }
 
 pub port Processor {
-  retry(id: Str, idempotency_key: Str) within 30s -> answer(Outcome)
+  // `:busy` means that the card wasn't tried, and says how long to stay away.
+  retry(id: Str, idempotency_key: Str) within 30s -> answer(Outcome) | busy(Duration)
 }
 
 pub port Journal {
@@ -14,6 +16,7 @@ pub port Journal {
 }
 
 pub shared port Work = Board { next_due, hold_next, release, unheld }
+pub shared port Pace = Throttle { resumes_at, is_failing, note_result, note_failure }
 
 pub data NotRecorded { reason: Text }
 
@@ -50,8 +53,9 @@ fn take_turn(policy: Policy, now: Moment, until: Moment) -> Turn {
   atomic Work {
     // A worker that still holds an item will see to its next attempt, so this one can stop.
     due_at = Work.next_due() else return :stop
-    if max(due_at, now) >= until { return :stop }
-    if due_at > now { return :wait(due_at - now) }
+    start = max(due_at, Pace.resumes_at())
+    if max(start, now) >= until { return :stop }
+    if start > now { return :wait(start - now) }
 
     var item = Work.hold_next()
     if item.postpone(policy, now) {
@@ -87,9 +91,15 @@ fn send(item: Item, policy: Policy) -> Outcome {
   // A window may have opened while the attempt was being recorded.
   if is_blackout_now(policy) { return :not_tried }
 
-  outcome: Outcome = match Processor.retry(item.id, item.idempotency_key()) {
-    :answer(answer) => answer
-    :timed_out | :canceled | :malformed | :cut_short(_) => :unanswered
+  (outcome, stay_away) = match Processor.retry(item.id, item.idempotency_key()) {
+    :answer(answer) => (answer, 0s)
+    :busy(time) => (Outcome.not_tried, time)
+    :timed_out | :canceled | :malformed | :cut_short(_) => (Outcome.unanswered, 0s)
+  }
+
+  match outcome {
+    :approved | :soft_decline | :hard_decline => Pace.note_result()
+    :not_tried | :unanswered => Pace.note_failure(Clock.now(), stay_away)
   }
 
   log_item(:info, "attempt", item, [("outcome", "{outcome.name}")])

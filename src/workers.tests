@@ -77,7 +77,7 @@ fn loaded_board() -> Board {
 }
 
 with Seen = Observations {}, Processor = FakeProcessor {}, Journal = FakeJournal {}
-with Work = loaded_board(), Log = FakeLog.new()
+with Work = loaded_board(), Pace = Throttle.new(), Log = FakeLog.new()
 
 fn statuses() -> List<Text> {
   Work.unheld().map(item => "{item.id} {item.attempts} {item.status}").sorted()
@@ -146,6 +146,13 @@ test "an attempt that can't be recorded isn't made" {
   Journal.record.answer_next(each(:failed("the disk is full"), :timed_out))
   expect run(1, policy_with([]), Clock.now() + 24h) fails NotRecorded { .. }
   expect Seen.now().calls.is_empty()
+}
+
+test "no worker calls until the processor's pause is over" {
+  start = Clock.now()
+  Processor.retry.answer_next(:busy(2h))
+  run(1, policy_with([]), start + 24h)
+  expect Seen.now().calls.size == 6 and Seen.now().calls[0].1 >= start + 10m + 2h
 }
 
 test "a cancel lets the attempts in flight finish" {
