@@ -3,7 +3,9 @@
 // Loads the failed items and what earlier runs recorded, runs the workers, and prints the report.
 import cli
 import io
+import sockets
 import system
+import tasks
 import ./board { Board }
 import ./inputs
 import ./items { Declined, Item }
@@ -94,7 +96,8 @@ fn run(options: Options) {
       fail Failure.cannot_write("stopped, as the journal can't be written: {e.reason}")
     }
 
-    io.write_stdout(report.render(Work.unheld())) catch e {
+    // The report is printed even after a signal.
+    tasks.uncanceled(forever, () => io.write_stdout(report.render(Work.unheld()))) catch e {
       fail Failure.cannot_write("the report is incomplete: {e}")
     }
 
@@ -106,8 +109,7 @@ fn report_error(exit_code: u8, message: Str) -> u8 {
   io.report(exit_code, "payment-retry: {system.unquoted_line(message)}")
 }
 
-fn main() -> u8 {
-  options = cli.read<Options>("payment-retry") catch e { return cli.report(e) }
+fn exit_code_of(options: Options) -> u8 {
   run(options) catch failure {
     return match failure {
       :processor_failing => report_error(1, "the last call to the processor got no result")
@@ -117,4 +119,13 @@ fn main() -> u8 {
   }
 
   0
+}
+
+fn main() -> u8 {
+  options = cli.read<Options>("payment-retry") catch e { return cli.report(e) }
+
+  // The grace period leaves time for the calls in flight to end and be recorded.
+  (exit_code, received) = sockets.until_signal([:int, :term, :hup], 1m, () => exit_code_of(options))
+  if received is some(signal) { Signals.exit_with_signal(signal) }
+  exit_code
 }

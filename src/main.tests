@@ -1,5 +1,6 @@
 // These tests run the real main on a simulated machine, against a fake processor. The machine's
 // clock starts just after 09:00 UTC on 2027-03-01.
+import unix
 import server/scenarios {
   CommandResult, FakeResponse, PeerRequest, Peers, peer_address, read_file, run_command,
   set_disk_fault, set_peer, start_command, wait, write_file,
@@ -191,5 +192,18 @@ test "calls that get no answer count against the cap, and are flagged" with scen
     ended = run_command(command)
     expect ended.exit_code == 1 and ended.stderr.count("attempt item=") == 8
     expect ended.stdout.count("reached its cap, MAY HAVE BEEN CHARGED") == 3
+  })
+}
+
+test "a signal lets the calls in flight finish, and the report is still printed" with scenarios {
+  with_tool(() => {
+    set_peer("cards", :slow(20s))
+    process = start_command("{command} --backoff 1s")
+    wait(5s)
+    (signal, exit_code) = each((unix.SignalKind.int, 130), (unix.SignalKind.term, 143))
+    process.signal(signal)
+    expect process.wait_for_exit(1m) == exit_code
+    expect process.stdout().starts_with("Settled: 1\n  paid  2 of 4 attempts\nStill due: 1\n")
+    expect Peers.calls.size == 3 and not process.stdout().contains("MAY HAVE")
   })
 }
