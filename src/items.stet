@@ -29,6 +29,11 @@ pub type Item {
   claim if @status is :due(_) { @attempts < @cap }
   claim if @status is :in_flight { 1 <= @attempts <= @cap and @open_attempt is not none }
 
+  // An item that's settled or given up never changes again.
+  claim every method {
+    if old @status is :settled | :given_up(_) { self == old self }
+  }
+
 pub Item is Json { is_saved = true }
 
 // What has to be true of an item after a failed attempt.
