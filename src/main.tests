@@ -15,12 +15,21 @@ table attempts_left(id: Str) -> Int {
   else               => 0
 }
 
-shared type Cards { calls: List<(Text, Moment)> = [], charged_keys: Set<Text> = Set() }
+shared type Cards {
+  calls: List<(Text, Moment)> = [],
+  charged_keys: Set<Text> = Set(),
+  busy_answers: Size = 0,
+}
 
 Cards is Peers {
   fn respond(edit self, request: PeerRequest) -> FakeResponse {
     expect request.route == ["POST", "retries"]
     expect request.header("authorization") == "Bearer secret"
+    if @busy_answers > 0 {
+      @busy_answers -= 1
+      return FakeResponse { status: 429, headers: [("retry-after", "7200")] }
+    }
+
     id = request.text_at("id")
     @calls.push((id, request.at))
     expect @calls.count(call => call.0 == id) <= attempts_left(id)
@@ -205,5 +214,12 @@ test "a signal lets the calls in flight finish, and the report is still printed"
     expect process.wait_for_exit(1m) == exit_code
     expect process.stdout().starts_with("Settled: 1\n  paid  2 of 4 attempts\nStill due: 1\n")
     expect Peers.calls.size == 3 and not process.stdout().contains("MAY HAVE")
+  })
+}
+
+test "every worker heeds a Retry-After" with Peers = Cards { busy_answers: 1 }, scenarios {
+  with_tool(() => {
+    expect run_command(command).stdout == final_report
+    expect "{Peers.calls[0].1}" >= "2027-03-01T11:15"
   })
 }
