@@ -13,3 +13,20 @@
 5. An item that hits its cap without settling is marked given up, and is never scheduled again.
 6. Nobody is charged twice.
 7. Every item that was loaded is in the report once, as settled, still due or given up.
+
+## Other rules
+- A window includes its start and not its end. Windows may overlap, and come in any order.
+- A call that starts just before a window may still be in flight when it opens. Widen the window if the processor minds.
+- An item that comes due outside a window, but isn't reached until one has opened, moves to that window's end.
+- An item's first backoff counts from when it's first loaded. One with no attempts yet waits as if it had one.
+- An item that's loaded at or over its cap is given up with no attempt.
+- A run ends early if nothing more is due within `--for`.
+- On a later run, an item's count is the higher of the file's and the journal's, and its cap is the file's. A higher cap doesn't bring back an item that was given up.
+- New backoff options don't move a time that was already picked.
+- An item that's left out of the file isn't attempted or reported, but its record is kept.
+- An attempt that a crash cut off counts as one that got no answer.
+- After a call that gets no result, all workers pause: for 1 s, doubling to 5 minutes while that goes on, or for the answer's `Retry-After` (up to a day) if the card wasn't tried and that's longer. A pause isn't carried over to the next run.
+- Only one run can use a state folder at a time. A second is refused.
+- A bad row, a repeated id or a damaged journal stops the run before any call. Only a journal's last line is dropped, if a crash tore it.
+- An id is ASCII with no spaces, and its case matters. Columns that aren't used are ignored.
+- `--backoff` and `--max-backoff` are from 1 ms to a year.
