@@ -54,7 +54,7 @@ Proved:
 - No attempt takes an item's count over its cap, and an item at its cap is never due. An item that's settled or given up never changes again.
 - An attempt makes at most one call, and only after the journal has said that the attempt is saved.
 - The board that workers take items from never hands out an item that's held, and never loses or duplicates one.
-- An idempotency key that got no answer is kept for the item's next attempt.
+- An item remembers which attempt got no answer, until the processor answers a later one. That the key it sends is that attempt's is only tested.
 
 Only tested:
 - That those parts add up: the processor never sees more calls than an item's cap allows, no item has two workers, and no card is charged twice. Simulations check these while tasks are reordered, replies are lost, the disk fills, the program is killed and the power fails. The last also depends on the processor honoring keys.
