@@ -42,14 +42,25 @@ pub fn Board.new(take items: List<Item>) -> Board {
 // When the earliest waiting item is due, or none if no item is waiting.
 pub fn Board.next_due(self) -> Moment? { (try @waiting.peek()).at }
 
-// Hands the earliest waiting item to the caller, who has to `release` it.
-pub fn Board.hold_next(edit self) -> Item {
-  claim not (old @held).has(result.id) and result.status is :due(_)
-  claim result.due_at() == old @next_due()
-  claim every id: Id { @held.has(id) == (id == result.id or (old @held).has(id)) }
+// Hands the earliest waiting item to the caller if its time has come. The caller has to `release`
+// it.
+pub fn Board.hold_due(edit self, now: Moment) -> Item? {
+  claim (result is not none) == (old @next_due() is some(at) and at <= now)
+  claim if result is some(item) {
+    item.due_at() is some(at) and at <= now and old @next_due() == at
+  } else {
+    identical(self, old self)
+  }
+
+  claim if result is some(item) {
+    not (old @held).has(item.id)
+      and every id: Id { @held.has(id) == (id == item.id or (old @held).has(id)) }
+  }
+
   claim every id: Id { @places_of(id) == (old self).places_of(id) }
 
-  entry = @waiting.pop(is_due_before) else panic("an item is waiting")
+  if (try @waiting.peek()).at > now { return none }
+  entry = try @waiting.pop(is_due_before)
   @held.add(entry.item.id)
   entry.item
 }

@@ -4,14 +4,20 @@ test "items are handed out earliest first, and finished ones never" {
   var board =
     Board.new([new_item("c", 3, 9), new_item("x", 2, 2), new_item("a", 1, 9), new_item("b", 2, 9)])
   expect board.next_due() == minute(10)
-  for id in ["a", "b", "c"] { expect board.hold_next().id == id }
+  for id in ["a", "b", "c"] { expect board.hold_due(minute(40))?.id == id }
   expect board.next_due() is none
   expect board.unheld().map(item => item.id) == ["x"]
 }
 
+test "an item isn't handed out before its time" {
+  var board = Board.new([new_item("a", 1, 9)])
+  expect board.hold_due(minute(10) - 1us) is none and board.held.is_empty()
+  expect board.hold_due(minute(10))?.id == "a"
+}
+
 test "a held item waits again once it's released" {
   var board = Board.new([new_item("a", 1, 9)])
-  var item = board.hold_next()
+  var item = board.hold_due(minute(10)) else panic("it's due")
   item.begin_attempt()
   item.end_attempt(:soft_decline, policy_with([]), minute(10), 0)
   expect board.next_due() is none and board.held.has("a")

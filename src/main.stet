@@ -14,7 +14,7 @@ import ./processor { HttpProcessor }
 import ./report
 import ./schedule { Backoff, Delay, Policy }
 import ./throttle { Throttle }
-import ./workers { Journal, Pace, Processor, Work }
+import ./workers { Journal, Pace, Processor, SharedBoard, Work }
 
 // Retries declined card charges at PROCESSOR_URL, with PROCESSOR_TOKEN, and reports on them.
 data Options {
@@ -90,8 +90,8 @@ fn run(options: Options) {
 
   _lock = lock_state(options.state.path())
   file = JournalFile { path: "{options.state.path()}/journal" }
-  board = Board.new(load(rows, file, policy))
-  with Work = board, Pace = Throttle.new(), Journal = file, Processor = processor {
+  board = SharedBoard { board: Board.new(load(rows, file, policy)) }
+  with Work = take board, Pace = Throttle.new(), Journal = file, Processor = processor {
     workers.run(min(options.workers, rows.size), policy, Clock.now() + options.run_time) catch e {
       fail Failure.cannot_write("stopped, as the journal can't be written: {e.reason}")
     }

@@ -15,7 +15,26 @@ pub port Journal {
   record(item: Item) keeps within 60s -> saved | failed(Text)
 }
 
-pub shared port Work = Board { next_due, hold_next, release, unheld }
+// This port is written out so that it can have a claim, which one that's made from Board wouldn't.
+pub port Work {
+  next_due() readonly -> Moment?
+
+  hold_due(now: Moment) -> Item?
+    claim if result is some(item) { item.due_at() is some(at) and at <= now }
+
+  release(take item: Item)
+  unheld() readonly -> List<Item>
+}
+
+pub shared data SharedBoard { board: Board }
+
+pub SharedBoard is Work {
+  fn next_due(self) -> Moment? { @board.next_due() }
+  fn hold_due(edit self, now: Moment) -> Item? { @board.hold_due(now) }
+  fn release(edit self, take item: Item) { @board.release(item) }
+  fn unheld(self) -> List<Item> { @board.unheld() }
+}
+
 pub shared port Pace = Throttle { resumes_at, is_failing, note_result, note_failure }
 
 pub data NotRecorded { reason: Text }
@@ -48,23 +67,58 @@ type Turn = attempt(Item) | postponed(Item) | wait(Duration) | stop
 
 // Claims the earliest item if it's due, and counts its attempt or postpones it, all in one step.
 fn take_turn(policy: Policy, now: Moment, until: Moment) -> Turn {
-  claim if result is :attempt(item) { item.status is :in_flight and now < until }
+  // An attempt starts only once its item is due, and not in a window, in a pause or after the run.
+  claim if result is :attempt(item) {
+    last Work.hold_due(_) returned some(held)
+      and held.due_at() is some(due_at)
+      and due_at <= now < until
+      and not policy.blackouts.covers(now)
+      and item.status is :in_flight
+      and (item.id, item.attempts, item.cap) == (held.id, held.attempts + 1, held.cap)
+  }
+
+  claim before Work.hold_due(_) {
+    last Pace.resumes_at() returned resumes_at and resumes_at <= now
+  }
+
+  // A worker doesn't wait or stop while there's an item that it could start.
+  claim if result is :wait(_) | :stop {
+    Work.hold_due(now) returned none
+      or now >= until
+      or (last Pace.resumes_at() returned resumes_at and resumes_at > now)
+  }
+
+  // An item that's taken is either the caller's to attempt, or back on the board.
+  claim Work.hold_due.calls.size <= 1
+  claim every Work.hold_due(_) returned taken {
+    if taken is some(held) {
+      result is :attempt(_) or (result is :postponed(item) and item.id == held.id)
+    }
+  }
+
+  claim if result is :postponed(item) {
+    Work.release(item) called
+  } else {
+    Work.release never called
+  }
 
   atomic Work {
-    // A worker that still holds an item will see to its next attempt, so this one can stop.
-    due_at = Work.next_due() else return :stop
-    start = max(due_at, Pace.resumes_at())
-    if max(start, now) >= until { return :stop }
-    if start > now { return :wait(start - now) }
+    resumes_at = Pace.resumes_at()
+    if resumes_at <= now < until and Work.hold_due(now) is some(held) {
+      var item = held
+      if item.postpone(policy, now) {
+        Work.release(item)
+        return :postponed(item)
+      }
 
-    var item = Work.hold_next()
-    if item.postpone(policy, now) {
-      Work.release(item)
-      return :postponed(item)
+      item.begin_attempt()
+      return :attempt(item)
     }
 
-    item.begin_attempt()
-    :attempt(item)
+    // A worker that still holds an item will see to its next attempt, so this one can stop.
+    due_at = Work.next_due() else return :stop
+    start = max(due_at, resumes_at)
+    if max(start, now) >= until { :stop } else { :wait(start - now) }
   }
 }
 
@@ -131,6 +185,15 @@ fn attempt(take item: Item, policy: Policy) {
 }
 
 fn work(policy: Policy, until: Moment) {
+  // A turn is taken at the time that the clock has just given, and only a turn starts an attempt.
+  claim before take_turn(used, now, end) {
+    used == policy and end == until and last Clock.now() returned time and time == now
+  } except [Processor.retry]
+
+  claim before attempt(item, used) {
+    used == policy and last take_turn returned :attempt(begun) and begun == item
+  }
+
   while not tasks.is_canceled() {
     match take_turn(policy, Clock.now(), until) {
       // Canceling a call would use up an attempt and lose its answer.

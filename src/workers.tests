@@ -77,7 +77,7 @@ fn loaded_board() -> Board {
 }
 
 with Seen = Observations {}, Processor = FakeProcessor {}, Journal = FakeJournal {}
-with Work = loaded_board(), Pace = Throttle.new(), Log = FakeLog.new()
+with Work = SharedBoard { board: loaded_board() }, Pace = Throttle.new(), Log = FakeLog.new()
 
 fn statuses() -> List<Text> {
   Work.unheld().map(item => "{item.id} {item.attempts} {item.status}").sorted()
@@ -117,6 +117,18 @@ test "a retry is made between its backoff and half as long again" {
   run(4, policy_with([]), Clock.now() + 24h)
   [first, second] = Seen.now().times_of("decline-a") else panic("it has two attempts left")
   expect 20m < second - first < 30m + 10s
+}
+
+test "a turn that comes a moment early waits for the item, and for a pause" {
+  due_at = Work.next_due() else panic("an item is waiting")
+  until = due_at + 1h
+  expect take_turn(policy_with([]), due_at - 1us, until) == :wait(1us)
+  expect take_turn(policy_with([]), due_at, until) is :attempt(_)
+
+  Pace.note_failure(due_at, 1m)
+  expect take_turn(policy_with([]), due_at + 1m - 1us, until) == :wait(1us)
+  expect take_turn(policy_with([]), due_at + 1m, until) is :attempt(_)
+  expect take_turn(policy_with([]), until, until) == :stop
 }
 
 test "attempts that meet a window wait for its end" {
