@@ -37,13 +37,17 @@ pub type Item {
 pub Item is Json { is_saved = true }
 
 // What has to be true of an item after a failed attempt.
-spec fn is_rescheduled(item: Item, policy: Policy, now: Moment) -> Bool {
+pub spec fn is_rescheduled(item: Item, policy: Policy, now: Moment, jitter: Jitter) -> Bool {
   if item.attempts >= item.cap {
     item.status == :given_up(:reached_cap)
   } else {
     item.status is :due(slot)
       and not policy.blackouts.covers(slot.at)
       and slot.at >= now + policy.backoff.lower_bound(item.attempts)
+      and policy.blackouts.is_first_clear(
+        slot.at,
+        now + policy.backoff.jittered(item.attempts, jitter),
+      )
   }
 }
 
@@ -60,7 +64,7 @@ Declined is csv.Csv
 pub fn Item.new(declined: Declined, policy: Policy, now: Moment, jitter: Jitter) -> Item {
   claim result.id == declined.id
   claim result.attempts == declined.attempts and result.cap == declined.cap
-  claim is_rescheduled(result, policy, now)
+  claim is_rescheduled(result, policy, now, jitter)
 
   Declined { id, attempts, cap } = declined
   Item { id, attempts, cap, status: after_failure(attempts, cap, policy, now, jitter) }
@@ -78,7 +82,22 @@ pub fn Item.resume(edit self, row: Declined, policy: Policy, now: Moment, jitter
       and (@status is :due(_)) == (@attempts < @cap)
   }
 
-  claim if old @status is :in_flight { is_rescheduled(self, policy, now) }
+  // An attempt that was cut off, or one that only the file knew of, starts a new backoff.
+  claim if old @status is :in_flight or (old @status is :due(_) and row.attempts > old @attempts) {
+    is_rescheduled(self, policy, now, jitter)
+  }
+
+  // Otherwise the time that was picked stands, unless the attempt would now meet a window.
+  claim if old @due_at() is some(picked) and row.attempts <= old @attempts {
+    if @attempts >= @cap {
+      @status == :given_up(:reached_cap)
+    } else if policy.blackouts.covers(max(picked, now)) {
+      @due_at() is some(at) and policy.blackouts.is_first_clear(at, max(picked, now))
+    } else {
+      @status == old @status
+    }
+  }
+
   claim if @due_at() is some(at) { not policy.blackouts.covers(max(at, now)) }
 
   attempts = max(@attempts, row.attempts)
@@ -104,9 +123,8 @@ pub fn Item.postpone(edit self, policy: Policy, now: Moment) -> Bool {
   claim if result {
     @due_at() is some(at)
       and old @due_at() is some(before)
-      and at >= before
       and at > now
-      and not policy.blackouts.covers(at)
+      and policy.blackouts.is_first_clear(at, max(before, now))
   } else {
     self == old self
   }
@@ -140,7 +158,7 @@ pub fn Item.end_attempt(edit self, outcome: Outcome, policy: Policy, now: Moment
   claim match outcome {
     :approved => @status is :settled
     :hard_decline => @status == :given_up(:hard_decline)
-    :soft_decline | :not_tried | :unanswered => is_rescheduled(self, policy, now)
+    :soft_decline | :not_tried | :unanswered => is_rescheduled(self, policy, now, jitter)
   }
 
   // A key that may have charged the card is kept until the processor says what became of it.

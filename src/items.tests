@@ -1,4 +1,5 @@
 import ./examples { minute, new_item, policy_with }
+import ./schedule { Backoff }
 
 // Makes an attempt that ends at minute 100, and returns the key that it was sent with.
 fn Item.attempt(edit self, outcome: Outcome) -> Text {
@@ -68,6 +69,14 @@ test "a later run follows a higher count or a lower cap in the file" {
   expect item.attempts == 3 and item.due_at() == minute(240)
   item.resume_with(3, 2)
   expect item.status == :given_up(:reached_cap)
+}
+
+test "new backoff options only apply if the file's count is higher" {
+  (attempts, due_at) = each((2, minute(20)), (3, minute(5 + 1)))
+  var item = new_item("a", 2, 9)
+  policy = Policy { ..policy_with([]), backoff: Backoff { first: 1m, longest: 1m } }
+  item.resume(Declined { id: "a", attempts, cap: 9 }, policy, minute(5), 0)
+  expect item.due_at() == due_at
 }
 
 test "a higher cap doesn't bring back an item that was given up" {

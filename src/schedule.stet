@@ -21,12 +21,15 @@ pub spec fn Blackouts.covers(self, time: Moment) -> Bool {
   any window in @windows { window.start <= time < window.end }
 }
 
-// Returns the first moment, at or after `wanted`, that is in no window.
-pub fn Blackouts.first_clear(self, wanted: Moment) -> Moment {
-  claim result >= wanted and not @covers(result)
-  claim every skipped: Moment {
-    if wanted <= skipped < result { @covers(skipped) }
+// Whether `time` is the first moment, at or after `wanted`, that is in no window.
+pub spec fn Blackouts.is_first_clear(self, time: Moment, wanted: Moment) -> Bool {
+  time >= wanted and not @covers(time) and every skipped: Moment {
+    if wanted <= skipped < time { @covers(skipped) }
   }
+}
+
+pub fn Blackouts.first_clear(self, wanted: Moment) -> Moment {
+  claim @is_first_clear(result, wanted)
 
   var time = wanted
   for window in @windows {
@@ -64,6 +67,12 @@ pub fn Backoff.lower_bound(self, attempts: Size) -> Delay {
 pub const jitter_steps = 100_000
 pub type Jitter = Int where 0 <= it < jitter_steps
 
+// The shortest wait, and the jitter's share of half as long again.
+pub spec fn Backoff.jittered(self, attempts: Size, jitter: Jitter) -> Duration {
+  shortest = @lower_bound(attempts).micros()
+  (shortest + shortest / 2 * jitter / jitter_steps) * 1us
+}
+
 pub data Policy { backoff: Backoff, blackouts: Blackouts }
 
 // When an attempt is due. `postponed_from` is the time in a blackout that it was moved from.
@@ -78,6 +87,7 @@ pub fn Policy.slot_for(self, wanted: Moment) -> Slot {
 pub fn Policy.next_attempt(self, attempts: Size, now: Moment, jitter: Jitter) -> Slot {
   claim not @blackouts.covers(result.at)
   claim result.at >= now + @backoff.lower_bound(attempts)
+  claim @blackouts.is_first_clear(result.at, now + @backoff.jittered(attempts, jitter))
 
   // Only a blackout holds an item back for longer than its backoff and jitter.
   claim every skipped: Moment {
