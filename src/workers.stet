@@ -42,7 +42,11 @@ pub data NotRecorded { reason: Text }
 // A sleep doesn't notice the date being set, so a worker looks at the clock at least this often.
 const longest_sleep = 1m
 
-pub fn random_jitter() -> Jitter { Random.below(jitter_steps) }
+pub fn random_jitter() -> Jitter {
+  claim last Random.below(jitter_steps) returned draw and result == draw
+
+  Random.below(jitter_steps)
+}
 
 fn log_item(level: logging.Level, message: LogLine, item: Item, fields: [(LogLine, LogLine)] = []) {
   logging.log(level, message, [("item", "{item.id}")] + fields, [
@@ -173,6 +177,32 @@ fn attempt(take item: Item, policy: Policy) {
   }
 
   claim never uses Processor except [send]
+
+  // It ends with the call's outcome, a time that was read after the call, and a new draw of jitter.
+  claim before Item.end_attempt(begun, outcome, used, now, jitter) {
+    (begun, used) == (old item, policy)
+      and send(_, _) returned outcome
+      and random_jitter() returned jitter
+      and after send(_, _) returned _ { Clock.now() returned now }
+  } except [Processor.retry]
+
+  // The item goes back on the board as that left it, and only once that's saved.
+  claim if succeeds { Work.release called }
+  claim before Work.release(released) {
+    last Journal.record(released) returned :saved
+      and any Item.end_attempt(ended, _, _, _, _) returned _ { ended == released }
+  }
+
+  // However slow a call was, the card gets its whole backoff after it.
+  claim before Work.release(released) {
+    if released.due_at() is some(due_at) {
+      after send(_, _) returned _ {
+        any Clock.now() returned now {
+          due_at >= now + policy.backoff.lower_bound(released.attempts)
+        }
+      }
+    }
+  } except [Processor.retry]
 
   record(item)
   outcome = send(item, policy)

@@ -2,6 +2,7 @@ import sim
 import system { FakeLog }
 import ./examples { new_item, policy_with }
 import ./items { Declined }
+import ./schedule { Backoff }
 
 // Each id says how the processor answers it.
 const batch: List<Declined> = [
@@ -45,14 +46,14 @@ fn stay_busy(id: Str, time: Duration) {
   Seen.leave(id)
 }
 
-type FakeProcessor {}
+type FakeProcessor { call_time: Duration = 5s }
 
 FakeProcessor is Processor {
   fn retry(self, id: Str, idempotency_key: Str) -> Processor.retry {
     if sim.should_fail("turn away") { return :answer(:not_tried) }
     Seen.add_call(id, Clock.now())
     if id == "approve" { Seen.add_charge(idempotency_key) }
-    stay_busy(id, 5s)
+    stay_busy(id, @call_time)
     if sim.should_fail("lose the answer") { return :answer(:unanswered) }
     :answer(match id {
       "approve" => :approved
@@ -117,6 +118,34 @@ test "a retry is made between its backoff and half as long again" {
   run(4, policy_with([]), Clock.now() + 24h)
   [first, second] = Seen.now().times_of("decline-a") else panic("it has two attempts left")
   expect 20m < second - first < 30m + 10s
+}
+
+test "the backoff counts from a slow call's answer"
+    with Processor = FakeProcessor { call_time: 25s } {
+  sim.set_max_delay(0ms)
+  run(
+    4,
+    Policy { ..policy_with([]), backoff: Backoff { first: 1s, longest: 1s } },
+    Clock.now() + 1h,
+  )
+  [first, second] = Seen.now().times_of("decline-a") else panic("it has two attempts left")
+  answered = first + 25s
+  due_at = Journal.record.calls
+    .map(call => call.args.item)
+    .filter(item => item.id == "decline-a")
+    .filter_map(item => item.due_at())[0]
+  expect answered + 1s <= due_at < answered + 1500ms and second >= due_at
+}
+
+test "items that fail together are spread over the jitter's range"
+    with Work = SharedBoard {
+      board: Board.new(List.filled_by(40, n => new_item("decline-{n}", 1, 9, Clock.now()))),
+    } {
+  sim.set_max_delay(0ms)
+  run(40, policy_with([]), Clock.now() + 11m)
+  waits = Work.unheld().filter_map(item => (try item.due_at()) - Clock.now())
+  expect waits.size == 40 and Set.of(waits).size > 30
+  expect waits.any(wait => wait < 23m) and waits.any(wait => wait > 27m)
 }
 
 test "a turn that comes a moment early waits for the item, and for a pause" {
