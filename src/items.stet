@@ -148,6 +148,8 @@ pub fn Item.begin_attempt(edit self) {
 }
 
 pub fn Item.idempotency_key(self) -> Text {
+  claim @open_attempt is some(number) and result == "{@id}:{number}"
+
   "{@id}:{@open_attempt else panic("only an open attempt is sent")}"
 }
 

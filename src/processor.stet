@@ -1,7 +1,7 @@
 // Calls the card processor over HTTP. README.md describes the API.
 import json { Json }
 import logging
-import web
+import web { Http }
 import ./items { Outcome }
 import ./workers { Processor }
 
@@ -39,6 +39,23 @@ pub fn HttpProcessor.from_env() -> HttpProcessor {
 
 pub HttpProcessor is Processor {
   fn retry(self, id: Str, idempotency_key: Str) -> Processor.retry {
+    // One attempt is one request, which has the item's key and which nothing below may repeat.
+    claim web.Client.send.calls.size == 1
+    claim before web.Client.send(_, _, request) {
+      request.effect is :once and request.headers.has(("idempotency-key", idempotency_key))
+    }
+
+    claim Http.send.calls.size <= 1
+    claim never uses network except [web.Client.send]
+
+    // An attempt is given back only if the card wasn't tried, and only a 2xx gives a result.
+    claim last web.Client.send returned sent and match result {
+      :answer(:not_tried) | :busy(_) => sent.shows_not_done()
+      :answer(:approved | :soft_decline | :hard_decline) =>
+        sent is :response(response) and 200 <= response.status <= 299
+      else => true
+    }
+
     body = json.encode(Retry { id })
 
     // Without `:once`, the client may repeat a request that has a key, and nothing would count

@@ -1,5 +1,4 @@
 import system { FakeLog }
-import web { Http }
 
 with Http = web.FakeHttp {}, Log = FakeLog.new()
 with Processor = HttpProcessor { api: web.Client { site: web.site("https://cards.example") } }
@@ -9,6 +8,18 @@ test "a retry is one POST, with its id and its key" {
   expect Http.sent.size == 1
   expect Http.sent[0].header("idempotency-key") == "ch_1:2"
   expect Http.sent[0].body == `{"id":"ch_1"}`.bytes
+}
+
+test "a request whose answer is lost isn't repeated, even by a client that retries"
+    with Processor = HttpProcessor {
+      api: web.Client {
+        site: web.site("https://cards.example"),
+        retry: web.Retry { max_attempts: 3 },
+      },
+    } {
+  Http.send.answer_next(:ok(each(web.SendResult.timed_out, web.reply(503))))
+  expect Processor.retry("ch_1", "ch_1:2") == :answer(:unanswered)
+  expect Http.send.calls.size == 1
 }
 
 test "each verdict is read" {

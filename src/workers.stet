@@ -146,6 +146,25 @@ fn is_blackout_now(policy: Policy) -> Bool {
 fn send(item: Item, policy: Policy) -> Outcome {
   claim before Processor.retry(_, _) { last is_blackout_now(policy) returned false }
 
+  // The outcome is the processor's answer, and a call that got none is taken to have been made.
+  claim if Processor.retry never called { result is :not_tried }
+  claim every Processor.retry(_, _) returned reply {
+    result == match reply {
+      :answer(answer) => answer
+      :busy(_) => :not_tried
+      else => :unanswered
+    }
+  }
+
+  // A call that gets no result pauses the workers, for at least as long as the processor asked.
+  claim after Processor.retry(_, _) returned reply {
+    if result is :not_tried | :unanswered {
+      any Pace.note_failure(_, pause) returned _ {
+        if reply is :busy(asked) { pause >= asked }
+      }
+    }
+  }
+
   // A window may have opened while the attempt was being recorded.
   if is_blackout_now(policy) { return :not_tried }
 
@@ -169,9 +188,12 @@ fn attempt(take item: Item, policy: Policy) {
 
   // The processor is called at most once, and only after the attempt is saved.
   claim Processor.retry.calls.size <= 1
-  claim before Processor.retry(id, _) {
+  claim before Processor.retry(id, key) {
     last Journal.record(saved) returned :saved
-      and saved.id == id
+      and saved == old item
+      and saved.open_attempt is some(number)
+      and id == saved.id
+      and key == "{saved.id}:{number}"
       and saved.status is :in_flight
       and saved.attempts <= saved.cap
   }

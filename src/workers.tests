@@ -123,11 +123,8 @@ test "a retry is made between its backoff and half as long again" {
 test "the backoff counts from a slow call's answer"
     with Processor = FakeProcessor { call_time: 25s } {
   sim.set_max_delay(0ms)
-  run(
-    4,
-    Policy { ..policy_with([]), backoff: Backoff { first: 1s, longest: 1s } },
-    Clock.now() + 1h,
-  )
+  policy = Policy { ..policy_with([]), backoff: Backoff { first: 1s, longest: 1s } }
+  run(4, policy, Clock.now() + 1h)
   [first, second] = Seen.now().times_of("decline-a") else panic("it has two attempts left")
   answered = first + 25s
   due_at = Journal.record.calls
