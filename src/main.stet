@@ -37,6 +37,11 @@ Options is cli.Cli {
 type WorkerCount = Int where it >= 1
 type RunTime = Duration where it >= 0s, "can't be negative"
 
+// Every call to the processor is part of an attempt, which a worker's turn has begun.
+claim never uses network except [Processor.retry]
+claim never uses Processor except [workers.attempt]
+claim never uses workers.attempt except [workers.work]
+
 // The ways that a run can fail. Each one holds the message for the user.
 type Failure = processor_failing | cannot_start(Text) | cannot_write(Text)
 
@@ -81,6 +86,26 @@ fn load(rows: [Declined], file: JournalFile, policy: Policy) -> List<Item> {
 }
 
 fn run(options: Options) {
+  // Items are loaded and worked with the operator's backoff, windows and running time.
+  claim before load(rows, _, policy) {
+    inputs.parse_items(_) returned rows
+      and inputs.parse_blackouts(_) returned (policy.blackouts)
+      and policy.backoff == Backoff { first: options.backoff, longest: options.max_backoff }
+  }
+
+  claim before workers.run(count, policy, _) {
+    any load(rows, _, used) returned _ {
+      used == policy and count == min(options.workers, rows.size)
+    }
+  }
+
+  claim before workers.run(_, _, until) {
+    any Clock.now() returned now { until == now + options.run_time }
+  }
+
+  // The journal isn't read until other runs are locked out.
+  claim before load(_, _, _) { lock_state(_) returned _ }
+
   processor = HttpProcessor.from_env() catch e { fail Failure.cannot_start("{e}") }
   rows = read_table(options.items, inputs.parse_items)
   policy = Policy {

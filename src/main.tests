@@ -12,6 +12,7 @@ const command = "items.csv --blackouts blackouts.csv --state state"
 table attempts_left(id: Str) -> Int {
   "broke"            => 2
   "paid" or "stolen" => 3
+  "patient"          => 10
   else               => 0
 }
 
@@ -102,6 +103,56 @@ test "short runs don't put an item's time off" with scenarios {
     first = run_command("{command} --for 0s")
     wait(5m)
     expect run_command("{command} --for 0s").stdout == first.stdout
+  })
+}
+
+test "the waits double from --backoff, and stop at --max-backoff" with scenarios {
+  (options, first, longest) = each(("", 15m, 24h), (" --backoff 1m --max-backoff 5m", 1m, 5m))
+  with_tool(() => {
+    write_file("items.csv", "id,attempts,cap\npatient,1,11\n")
+    var previous = Clock.now(), shortest = first
+    expect start_command("{command} --for 200h{options}").wait_for_exit(200h) == 0
+    for (_, at) in Peers.calls {
+      expect shortest <= at - previous < shortest * 3 / 2 + 5s
+      previous = at
+      shortest = min(shortest * 2, longest)
+    }
+
+    expect Peers.calls.size == 10
+  })
+}
+
+test "a run starts no attempt after --for, and leaves none that's due before" with scenarios {
+  (options, run_time) = each(("", 8h), (" --for 1h", 1h))
+  with_tool(() => {
+    write_file("items.csv", "id,attempts,cap\npatient,1,11\n")
+    end = Clock.now() + run_time
+    backoff = run_time / 8
+    ended = run_command("{command} --backoff {backoff} --max-backoff {backoff}{options}")
+    expect ended.exit_code == 0
+    expect end - backoff * 3 / 2 < Peers.calls[Peers.calls.size - 1].1 < end + 5s
+  })
+}
+
+test "items that are loaded together come due at different times" with scenarios {
+  with_tool(() => {
+    write_file("items.csv", "id,attempts,cap\n" + List.filled_by(40, n => "{n},1,2\n").join(""))
+    times = run_command("{command} --for 0s").stdout
+      .lines()
+      .filter_map(line => line.cut_text("next at 2027-03-01T").1)
+    expect times.size == 40 and Set.of(times).size > 30
+    expect times.any(time => time < "09:17") and times.any(time => time > "09:21")
+  })
+}
+
+test "no more calls are in flight than --workers" with scenarios {
+  (options, in_flight) = each((" --workers 1", 1), (" --workers 2", 2), ("", 3))
+  with_tool(() => {
+    set_peer("cards", :slow(20s))
+    process = start_command("{command} --backoff 1s{options}")
+    wait(35s)
+    expect Peers.calls.size == in_flight
+    expect process.wait_for_exit(1h) == 0
   })
 }
 

@@ -198,6 +198,7 @@ fn attempt(take item: Item, policy: Policy) {
       and saved.attempts <= saved.cap
   }
 
+  claim before send(_, used) { used == policy }
   claim never uses Processor except [send]
 
   // It ends with the call's outcome, a time that was read after the call, and a new draw of jitter.
@@ -260,6 +261,8 @@ fn work(policy: Policy, until: Moment) {
 // Returns once nothing more can start before `until`, or the task is canceled. Attempts that are
 // in flight are finished first.
 pub fn run(workers: Int, policy: Policy, until: Moment) {
+  claim before work(used, end) { (used, end) == (policy, until) }
+
   tasks.each_index(workers, worker => {
     with Log = logging.ExtraFields { numbers: [("worker", worker + 1)] } { work(policy, until) }
   })
