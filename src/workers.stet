@@ -69,6 +69,13 @@ pub fn log_status(item: Item) {
 
 type Turn = attempt(Item) | postponed(Item) | wait(Duration) | stop
 
+// Whether this is when the board's earliest item is due and any pause is over.
+spec fn is_next_start(start: Moment) -> Bool {
+  last Work.next_due() returned some(due_at)
+    and last Pace.resumes_at() returned resumes_at
+    and start == max(due_at, resumes_at)
+}
+
 // Claims the earliest item if it's due, and counts its attempt or postpones it, all in one step.
 fn take_turn(policy: Policy, now: Moment, until: Moment) -> Turn {
   // An attempt starts only once its item is due, and not in a window, in a pause or after the run.
@@ -82,14 +89,15 @@ fn take_turn(policy: Policy, now: Moment, until: Moment) -> Turn {
   }
 
   claim before Work.hold_due(_) {
-    last Pace.resumes_at() returned resumes_at and resumes_at <= now
+    any start: Moment { is_next_start(start) and start <= now }
   }
 
-  // A worker doesn't wait or stop while there's an item that it could start.
-  claim if result is :wait(_) | :stop {
-    Work.hold_due(now) returned none
-      or now >= until
-      or (last Pace.resumes_at() returned resumes_at and resumes_at > now)
+  // A worker waits just until the next start, and stops only if there's none in the run's time.
+  claim match result {
+    :wait(time) => time > 0s and is_next_start(now + time)
+    :stop => Work.next_due() returned none
+      or any start: Moment { is_next_start(start) and max(start, now) >= until }
+    :attempt(_) | :postponed(_) => true
   }
 
   // An item that's taken is either the caller's to attempt, or back on the board.
@@ -107,22 +115,20 @@ fn take_turn(policy: Policy, now: Moment, until: Moment) -> Turn {
   }
 
   atomic Work {
-    resumes_at = Pace.resumes_at()
-    if resumes_at <= now < until and Work.hold_due(now) is some(held) {
-      var item = held
-      if item.postpone(policy, now) {
-        Work.release(item)
-        return :postponed(item)
-      }
-
-      item.begin_attempt()
-      return :attempt(item)
-    }
-
     // A worker that still holds an item will see to its next attempt, so this one can stop.
     due_at = Work.next_due() else return :stop
-    start = max(due_at, resumes_at)
-    if max(start, now) >= until { :stop } else { :wait(start - now) }
+    start = max(due_at, Pace.resumes_at())
+    if max(start, now) >= until { return :stop }
+    if start > now { return :wait(start - now) }
+
+    var item = Work.hold_due(now) else panic("the earliest item is due")
+    if item.postpone(policy, now) {
+      Work.release(item)
+      return :postponed(item)
+    }
+
+    item.begin_attempt()
+    :attempt(item)
   }
 }
 
