@@ -24,6 +24,10 @@ fn parse_line(line: [u8]) -> Item? {
 // A crash can leave the last line unfinished, or with zeros in it. Nothing was done on the strength
 // of such a line, so it's dropped. Skipping any other could forget an attempt.
 fn parse(contents: [u8]) -> Map<Id, Item> {
+  claim if succeeds {
+    every id, item in result { item.id == id }
+  }
+
   var latest = Map<Id, Item>(), rest = contents, number = 1
   while not rest.is_empty() {
     (line, after) = rest.cut('\n')
@@ -44,6 +48,15 @@ fn parse(contents: [u8]) -> Map<Id, Item> {
 pub data JournalFile { path: Path }
 
 pub fn JournalFile.read(self) -> Map<Id, Item> {
+  claim if succeeds {
+    every id, item in result { item.id == id }
+  }
+
+  // A journal that can't be read isn't taken to be empty, which would forget every attempt.
+  claim if succeeds {
+    every io.read(_, _) failed problem { problem.reason is :missing }
+  }
+
   parse(io.read(@path) catch io.Error { reason: :missing, .. } { [] })
 }
 
@@ -55,6 +68,11 @@ pub fn JournalFile.rewrite(self, items: Map<Id, Item>) {
 
 pub JournalFile is Journal {
   fn record(self, item: Item) -> Journal.record {
+    // `append_lines` returns once the line would survive a power cut.
+    claim if result is :saved {
+      any io.append_lines(_, lines, _, _) returned _ { lines == line_for(item).bytes }
+    }
+
     io.append_lines(@path, line_for(item)) catch e { return :failed("{e}") }
     :saved
   }

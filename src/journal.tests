@@ -43,3 +43,18 @@ test "a record of an item that's due at its cap is refused" {
   record = json.encode(new_item("a", 1, 4)).replace(`"cap":4`, `"cap":1`)
   expect parse("{checksum(record)} {record}\n") fails Damaged { line: 1 }
 }
+
+test "any item reads back as it was written" (item: Item) {
+  expect parse(line_for(item)).values() == [item]
+}
+
+test "a time past the year 9999, and an id with quotes, read back" {
+  item = new_item(`a"\`, (1 << 56) - 1, 1 << 56, Moment.from_seconds(253_402_300_800) + 1us)
+  expect parse(line_for(item)).values() == [item]
+}
+
+test "a bad line that isn't the last is refused, even if it has zeros in it" {
+  var bytes = copy three_lines().bytes
+  bytes[20] = 0
+  expect parse(bytes) fails Damaged { line: 1 }
+}

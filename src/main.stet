@@ -8,11 +8,11 @@ import system
 import tasks
 import ./board { Board }
 import ./inputs
-import ./items { Declined, Item }
+import ./items { Declined, Id, Item }
 import ./journal { JournalFile }
 import ./processor { HttpProcessor }
 import ./report
-import ./schedule { Backoff, Delay, Policy }
+import ./schedule { Backoff, Delay, Jitter, Policy }
 import ./throttle { Throttle }
 import ./workers { Journal, Pace, Processor, SharedBoard, Work }
 
@@ -60,8 +60,55 @@ fn lock_state(folder: Path) -> io.Lock {
   }
 }
 
+// Whether `item` has forgotten nothing that an earlier run recorded of it.
+spec fn carries_on(item: Item, earlier: Item) -> Bool {
+  if earlier.status is :settled | :given_up(_) {
+    item == earlier
+  } else {
+    item.id == earlier.id
+      and item.attempts >= earlier.attempts
+      and item.open_attempt == earlier.open_attempt
+  }
+}
+
+spec fn keeps_all(kept: Map<Id, Item>, recorded: Map<Id, Item>) -> Bool {
+  every id, earlier in recorded { kept.get(id) is some(item) and carries_on(item, earlier) }
+}
+
+spec fn is_item_for(item: Item, row: Declined) -> Bool {
+  item.id == row.id
+    and item.status is not :in_flight
+    and (item.status is not :due(_) or (item.attempts >= row.attempts and item.cap == row.cap))
+}
+
+spec fn is_fresh(now: Moment, jitter: Jitter) -> Bool {
+  Clock.now() returned now and last workers.random_jitter() returned jitter
+}
+
 // Items that are only in the journal stay there, in case a later file lists them again.
 fn load(rows: [Declined], file: JournalFile, policy: Policy) -> List<Item> {
+  // Each row gives one item, and one that can be attempted keeps to the row's count and cap.
+  claim if succeeds {
+    result.size == rows.size and every at, item in result { is_item_for(item, rows[at]) }
+  }
+
+  // Neither the run nor the new journal forgets anything that the old journal had.
+  claim if succeeds {
+    last JournalFile.read(_) returned recorded and every item in result {
+      if recorded.get(item.id) is some(earlier) { carries_on(item, earlier) }
+    }
+  }
+
+  claim before JournalFile.rewrite(_, kept) {
+    last JournalFile.read(_) returned recorded and keeps_all(kept, recorded)
+  }
+
+  claim if succeeds { JournalFile.rewrite returned _ }
+
+  // A backoff that starts here counts from the clock's time, with a draw of jitter for each item.
+  claim before Item.new(_, used, now, jitter) { used == policy and is_fresh(now, jitter) }
+  claim before Item.resume(_, _, used, now, jitter) { used == policy and is_fresh(now, jitter) }
+
   var saved = file.read() catch e {
     fail Failure.cannot_start(match e {
       journal.Damaged(damage) => "line {damage.line} of the journal in --state is damaged"
@@ -71,7 +118,15 @@ fn load(rows: [Declined], file: JournalFile, policy: Policy) -> List<Item> {
 
   now = Clock.now()
   var loaded = List<Item>()
-  for row in rows {
+  spec recorded = saved
+  for done, row in rows {
+    invariant every id, item in saved { item.id == id }
+    invariant keeps_all(saved, recorded)
+    invariant loaded.size == done and every at, item in loaded { is_item_for(item, rows[at]) }
+    invariant every item in loaded {
+      if recorded.get(item.id) is some(earlier) { carries_on(item, earlier) }
+    }
+
     jitter = workers.random_jitter()
     earlier = saved.get(row.id)
     var item = earlier else Item.new(row, policy, now, jitter)
@@ -102,6 +157,8 @@ fn run(options: Options) {
   claim before workers.run(_, _, until) {
     any Clock.now() returned now { until == now + options.run_time }
   }
+
+  claim before Board.new(items) { load(_, _, _) returned items }
 
   // The journal isn't read until other runs are locked out.
   claim before load(_, _, _) { lock_state(_) returned _ }

@@ -222,6 +222,16 @@ test "a run that's killed during a call has still counted it" with scenarios {
   })
 }
 
+test "a run that follows a torn write leaves a journal that can be read" with scenarios {
+  with_tool(() => {
+    expect run_command("{command} --for 0s").exit_code == 0
+    journal = read_file("state/journal") else panic("the run wrote it")
+    write_file("state/journal", journal + `0a1b2c3d {"id`)
+    expect run_command(command).stdout == final_report
+    expect run_command(command) == CommandResult { stdout: final_report }
+  })
+}
+
 test "a full disk stops the run before its next call" with scenarios {
   with_tool(() => {
     process = start_command(command)
