@@ -11,12 +11,19 @@ pub type Board {
 }
   claim every entry in @waiting.items() { entry.item.due_at() == entry.at }
   claim every id: Id { @places_of(id) <= 1 }
+  claim is_heap(@waiting.items(), is_due_before)
+  claim every item in @finished { item.status is :settled | :given_up(_) }
 
 // How many times the board has this item.
 pub spec fn Board.places_of(self, id: Id) -> Int {
   @waiting.items().count(entry => entry.item.id == id)
     + Int(@held.has(id))
     + @finished.count(item => item.id == id)
+}
+
+// Whether the board has this item, exactly as it is, and no worker holds it.
+pub spec fn Board.has(self, item: Item) -> Bool {
+  @finished.has(item) or any entry in @waiting.items() { entry.item == item }
 }
 
 fn is_due_before(a: Waiting, b: Waiting) -> Bool { a.at < b.at }
@@ -26,10 +33,13 @@ pub fn Board.new(take items: List<Item>) -> Board {
     result.places_of(id) == Int((old items).any(item => item.id == id))
   }
 
+  claim every item: Item { result.has(item) == (old items).has(item) }
+
   var board = Board {}, seen = Set<Id>()
   for at, item in take items {
     invariant every id: Id { board.places_of(id) == Int(seen.has(id)) }
     invariant every id: Id { seen.has(id) == (old items)[..at].any(done => done.id == id) }
+    invariant every other: Item { board.has(other) == (old items)[..at].has(other) }
 
     if not seen.add(item.id) { panic("the items have different ids") }
     board.held.add(item.id)
@@ -40,7 +50,13 @@ pub fn Board.new(take items: List<Item>) -> Board {
 }
 
 // When the earliest waiting item is due, or none if no item is waiting.
-pub fn Board.next_due(self) -> Moment? { (try @waiting.peek()).at }
+pub fn Board.next_due(self) -> Moment? {
+  claim every item: Item {
+    if @has(item) and item.due_at() is some(at) { result is some(earliest) and earliest <= at }
+  }
+
+  (try @waiting.peek()).at
+}
 
 // Hands the earliest waiting item to the caller if its time has come. The caller has to `release`
 // it.
@@ -58,6 +74,7 @@ pub fn Board.hold_due(edit self, now: Moment) -> Item? {
   }
 
   claim every id: Id { @places_of(id) == (old self).places_of(id) }
+  claim every item: Item { (old self).has(item) == (@has(item) or result == item) }
 
   if (try @waiting.peek()).at > now { return none }
   entry = try @waiting.pop(is_due_before)
@@ -69,6 +86,7 @@ pub fn Board.release(edit self, take item: Item) {
   require @held.has(item.id) and item.status is not :in_flight
   claim every id: Id { @held.has(id) == (id != old item.id and (old @held).has(id)) }
   claim every id: Id { @places_of(id) == (old self).places_of(id) }
+  claim every other: Item { @has(other) == ((old self).has(other) or other == old item) }
 
   @held.swap_remove(item.id)
   if item.due_at() is some(at) {
@@ -83,6 +101,8 @@ pub fn Board.unheld(self) -> List<Item> {
   claim every id: Id {
     result.count(item => item.id == id) + Int(@held.has(id)) == @places_of(id)
   }
+
+  claim every item: Item { result.has(item) == @has(item) }
 
   @finished + @waiting.unordered().map(entry => entry.item)
 }
