@@ -3,7 +3,7 @@
 import unix
 import server/scenarios {
   CommandResult, FakeResponse, PeerRequest, Peers, peer_address, read_file, run_command,
-  set_disk_fault, set_peer, start_command, wait, write_file,
+  set_disk_fault, set_peer, set_peer_deadline, start_command, wait, write_file,
 }
 
 const items_file = "id,attempts,cap\nbroke,1,3\npaid,1,4\nspent,2,2\nstolen,1,4\n"
@@ -181,6 +181,7 @@ test "a second run can't use the state while the first does" with scenarios {
 test "bad input stops the run before any call" with scenarios {
   (file, contents, options, message) = each(
     ("items.csv", "id,attempts,cap\na,x,2\n", "", "items.csv: attempts: "),
+    ("items.csv", "id,attempts,cap\na,1,2\na,1,2\n", "", "the id a is in more than one row"),
     ("blackouts.csv", "", "", "blackouts.csv: the header row has no column start"),
     ("state/journal", "nonsense\n", "", "line 1 of the journal in --state is damaged"),
     ("other", "", " --workers 0", "--workers"),
@@ -206,6 +207,18 @@ test "whatever fails, a later run finishes the batch within its caps" with scena
     // A card that was charged is never reported as if it wasn't.
     expect ended.stdout.starts_with("Settled: 1\n  paid")
       or ended.stdout.lines().any(line => line.starts_with("  paid") and line.contains("MAY HAVE"))
+  })
+}
+
+test "whatever fails, no call comes in a window or before its backoff" with scenarios {
+  with_tool(() => {
+    write_file("items.csv", "id,attempts,cap\nbroke,1,3\n")
+    write_file("blackouts.csv", "start,end\n2027-03-01T09:10:00Z,2027-03-01T10:00:00Z\n")
+    set_peer_deadline("cards", 0s)
+    _ = simulate(() => run_command(command))
+    expect run_command(command).stdout.contains("broke  3 of 3 attempts")
+    expect Peers.calls.all(call => "{call.1}" >= "2027-03-01T10:00:00")
+    if Peers.calls is [(_, first), (_, second)] { expect second - first >= 30m }
   })
 }
 

@@ -36,6 +36,16 @@ test "a refusal's Retry-After is passed on" {
   expect Processor.retry("ch_1", "ch_1:2") == :busy(90s)
 }
 
+test "a Retry-After is heeded for at most a day" {
+  Http.send.answer_next(:ok(web.reply(429, headers: [("retry-after", "999999999")])))
+  expect Processor.retry("ch_1", "ch_1:2") == :busy(24h)
+}
+
+test "a Retry-After doesn't give back an attempt that may have been made" {
+  Http.send.answer_next(:ok(web.reply(503, headers: [("retry-after", "90")])))
+  expect Processor.retry("ch_1", "ch_1:2") == :answer(:unanswered)
+}
+
 test "anything else may have charged the card" {
   expect outcome_of(web.reply(each(302, 400, 402, 409, 500, 503), `{"result":"approved"}`))
     == :unanswered

@@ -35,3 +35,22 @@ test "items are grouped by status, and sorted by id" {
 
     """
 }
+
+test "every item is listed once, under its own heading" (generated: List<Item>) {
+  items = generated.filter(item => item.status is not :in_flight)
+  var expected = List<Text>()
+  for (title, listed) in [
+    ("Settled", items.filter(item => item.status is :settled)),
+    ("Still due", items.filter(item => item.status is :due(_))),
+    ("Given up", items.filter(item => item.status is :given_up(_))),
+  ] {
+    expected.push("{title}: {listed.size}")
+    expected.append(listed.map(item => "{item.id}").sorted())
+  }
+
+  lines = render(items).lines()
+  expect lines.map(line => "{if line.starts_with("  ") { line.trim().cut(' ').0 } else { line }}")
+    == expected
+  expect lines.count(line => line.contains("MAY HAVE BEEN CHARGED"))
+    == items.count(item => item.open_attempt is not none)
+}
