@@ -25,6 +25,13 @@ fn parse_table<T: csv.Csv + Owned>(text: Str) -> List<T> {
 }
 
 pub fn parse_items(text: Str) -> List<Declined> {
+  claim if succeeds { parse_table<Declined>(text) returned result }
+  claim if succeeds {
+    every later in 0..result.size {
+      every earlier in 0..later { result[earlier].id != result[later].id }
+    }
+  }
+
   rows = parse_table<Declined>(text)
   var seen = Set<Id>()
   for row in rows {
@@ -34,4 +41,10 @@ pub fn parse_items(text: Str) -> List<Declined> {
   rows
 }
 
-pub fn parse_blackouts(text: Str) -> Blackouts { Blackouts.new(parse_table<Window>(text)) }
+pub fn parse_blackouts(text: Str) -> Blackouts {
+  claim if succeeds {
+    any parse_table<Window>(_) returned rows { is_permutation(result.windows, rows) }
+  }
+
+  Blackouts.new(parse_table<Window>(text))
+}

@@ -63,6 +63,8 @@ pub fn JournalFile.read(self) -> Map<Id, Item> {
 // Replaces the journal with one line for each item. Do this before recording anything, so that no
 // line follows a torn one.
 pub fn JournalFile.rewrite(self, items: Map<Id, Item>) {
+  claim before io.save_with(durable: is_durable) { is_durable }
+
   io.save_with(@path, add => for _, item in items { add(line_for(item)) })
 }
 

@@ -158,7 +158,11 @@ fn run(options: Options) {
     any Clock.now() returned now { until == now + options.run_time }
   }
 
+  // All that's loaded goes on the board, and all that's on the board goes in the report.
   claim before Board.new(items) { load(_, _, _) returned items }
+  claim before report.render(items) {
+    any SharedBoard.unheld(_) returned unheld { unheld == items }
+  }
 
   // The journal isn't read until other runs are locked out.
   claim before load(_, _, _) { lock_state(_) returned _ }

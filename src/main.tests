@@ -2,7 +2,7 @@
 // clock starts just after 09:00 UTC on 2027-03-01.
 import unix
 import server/scenarios {
-  CommandResult, FakeResponse, PeerRequest, Peers, peer_address, read_file, run_command,
+  CommandResult, FakeResponse, PeerRequest, Peers, peer_address, power_loss, read_file, run_command,
   set_disk_fault, set_peer, set_peer_deadline, start_command, wait, write_file,
 }
 
@@ -83,6 +83,14 @@ test "a batch is worked to its end, and a second run only reports" with scenario
     expect first.stderr.contains(`given up item="broke" reason="reached_cap" attempts=3 cap=3`)
     expect run_command(command) == CommandResult { stdout: final_report }
     expect Peers.calls.size == 4
+  })
+}
+
+test "an item with a cap of 0 is reported too" with scenarios {
+  with_tool(() => {
+    write_file("items.csv", "id,attempts,cap\nnever,0,0\n")
+    expect run_command(command).stdout
+      .ends_with("Given up: 1\n  never  0 of 0 attempts  reached its cap\n")
   })
 }
 
@@ -207,6 +215,15 @@ test "whatever fails, a later run finishes the batch within its caps" with scena
     // A card that was charged is never reported as if it wasn't.
     expect ended.stdout.starts_with("Settled: 1\n  paid")
       or ended.stdout.lines().any(line => line.starts_with("  paid") and line.contains("MAY HAVE"))
+  })
+}
+
+test "whatever fails in a later run, it forgets no attempt of the first" with scenarios {
+  with_tool(() => {
+    expect run_command("{command} --for 30m").exit_code == 0 and Peers.calls.size == 3
+    _ = simulate(() => run_command("{command} --for 0s"))
+    power_loss()
+    expect run_command(command).stdout == final_report and Peers.calls.size == 4
   })
 }
 
