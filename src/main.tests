@@ -2,8 +2,8 @@
 // clock starts just after 09:00 UTC on 2027-03-01.
 import unix
 import server/scenarios {
-  CommandResult, FakeResponse, PeerRequest, Peers, peer_address, power_loss, read_file, run_command,
-  set_disk_fault, set_peer, set_peer_deadline, start_command, wait, write_file,
+  CommandResult, FakeResponse, PeerRequest, Peers, move_clock, peer_address, power_loss, read_file,
+  run_command, set_disk_fault, set_peer, set_peer_deadline, start_command, wait, write_file,
 }
 
 const items_file = "id,attempts,cap\nbroke,1,3\npaid,1,4\nspent,2,2\nstolen,1,4\n"
@@ -13,6 +13,7 @@ table attempts_left(id: Str) -> Int {
   "broke"            => 2
   "paid" or "stolen" => 3
   "patient"          => 10
+  "fifth"            => 1
   else               => 0
 }
 
@@ -154,8 +155,9 @@ test "items that are loaded together come due at different times" with scenarios
 }
 
 test "no more calls are in flight than --workers" with scenarios {
-  (options, in_flight) = each((" --workers 1", 1), (" --workers 2", 2), ("", 3))
+  (options, in_flight) = each((" --workers 1", 1), (" --workers 2", 2), ("", 4))
   with_tool(() => {
+    write_file("items.csv", "{items_file}patient,1,2\nfifth,1,2\n")
     set_peer("cards", :slow(20s))
     process = start_command("{command} --backoff 1s{options}")
     wait(35s)
@@ -297,10 +299,11 @@ test "calls that get no answer count against the cap, and are flagged" with scen
 
 test "a signal lets the calls in flight finish, and the report is still printed" with scenarios {
   with_tool(() => {
-    set_peer("cards", :slow(20s))
+    set_peer("cards", :slow(24s))  // The limit for a call is 25 s.
     process = start_command("{command} --backoff 1s")
-    wait(5s)
-    (signal, exit_code) = each((unix.SignalKind.int, 130), (unix.SignalKind.term, 143))
+    wait(3s)
+    (signal, exit_code) =
+      each((unix.SignalKind.int, 130), (unix.SignalKind.term, 143), (unix.SignalKind.hup, 129))
     process.signal(signal)
     expect process.wait_for_exit(1m) == exit_code
     expect process.stdout().starts_with("Settled: 1\n  paid  2 of 4 attempts\nStill due: 1\n")
@@ -310,7 +313,31 @@ test "a signal lets the calls in flight finish, and the report is still printed"
 
 test "every worker heeds a Retry-After" with Peers = Cards { busy_answers: 1 }, scenarios {
   with_tool(() => {
-    expect run_command(command).stdout == final_report
+    ended = run_command(command)
+    expect ended.exit_code == 0 and ended.stdout == final_report
     expect "{Peers.calls[0].1}" >= "2027-03-01T11:15"
+  })
+}
+
+test "a worker that's asleep notices the date being set forward" with scenarios {
+  with_tool(() => {
+    process = start_command("{command} --backoff 1h")
+    wait(1m)
+    move_clock(2h)
+    wait(2m)
+    expect Peers.calls.size == 3
+    expect process.wait_for_exit(8h) == 0
+  })
+}
+
+test "an attempt isn't made early if the date is set back" with scenarios {
+  with_tool(() => {
+    due_from = Clock.now() + 15m
+    process = start_command(command)
+    wait(14m)
+    move_clock(-1h)
+    wait(1h)
+    expect Peers.calls.is_empty()
+    expect process.wait_for_exit(8h) == 0 and Peers.calls.all(call => call.1 >= due_from)
   })
 }

@@ -4,10 +4,10 @@ with Http = web.FakeHttp {}, Log = FakeLog.new()
 with Processor = HttpProcessor { api: web.Client { site: web.site("https://cards.example") } }
 
 test "a retry is one POST, with its id and its key" {
-  _ = Processor.retry("ch_1", "ch_1:2")
+  _ = Processor.retry("Ch_1", "Ch_1:2")
   expect Http.sent.size == 1
-  expect Http.sent[0].header("idempotency-key") == "ch_1:2"
-  expect Http.sent[0].body == `{"id":"ch_1"}`.bytes
+  expect Http.sent[0].header("idempotency-key") == "Ch_1:2"
+  expect Http.sent[0].body == `{"id":"Ch_1"}`.bytes
 }
 
 test "a request whose answer is lost isn't repeated, even by a client that retries"
@@ -29,6 +29,12 @@ test "each verdict is read" {
 
 test "a refusal of the request itself isn't an attempt" {
   expect outcome_of(web.reply(each(401, 403, 404, 429))) == :not_tried
+}
+
+test "no other status gives an attempt back" {
+  for status in 200..600 {
+    expect (outcome_of(web.reply(u16(status))) is :not_tried) == (status is 401 | 403 | 404 | 429)
+  }
 }
 
 test "a refusal's Retry-After is passed on" {
