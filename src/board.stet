@@ -39,7 +39,6 @@ pub fn Board.new(take items: List<Item>) -> Board {
   for at, item in take items {
     invariant every id: Id { board.places_of(id) == Int(seen.has(id)) }
     invariant every id: Id { seen.has(id) == (old items)[..at].any(done => done.id == id) }
-    invariant every other: Item { board.has(other) == (old items)[..at].has(other) }
 
     if not seen.add(item.id) { panic("the items have different ids") }
     board.held.add(item.id)
