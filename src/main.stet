@@ -60,6 +60,11 @@ fn lock_state(folder: Path) -> io.Lock {
   }
 }
 
+spec fn is_no_sooner(item: Item, earlier: Item) -> Bool {
+  picked = earlier.due_at() else return true
+  item.status is :given_up(_) or (item.due_at() is some(at) and at >= picked)
+}
+
 // Whether `item` has forgotten nothing that an earlier run recorded of it.
 spec fn carries_on(item: Item, earlier: Item) -> Bool {
   if earlier.status is :settled | :given_up(_) {
@@ -68,6 +73,7 @@ spec fn carries_on(item: Item, earlier: Item) -> Bool {
     item.id == earlier.id
       and item.attempts >= earlier.attempts
       and item.open_attempt == earlier.open_attempt
+      and (item.attempts > earlier.attempts or is_no_sooner(item, earlier))
   }
 }
 

@@ -86,6 +86,7 @@ fn take_turn(policy: Policy, now: Moment, until: Moment) -> Turn {
       and not policy.blackouts.covers(now)
       and item.status is :in_flight
       and (item.id, item.attempts, item.cap) == (held.id, held.attempts + 1, held.cap)
+      and item.open_attempt == (held.open_attempt else item.attempts)
   }
 
   claim before Work.hold_due(_) {
