@@ -7,7 +7,7 @@
 
 ## Rules that must always hold
 1. No attempt is scheduled for, or started in, a blackout window.
-2. No retry is scheduled earlier than its backoff allows.
+2. No retry is scheduled earlier than its backoff allows, or started before its time.
 3. No item is attempted more times than its cap, even across crashes and reruns.
 4. Two workers never hold the same item at the same time.
 5. An item that hits its cap without settling is marked given up, and is never scheduled again.
@@ -18,14 +18,16 @@
 - A window includes its start and not its end. Windows may overlap, and come in any order.
 - A call that starts just before a window may still be in flight when it opens. Widen the window if the processor minds.
 - An item that comes due outside a window, but isn't reached until one has opened, moves to that window's end.
+- If a window opens between an attempt's being saved and its call, the call isn't made. The attempt isn't counted, and the item backs off again.
+- A backoff counts from when the call ended.
 - An item's first backoff counts from when it's first loaded. One with no attempts yet waits as if it had one.
 - An item that's loaded at or over its cap is given up with no attempt.
 - A run ends early if nothing more is due within `--for`.
 - On a later run, an item's count is the higher of the file's and the journal's, and its cap is the file's. A higher cap doesn't bring back an item that was given up.
-- New backoff options don't move a time that was already picked.
+- New backoff options don't move a time that was already picked. But if the file's count is higher than the journal's, a new backoff counts from when it's loaded.
 - An item that's left out of the file isn't attempted or reported, but its record is kept.
 - An attempt that a crash cut off counts as one that got no answer.
-- After a call that gets no result, all workers pause: for 1 s, doubling to 5 minutes while that goes on, or for the answer's `Retry-After` (up to a day) if the card wasn't tried and that's longer. A pause isn't carried over to the next run.
+- After a call that gets no result, all workers pause: for 1 s, doubling to 5 minutes while that goes on, or for the answer's `Retry-After` (up to a day) if the card wasn't tried and that's longer. An attempt that had already begun still makes its call. A pause isn't carried over to the next run.
 - Only one run can use a state folder at a time. A second is refused.
 - A bad row, a repeated id or a damaged journal stops the run before any call. Only a journal's last line is dropped, if a crash tore it.
 - An id is ASCII with no spaces, and its case matters. Columns that aren't used are ignored.

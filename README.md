@@ -49,15 +49,21 @@ An attempt is `POST $PROCESSOR_URL/retries`, with the body `{"id":"ch_1001"}`, `
 ## What's proved, and what's tested
 
 Proved:
-- The function that picks the next attempt time never returns one inside a blackout window, or earlier than the backoff's lower bound. Only a blackout makes it later than one and a half times that bound.
-- Just before it calls the processor, a worker has read the clock and found it outside every window.
-- No attempt takes an item's count over its cap, and an item at its cap is never due. An item that's settled or given up never changes again.
-- An attempt makes at most one call, and only after the journal has said that the attempt is saved.
-- The board that workers take items from never hands out an item that's held, and never loses or duplicates one.
-- An item remembers which attempt got no answer, until the processor answers a later one. That the key it sends is that attempt's is only tested.
+- **Picking a time.** The next attempt's time is never inside a blackout window, or earlier than the backoff's lower bound. It's the first moment outside the windows once the backoff and its jitter have passed, and the jitter adds at most half as much again. The backoff is the one that the options give, and the windows are all those that were read.
+- **Backing off.** After a call, the backoff counts from a reading of the clock that was taken once the call had ended, with a new draw of jitter.
+- **Starting an attempt.** A worker begins one only if its latest reading of the clock is at or after the item's time and the end of any pause, outside every window, and within `--for`. Just before it calls the processor, it reads the clock again and finds it outside every window.
+- **The cap.** No attempt takes an item's count over its cap, and an item at its cap is never due. An item that's settled or given up never changes again.
+- **The call.** Only an attempt calls the processor. It hands at most one request to the HTTP client, marked as not to be repeated, and only after the journal has said that the attempt is saved. The request has the key of the earliest attempt that's still unanswered, or else its own. Only a 2xx can settle or decline an item, and an attempt is given back only if no call was made or the HTTP client says that it wasn't carried out.
+- **The board** that workers take items from hands out the earliest first, and never one that's held. It never loses, duplicates or alters one. After an attempt, the item goes back on it only once the result is saved.
+- **A later run.** Each row gives one item. No count that was read from the journal is lowered, no unanswered key is forgotten, no finished item comes back, and no time is brought forward unless the count has gone up. The function that resumes an item keeps its time, unless a window is in the way or it's now at its cap. If its attempt was cut off, or the file's count is higher, it gives it a whole new backoff.
+- **Nobody is charged twice, in a model** (src/history.stet) that puts the real item through any series of lost answers, late calls, crashes and reruns. There, no call takes a card's tries over its cap, a settled item was paid, and a paid one is settled or marked as in doubt. The model assumes that the processor honors keys, and that the journal keeps what it said was saved.
+
+Where the proofs stop: they say what may happen, and not that a due item is ever reached. They take the clock, the random numbers and Stet's own libraries on trust, and say nothing of when a request arrives.
 
 Only tested:
-- That those parts add up: the processor never sees more calls than an item's cap allows, no item has two workers, and no card is charged twice. Simulations check these while tasks are reordered, replies are lost, the disk fills, the program is killed and the power fails. The last also depends on the processor honoring keys.
-- Reading the CSV files and the processor's answers, the journal's file and its lock, taking the earliest item first, the pauses, signals, the log and the report.
+- That those parts add up in the running program: the processor never sees more calls than an item's cap allows, or one in a window or before its backoff, no item has two workers, and no card is charged twice. Simulations check these while tasks are reordered, replies are lost, the disk fills, the program is killed and the power fails.
+- Parsing the command line, the CSV files and the processor's answers, and which statuses give an attempt back.
+- That the journal reads back what was written, is recovered after a crash and stays locked.
+- How long a pause lasts, signals, the log, and that the report's text lists each item once.
 
-Checked at run time: each journal line's checksum, and that a worker begins an attempt only on a due item and releases only one that's held.
+Checked at run time: each journal line's checksum, that the loaded items have different ids, that the board hands over an item that it has just said is due, and that a worker begins an attempt only on a due item and releases only one that's held.
