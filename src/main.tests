@@ -21,6 +21,7 @@ shared type Cards {
   calls: List<(Text, Moment)> = [],
   charged_keys: Set<Text> = Set(),
   busy_answers: Size = 0,
+  busy_status: Int = 429,
 }
 
 Cards is Peers {
@@ -29,7 +30,7 @@ Cards is Peers {
     expect request.header("authorization") == "Bearer secret"
     if @busy_answers > 0 {
       @busy_answers -= 1
-      return FakeResponse { status: 429, headers: [("retry-after", "7200")] }
+      return FakeResponse { status: @busy_status, headers: [("retry-after", "7200")] }
     }
 
     id = request.text_at("id")
@@ -315,6 +316,14 @@ test "every worker heeds a Retry-After" with Peers = Cards { busy_answers: 1 }, 
   with_tool(() => {
     ended = run_command(command)
     expect ended.exit_code == 0 and ended.stdout == final_report
+    expect "{Peers.calls[0].1}" >= "2027-03-01T11:15"
+  })
+}
+
+test "a processor that's down for maintenance isn't called again until its Retry-After"
+    with Peers = Cards { busy_answers: 1, busy_status: 503 }, scenarios {
+  with_tool(() => {
+    expect run_command(command).exit_code == 0
     expect "{Peers.calls[0].1}" >= "2027-03-01T11:15"
   })
 }
