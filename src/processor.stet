@@ -56,6 +56,19 @@ pub HttpProcessor is Processor {
       else => true
     }
 
+    // A call that gets no result passes on any Retry-After, whatever its status, and even if the
+    // rest of the answer broke off.
+    claim before web.Client.send(_, _, request) { request.truncate_body }
+    claim last web.Client.send returned sent
+      and if sent is :response(response) {
+        match result {
+          :answer(:not_tried | :unanswered) =>
+            web.Response.retry_after(response, _, _) returned none
+          :busy(time) => web.Response.retry_after(response, _, _) returned some(time)
+          else => true
+        }
+      }
+
     body = json.encode(Retry { id })
 
     // Without `:once`, the client may repeat a request that has a key, and nothing would count
