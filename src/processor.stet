@@ -50,7 +50,8 @@ pub HttpProcessor is Processor {
 
     // An attempt is given back only if the card wasn't tried, and only a 2xx gives a result.
     claim last web.Client.send returned sent and match result {
-      :answer(:not_tried) | :busy(_) => sent.shows_not_done()
+      :answer(:not_tried) | :busy(:not_tried, _) => sent.shows_not_done()
+      :busy(outcome, _) => outcome is :unanswered
       :answer(:approved | :soft_decline | :hard_decline) =>
         sent is :response(response) and 200 <= response.status <= 299
       else => true
@@ -64,7 +65,7 @@ pub HttpProcessor is Processor {
         match result {
           :answer(:not_tried | :unanswered) =>
             web.Response.retry_after(response, _, _) returned none
-          :busy(time) => web.Response.retry_after(response, _, _) returned some(time)
+          :busy(_, time) => web.Response.retry_after(response, _, _) returned some(time)
           else => true
         }
       }
@@ -78,18 +79,16 @@ pub HttpProcessor is Processor {
       headers: [("idempotency-key", idempotency_key)],
       body: :json(body),
       effect: :once,
+      truncate_body: true,
     }
 
     sent = @api.send("/retries", call)
     outcome = outcome_of(sent)
     if outcome is :not_tried | :unanswered {
       logging.warn("no result from the processor", [("item", "{id}"), ("got", "{sent.describe()}")])
-    }
-
-    if outcome is :not_tried
-        and sent is :response(response)
-        and response.retry_after(Clock.now()) is some(time) {
-      return :busy(time)
+      if sent is :response(response) and response.retry_after(Clock.now()) is some(time) {
+        return :busy(outcome, time)
+      }
     }
 
     :answer(outcome)

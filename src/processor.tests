@@ -39,17 +39,17 @@ test "no other status gives an attempt back" {
 
 test "a refusal's Retry-After is passed on" {
   Http.send.answer_next(:ok(web.reply(429, headers: [("retry-after", "90")])))
-  expect Processor.retry("ch_1", "ch_1:2") == :busy(90s)
+  expect Processor.retry("ch_1", "ch_1:2") == :busy(:not_tried, 90s)
 }
 
 test "a Retry-After is heeded for at most a day" {
   Http.send.answer_next(:ok(web.reply(429, headers: [("retry-after", "999999999")])))
-  expect Processor.retry("ch_1", "ch_1:2") == :busy(24h)
+  expect Processor.retry("ch_1", "ch_1:2") == :busy(:not_tried, 24h)
 }
 
 test "a Retry-After doesn't give back an attempt that may have been made" {
   Http.send.answer_next(:ok(web.reply(503, headers: [("retry-after", "90")])))
-  expect Processor.retry("ch_1", "ch_1:2") == :answer(:unanswered)
+  expect Processor.retry("ch_1", "ch_1:2") == :busy(:unanswered, 90s)
 }
 
 test "anything else may have charged the card" {

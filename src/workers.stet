@@ -7,8 +7,8 @@ import ./schedule { Jitter, Policy, jitter_steps }
 import ./throttle { Throttle }
 
 pub port Processor {
-  // `:busy` means that the card wasn't tried, and says how long to stay away.
-  retry(id: Str, idempotency_key: Str) within 30s -> answer(Outcome) | busy(Duration)
+  // `:busy` is a call that got no result, and was told how long to stay away.
+  retry(id: Str, idempotency_key: Str) within 30s -> answer(Outcome) | busy(Outcome, Duration)
 }
 
 pub port Journal {
@@ -157,8 +157,7 @@ fn send(item: Item, policy: Policy) -> Outcome {
   claim if Processor.retry never called { result is :not_tried }
   claim every Processor.retry(_, _) returned reply {
     result == match reply {
-      :answer(answer) => answer
-      :busy(_) => :not_tried
+      :answer(answer) | :busy(answer, _) => answer
       else => :unanswered
     }
   }
@@ -167,7 +166,7 @@ fn send(item: Item, policy: Policy) -> Outcome {
   claim after Processor.retry(_, _) returned reply {
     if result is :not_tried | :unanswered {
       any Pace.note_failure(_, pause) returned _ {
-        if reply is :busy(asked) { pause >= asked }
+        if reply is :busy(_, asked) { pause >= asked }
       }
     }
   }
@@ -177,7 +176,7 @@ fn send(item: Item, policy: Policy) -> Outcome {
 
   (outcome, stay_away) = match Processor.retry(item.id, item.idempotency_key()) {
     :answer(answer) => (answer, 0s)
-    :busy(time) => (Outcome.not_tried, time)
+    :busy(answer, time) => (answer, time)
     :timed_out | :canceled | :malformed | :cut_short(_) => (Outcome.unanswered, 0s)
   }
 

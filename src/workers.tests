@@ -188,7 +188,7 @@ test "an attempt that can't be recorded isn't made" {
 
 test "no worker calls until the processor's pause is over" {
   start = Clock.now()
-  Processor.retry.answer_next(:busy(2h))
+  Processor.retry.answer_next(:busy(:not_tried, 2h))
   run(1, policy_with([]), start + 24h)
   expect Seen.now().calls.size == 6 and Seen.now().calls[0].1 >= start + 10m + 2h
 }
