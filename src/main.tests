@@ -108,6 +108,18 @@ test "items in a blackout are still due at its end, when a later run takes them"
   })
 }
 
+test "a window that's corrected or called off no longer holds items back" with scenarios {
+  windows = each("", "2027-03-01T09:10:00Z,2027-03-01T12:00:00Z\n")
+  with_tool(() => {
+    write_file("blackouts.csv", "start,end\n2027-03-01T09:10:00Z,2072-03-01T12:00:00Z\n")
+    expect run_command(command).stdout.count("next at 2072-") == 3
+
+    write_file("blackouts.csv", "start,end\n{windows}")
+    expect run_command(command).stdout == final_report
+    expect "{Peers.calls[0].1}" >= if windows == "" { "2027-03-01T09:15" } else { "2027-03-01T12" }
+  })
+}
+
 test "short runs don't put an item's time off" with scenarios {
   with_tool(() => {
     first = run_command("{command} --for 0s")
