@@ -100,6 +100,15 @@ pub fn Item.resume(edit self, row: Declined, policy: Policy, now: Moment, jitter
 
   claim if @due_at() is some(at) { not policy.blackouts.covers(max(at, now)) }
 
+  // Once an item's backoff has passed, nothing holds it back but one of this run's windows.
+  claim if old @status is :due(picked) and row.attempts <= old @attempts {
+    every skipped: Moment {
+      if @due_at() is some(at) and max(picked.wanted(), now) <= skipped < at {
+        policy.blackouts.covers(skipped)
+      }
+    }
+  }
+
   attempts = max(@attempts, row.attempts)
   status = match @status {
     :settled | :given_up(_) => return

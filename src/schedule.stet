@@ -78,6 +78,9 @@ pub data Policy { backoff: Backoff, blackouts: Blackouts }
 // When an attempt is due. `postponed_from` is the time in a blackout that it was moved from.
 pub data Slot { at: Moment, postponed_from: Moment? = none }
 
+// When the attempt would be due if there were no windows.
+pub fn Slot.wanted(self) -> Moment { @postponed_from else @at }
+
 pub fn Policy.slot_for(self, wanted: Moment) -> Slot {
   at = @blackouts.first_clear(wanted)
   Slot { at, postponed_from: if at == wanted { none } else { wanted } }
