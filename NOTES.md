@@ -25,6 +25,7 @@
 - A run ends early if nothing more is due within `--for`.
 - On a later run, an item's count is the higher of the file's and the journal's, and its cap is the file's. A higher cap doesn't bring back an item that was given up.
 - New backoff options don't move a time that was already picked. But if the file's count is higher than the journal's, a new backoff counts from when it's loaded.
+- Each run goes by its own windows. If one has been shortened or removed, the items that it held back come forward, though never to before their backoff has passed.
 - An item that's left out of the file isn't attempted or reported, but its record is kept.
 - An attempt that a crash cut off counts as one that got no answer.
 - After a call that gets no result, all workers pause: for 1 s, doubling to 5 minutes while that goes on, or for the answer's `Retry-After` (up to a day) if that's longer, whatever its status. An attempt that had already begun still makes its call. A pause isn't carried over to the next run.

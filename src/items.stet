@@ -44,10 +44,8 @@ pub spec fn is_rescheduled(item: Item, policy: Policy, now: Moment, jitter: Jitt
     item.status is :due(slot)
       and not policy.blackouts.covers(slot.at)
       and slot.at >= now + policy.backoff.lower_bound(item.attempts)
-      and policy.blackouts.is_first_clear(
-        slot.at,
-        now + policy.backoff.jittered(item.attempts, jitter),
-      )
+      and slot.wanted() == now + policy.backoff.jittered(item.attempts, jitter)
+      and policy.blackouts.is_first_clear(slot.at, slot.wanted())
   }
 }
 
@@ -87,14 +85,14 @@ pub fn Item.resume(edit self, row: Declined, policy: Policy, now: Moment, jitter
     is_rescheduled(self, policy, now, jitter)
   }
 
-  // Otherwise the time that was picked stands, unless the attempt would now meet a window.
-  claim if old @due_at() is some(picked) and row.attempts <= old @attempts {
+  // Otherwise the backoff that was picked stands, and is moved past this run's windows.
+  claim if old @status is :due(picked) and row.attempts <= old @attempts {
     if @attempts >= @cap {
       @status == :given_up(:reached_cap)
-    } else if policy.blackouts.covers(max(picked, now)) {
-      @due_at() is some(at) and policy.blackouts.is_first_clear(at, max(picked, now))
     } else {
-      @status == old @status
+      @status is :due(slot)
+        and picked.wanted() <= slot.wanted() <= max(picked.wanted(), now)
+        and policy.blackouts.is_first_clear(slot.at, slot.wanted())
     }
   }
 
@@ -112,7 +110,8 @@ pub fn Item.resume(edit self, row: Declined, policy: Policy, now: Moment, jitter
   attempts = max(@attempts, row.attempts)
   status = match @status {
     :settled | :given_up(_) => return
-    :due(_) if attempts == @attempts and attempts < row.cap => @status
+    :due(slot) if attempts == @attempts and attempts < row.cap =>
+      :due(policy.slot_for(slot.wanted()))
     :due(_) | :in_flight => after_failure(attempts, row.cap, policy, now, jitter)
   }
 
@@ -130,10 +129,11 @@ pub fn Item.postpone(edit self, policy: Policy, now: Moment) -> Bool {
   claim self == Item { ..old self, status: @status }
   claim result == (old @due_at() is some(at) and policy.blackouts.covers(max(at, now)))
   claim if result {
-    @due_at() is some(at)
+    @status is :due(slot)
       and old @due_at() is some(before)
-      and at > now
-      and policy.blackouts.is_first_clear(at, max(before, now))
+      and slot.at > now
+      and slot.wanted() == max(before, now)
+      and policy.blackouts.is_first_clear(slot.at, slot.wanted())
   } else {
     self == old self
   }

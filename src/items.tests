@@ -98,3 +98,11 @@ test "a later run moves an item out of a window that was added since" {
   item.resume(Declined { id: "a", attempts: 1, cap: 4 }, policy_with([(5, 50)]), minute(1), 0)
   expect item.due_at() == minute(50)
 }
+
+test "a later run brings an item back from a window, but not to before its backoff" {
+  (end, due_at) = each((70, 70), (50, 50), (30, 30), (7, 10))
+  row = Declined { id: "a", attempts: 1, cap: 4 }
+  var item = Item.new(row, policy_with([(5, 50)]), minute(0), 0)
+  item.resume(row, policy_with([(5, end)]), minute(1), 0)
+  expect item.due_at() == minute(due_at)
+}

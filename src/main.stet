@@ -60,9 +60,11 @@ fn lock_state(folder: Path) -> io.Lock {
   }
 }
 
-spec fn is_no_sooner(item: Item, earlier: Item) -> Bool {
-  picked = earlier.due_at() else return true
-  item.status is :given_up(_) or (item.due_at() is some(at) and at >= picked)
+spec fn keeps_backoff(item: Item, earlier: Item) -> Bool {
+  :due(picked) = earlier.status else return true
+  item.status == earlier.status
+    or item.status is :given_up(_)
+    or (item.status is :due(slot) and slot.at >= slot.wanted() >= picked.wanted())
 }
 
 // Whether `item` has forgotten nothing that an earlier run recorded of it.
@@ -73,7 +75,7 @@ spec fn carries_on(item: Item, earlier: Item) -> Bool {
     item.id == earlier.id
       and item.attempts >= earlier.attempts
       and item.open_attempt == earlier.open_attempt
-      and (item.attempts > earlier.attempts or is_no_sooner(item, earlier))
+      and (item.attempts > earlier.attempts or keeps_backoff(item, earlier))
   }
 }
 

@@ -90,7 +90,8 @@ pub fn Policy.slot_for(self, wanted: Moment) -> Slot {
 pub fn Policy.next_attempt(self, attempts: Size, now: Moment, jitter: Jitter) -> Slot {
   claim not @blackouts.covers(result.at)
   claim result.at >= now + @backoff.lower_bound(attempts)
-  claim @blackouts.is_first_clear(result.at, now + @backoff.jittered(attempts, jitter))
+  claim result.wanted() == now + @backoff.jittered(attempts, jitter)
+  claim @blackouts.is_first_clear(result.at, result.wanted())
 
   // Only a blackout holds an item back for longer than its backoff and jitter.
   claim every skipped: Moment {
