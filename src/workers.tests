@@ -173,6 +173,13 @@ test "a window that opens while an attempt is being recorded stops the call" {
     .all(item => batch.has(Declined { id: item.id, attempts: item.attempts, cap: item.cap }))
 }
 
+test "an attempt that a window stopped is postponed to its end, with no new backoff" {
+  start = Clock.now()
+  run(4, policy_with([(10, 11)], start + 500ms), start + 12m)
+  expect Seen.now().calls.size == 4 and Seen.now().calls.all(call => call.1 > start + 11m)
+  expect Log.lines.count(line => line.contains("postponed")) == 4
+}
+
 test "the run ends as soon as nothing more is due in its time" {
   start = Clock.now()
   run(4, policy_with([]), start + 19m)
