@@ -180,6 +180,16 @@ test "an attempt that a window stopped is postponed to its end, with no new back
   expect Log.lines.count(line => line.contains("postponed")) == 4
 }
 
+// A save takes 1 s, and a call 5 s, so the window opens at every stage of both rounds of attempts.
+test "whenever a window opens, it delays no item by more than its own length" {
+  sim.set_max_delay(0ms)
+  start = Clock.now()
+  length = each(1, 5)
+  run(2, policy_with([(10, 10 + length)], start + each(-2..20) * 500ms), start + 19m)
+  expect Seen.now().calls.size == 4
+  expect Seen.now().calls.all(call => call.1 < start + (10 + length) * 1m + 20s)
+}
+
 test "the run ends as soon as nothing more is due in its time" {
   start = Clock.now()
   run(4, policy_with([]), start + 19m)
