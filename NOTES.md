@@ -18,7 +18,7 @@
 - A window includes its start and not its end. Windows may overlap, and come in any order.
 - A call that starts just before a window may still be in flight when it opens. Widen the window if the processor minds.
 - An item that comes due outside a window, but isn't reached until one has opened, moves to that window's end.
-- If a window opens between an attempt's being saved and its call, the call isn't made. The attempt isn't counted, and the item backs off again.
+- If a window opens between an attempt's being saved and its call, the call isn't made. The attempt isn't counted, and the item moves to the window's end.
 - A backoff counts from when the call ended.
 - An item's first backoff counts from when it's first loaded. One with no attempts yet waits as if it had one.
 - An item that's loaded at or over its cap is given up with no attempt.

@@ -61,7 +61,9 @@ fn process(
   verdict
 }
 
-// A worker makes an attempt. If `dies`, the run ends before it has saved the result.
+// A worker makes an attempt. If `dies`, the run ends before it has saved the result. An attempt
+// whose call isn't made leaves the item as it was, or if the run dies, is like one that's turned
+// away.
 pub fn History.attempt(
   edit self,
   fate: Fate,

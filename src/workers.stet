@@ -67,7 +67,8 @@ pub fn log_status(item: Item) {
   }
 }
 
-type Turn = attempt(Item) | postponed(Item) | wait(Duration) | stop
+// An attempt has the item as it is in flight, and as it was on the board.
+type Turn = attempt(Item, Item) | postponed(Item) | wait(Duration) | stop
 
 // Whether this is when the board's earliest item is due and any pause is over.
 spec fn is_next_start(start: Moment) -> Bool {
@@ -79,8 +80,9 @@ spec fn is_next_start(start: Moment) -> Bool {
 // Claims the earliest item if it's due, and counts its attempt or postpones it, all in one step.
 fn take_turn(policy: Policy, now: Moment, until: Moment) -> Turn {
   // An attempt starts only once its item is due, and not in a window, in a pause or after the run.
-  claim if result is :attempt(item) {
-    last Work.hold_due(_) returned some(held)
+  claim if result is :attempt(item, held) {
+    last Work.hold_due(_) returned some(taken)
+      and taken == held
       and held.due_at() is some(due_at)
       and due_at <= now < until
       and not policy.blackouts.covers(now)
@@ -98,14 +100,14 @@ fn take_turn(policy: Policy, now: Moment, until: Moment) -> Turn {
     :wait(time) => time > 0s and is_next_start(now + time)
     :stop => Work.next_due() returned none
       or any start: Moment { is_next_start(start) and max(start, now) >= until }
-    :attempt(_) | :postponed(_) => true
+    :attempt(_, _) | :postponed(_) => true
   }
 
   // An item that's taken is either the caller's to attempt, or back on the board.
   claim Work.hold_due.calls.size <= 1
   claim every Work.hold_due(_) returned taken {
     if taken is some(held) {
-      result is :attempt(_) or (result is :postponed(item) and item.id == held.id)
+      result is :attempt(_, _) or (result is :postponed(item) and item.id == held.id)
     }
   }
 
@@ -122,14 +124,15 @@ fn take_turn(policy: Policy, now: Moment, until: Moment) -> Turn {
     if max(start, now) >= until { return :stop }
     if start > now { return :wait(start - now) }
 
-    var item = Work.hold_due(now) else panic("the earliest item is due")
+    held = Work.hold_due(now) else panic("the earliest item is due")
+    var item = held
     if item.postpone(policy, now) {
       Work.release(item)
       return :postponed(item)
     }
 
     item.begin_attempt()
-    :attempt(item)
+    :attempt(item, held)
   }
 }
 
@@ -150,21 +153,23 @@ fn is_blackout_now(policy: Policy) -> Bool {
   policy.blackouts.first_clear(now) != now
 }
 
-fn send(item: Item, policy: Policy) -> Outcome {
+// Returns none if the call wasn't made.
+fn send(item: Item, policy: Policy) -> Outcome? {
   claim before Processor.retry(_, _) { last is_blackout_now(policy) returned false }
 
   // The outcome is the processor's answer, and a call that got none is taken to have been made.
-  claim if Processor.retry never called { result is :not_tried }
+  claim (result is none) == (Processor.retry never called)
   claim every Processor.retry(_, _) returned reply {
-    result == match reply {
-      :answer(answer) | :busy(answer, _) => answer
-      else => :unanswered
-    }
+    result is some(outcome)
+      and outcome == match reply {
+        :answer(answer) | :busy(answer, _) => answer
+        else => :unanswered
+      }
   }
 
   // A call that gets no result pauses the workers, for at least as long as the processor asked.
   claim after Processor.retry(_, _) returned reply {
-    if result is :not_tried | :unanswered {
+    if result is some(:not_tried | :unanswered) {
       any Pace.note_failure(_, pause) returned _ {
         if reply is :busy(_, asked) { pause >= asked }
       }
@@ -172,7 +177,7 @@ fn send(item: Item, policy: Policy) -> Outcome {
   }
 
   // A window may have opened while the attempt was being recorded.
-  if is_blackout_now(policy) { return :not_tried }
+  if is_blackout_now(policy) { return none }
 
   (outcome, stay_away) = match Processor.retry(item.id, item.idempotency_key()) {
     :answer(answer) => (answer, 0s)
@@ -189,7 +194,7 @@ fn send(item: Item, policy: Policy) -> Outcome {
   outcome
 }
 
-fn attempt(take item: Item, policy: Policy) {
+fn attempt(take item: Item, held: Item, policy: Policy) {
   require item.status is :in_flight
 
   // The processor is called at most once, and only after the attempt is saved.
@@ -210,21 +215,26 @@ fn attempt(take item: Item, policy: Policy) {
   // It ends with the call's outcome, a time that was read after the call, and a new draw of jitter.
   claim before Item.end_attempt(begun, outcome, used, now, jitter) {
     (begun, used) == (old item, policy)
-      and send(_, _) returned outcome
+      and send(_, _) returned some(outcome)
       and random_jitter() returned jitter
       and after send(_, _) returned _ { Clock.now() returned now }
   } except [Processor.retry]
 
-  // The item goes back on the board as that left it, and only once that's saved.
+  // The item goes back on the board as that left it, or as it was if no call was made, and only
+  // once that's saved.
   claim if succeeds { Work.release called }
   claim before Work.release(released) {
     last Journal.record(released) returned :saved
-      and any Item.end_attempt(ended, _, _, _, _) returned _ { ended == released }
+      and if Processor.retry never called {
+        released == held
+      } else {
+        any Item.end_attempt(ended, _, _, _, _) returned _ { ended == released }
+      }
   }
 
   // However slow a call was, the card gets its whole backoff after it.
   claim before Work.release(released) {
-    if released.due_at() is some(due_at) {
+    if Processor.retry called and released.due_at() is some(due_at) {
       after send(_, _) returned _ {
         any Clock.now() returned now {
           due_at >= now + policy.backoff.lower_bound(released.attempts)
@@ -234,7 +244,13 @@ fn attempt(take item: Item, policy: Policy) {
   } except [Processor.retry]
 
   record(item)
-  outcome = send(item, policy)
+  outcome = send(item, policy) else {
+    // It's still due, so a later turn postpones it or tries again.
+    record(held)
+    Work.release(held)
+    return
+  }
+
   item.end_attempt(outcome, policy, Clock.now(), random_jitter())
 
   // The item is held until its result is saved, so that its records reach the journal in order.
@@ -249,14 +265,16 @@ fn work(policy: Policy, until: Moment) {
     used == policy and end == until and last Clock.now() returned time and time == now
   } except [Processor.retry]
 
-  claim before attempt(item, used) {
-    used == policy and last take_turn returned :attempt(begun) and begun == item
+  claim before attempt(item, held, used) {
+    used == policy
+      and last take_turn returned :attempt(begun, taken)
+      and (begun, taken) == (item, held)
   }
 
   while not tasks.is_canceled() {
     match take_turn(policy, Clock.now(), until) {
       // Canceling a call would use up an attempt and lose its answer.
-      :attempt(item) => tasks.uncanceled(forever, () => attempt(item, policy))
+      :attempt(item, held) => tasks.uncanceled(forever, () => attempt(item, held, policy))
       :postponed(item) => log_status(item)
       :wait(time) => _ = tasks.sleep(min(time, longest_sleep))
       :stop => return

@@ -149,11 +149,11 @@ test "a turn that comes a moment early waits for the item, and for a pause" {
   due_at = Work.next_due() else panic("an item is waiting")
   until = due_at + 1h
   expect take_turn(policy_with([]), due_at - 1us, until) == :wait(1us)
-  expect take_turn(policy_with([]), due_at, until) is :attempt(_)
+  expect take_turn(policy_with([]), due_at, until) is :attempt(_, _)
 
   Pace.note_failure(due_at, 1m)
   expect take_turn(policy_with([]), due_at + 1m - 1us, until) == :wait(1us)
-  expect take_turn(policy_with([]), due_at + 1m, until) is :attempt(_)
+  expect take_turn(policy_with([]), due_at + 1m, until) is :attempt(_, _)
   expect take_turn(policy_with([]), until, until) == :stop
 }
 
