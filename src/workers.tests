@@ -210,6 +210,19 @@ test "no worker calls until the processor's pause is over" {
   expect Seen.now().calls.size == 6 and Seen.now().calls[0].1 >= start + 10m + 2h
 }
 
+test "a pause that starts while an attempt is being recorded stops the call"
+    with Work = SharedBoard {
+      board: Board.new(
+        List.filled_by(2, n => new_item("decline-{n}", 1, 2, Clock.now() + n * 500ms))
+      ),
+    } {
+  sim.set_max_delay(0ms)
+  start = Clock.now()
+  Processor.retry.answer_next(:busy(:not_tried, 2h))
+  run(2, policy_with([]), start + 24h)
+  expect Seen.now().calls.size == 2 and Seen.now().calls[0].1 >= start + 10m + 2h
+}
+
 test "a cancel lets the attempts in flight finish" {
   _ = tasks.within(10m + 3s, () => run(2, policy_with([]), Clock.now() + 24h))
   expect Seen.now().calls.size == 2
