@@ -156,6 +156,10 @@ fn is_blackout_now(policy: Policy) -> Bool {
 // Returns none if the call wasn't made.
 fn send(item: Item, policy: Policy) -> Outcome? {
   claim before Processor.retry(_, _) { last is_blackout_now(policy) returned false }
+  claim before Processor.retry(_, _) {
+    last Pace.resumes_at() returned resumes_at
+      and any Clock.now() returned now { now >= resumes_at }
+  }
 
   // The outcome is the processor's answer, and a call that got none is taken to have been made.
   claim (result is none) == (Processor.retry never called)
