@@ -18,7 +18,7 @@
 - A window includes its start and not its end. Windows may overlap, and come in any order.
 - A call that starts just before a window may still be in flight when it opens. Widen the window if the processor minds.
 - An item that comes due outside a window, but isn't reached until one has opened, moves to that window's end.
-- If a window opens between an attempt's being saved and its call, the call isn't made. The attempt isn't counted, and the item moves to the window's end.
+- If a window opens or a pause starts while an attempt is being saved, its call isn't made. The attempt isn't counted, and the item waits for that to end. The end of `--for`, or a signal, doesn't stop such a call.
 - A backoff counts from when the call ended.
 - An item's first backoff counts from when it's first loaded. One with no attempts yet waits as if it had one.
 - An item that's loaded at or over its cap is given up with no attempt.
@@ -28,7 +28,7 @@
 - Each run goes by its own windows. If one has been shortened or removed, the items that it held back come forward, though never to before their backoff has passed.
 - An item that's left out of the file isn't attempted or reported, but its record is kept.
 - An attempt that a crash cut off counts as one that got no answer.
-- After a call that gets no result, all workers pause: for 1 s, doubling to 5 minutes while that goes on, or for the answer's `Retry-After` (up to a day) if that's longer, whatever its status. An attempt that had already begun still makes its call. A pause isn't carried over to the next run.
+- After a call that gets no result, all workers pause: for 1 s, doubling to 5 minutes while that goes on, or for the answer's `Retry-After` (up to a day) if that's longer, whatever its status. A pause isn't carried over to the next run.
 - Only one run can use a state folder at a time. A second is refused.
 - A bad row, a repeated id or a damaged journal stops the run before any call. Only a journal's last line is dropped, if a crash tore it.
 - An id is ASCII with no spaces, and its case matters. Columns that aren't used are ignored.

@@ -51,7 +51,7 @@ An attempt is `POST $PROCESSOR_URL/retries`, with the body `{"id":"ch_1001"}`, `
 Proved:
 - **Picking a time.** The next attempt's time is never inside a blackout window, or earlier than the backoff's lower bound. It's the first moment outside the windows once the backoff and its jitter have passed, and the jitter adds at most half as much again. The backoff is the one that the options give, and the windows are all those that were read.
 - **Backing off.** After a call, the backoff counts from a reading of the clock that was taken once the call had ended, with a new draw of jitter.
-- **Starting an attempt.** A worker begins one only if its latest reading of the clock is at or after the item's time and the end of any pause, outside every window, and within `--for`. Just before it calls the processor, it reads the clock again and finds it outside every window.
+- **Starting an attempt.** A worker begins one only if its latest reading of the clock is at or after the item's time and the end of any pause, outside every window, and within `--for`. Just before it calls the processor, it reads the clock again and finds it outside every window and past any pause.
 - **The cap.** No attempt takes an item's count over its cap, and an item at its cap is never due. An item that's settled or given up never changes again.
 - **The call.** Only an attempt calls the processor. It hands at most one request to the HTTP client, marked as not to be repeated, and only after the journal has said that the attempt is saved. The request has the key of the earliest attempt that's still unanswered, or else its own. Only a 2xx can settle or decline an item, and an attempt is given back only if no call was made or the HTTP client says that it wasn't carried out.
 - **The board** that workers take items from hands out the earliest first, and never one that's held. It never loses, duplicates or alters one. After an attempt, the item goes back on it only once the result is saved.

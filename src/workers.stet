@@ -180,8 +180,8 @@ fn send(item: Item, policy: Policy) -> Outcome? {
     }
   }
 
-  // A window may have opened while the attempt was being recorded.
-  if is_blackout_now(policy) { return none }
+  // A pause may have started, or a window opened, while the attempt was being recorded.
+  if Clock.now() < Pace.resumes_at() or is_blackout_now(policy) { return none }
 
   (outcome, stay_away) = match Processor.retry(item.id, item.idempotency_key()) {
     :answer(answer) => (answer, 0s)
