@@ -324,6 +324,28 @@ test "a signal lets the calls in flight finish, and the report is still printed"
   })
 }
 
+// It doesn't know the ids that begin with "bad", and declines the others.
+type PickyCards { status: Int }
+
+PickyCards is Peers {
+  fn respond(self, request: PeerRequest) -> FakeResponse {
+    if request.text_at("id").starts_with("bad") { return FakeResponse { status: @status } }
+    FakeResponse { body: `{"result":"soft_decline"}` }
+  }
+}
+
+test "items that the processor refuses don't keep the others from being retried"
+    with Peers = PickyCards { status: each(404, 422) }, scenarios {
+  with_tool(() => {
+    rows = List.filled_by(60, n => "bad{n},1,9\ngood{n},1,4\n")
+    write_file("items.csv", "id,attempts,cap\n" + rows.join(""))
+
+    // Three backoffs take at most 2 hours and 38 minutes.
+    ended = run_command("{command} --workers 2 --for 3h")
+    expect ended.stdout.count("4 of 4 attempts") == 60
+  })
+}
+
 test "every worker heeds a Retry-After" with Peers = Cards { busy_answers: 1 }, scenarios {
   with_tool(() => {
     ended = run_command(command)
