@@ -58,6 +58,8 @@ FakeProcessor is Processor {
     :answer(match id {
       "approve" => :approved
       "refuse" => :hard_decline
+      _ if id.starts_with("not_tried") => :not_tried
+      _ if id.starts_with("unanswered") => :unanswered
       else => :soft_decline
     })
   }
@@ -221,6 +223,39 @@ test "a pause that starts while an attempt is being recorded stops the call"
   Processor.retry.answer_next(:busy(:not_tried, 2h))
   run(2, policy_with([]), start + 24h)
   expect Seen.now().calls.size == 2 and Seen.now().calls[0].1 >= start + 10m + 2h
+}
+
+// One good item, behind `count` that have had this outcome before and always will.
+fn board_with_bad_items(count: Size, outcome: Outcome) -> Board {
+  now = Clock.now()
+  var items = [new_item("decline-a", 1, 4, now)] + List.filled_by(count, n => {
+    var item = new_item("{outcome.name}-{n}", 1, 9, now - 2h)
+    item.begin_attempt()
+    item.end_attempt(outcome, policy_with([]), now - 1h, 0)
+    item
+  })
+
+  Board.new(items)
+}
+
+test "however many items keep failing, they delay another by at most one pause"
+    with Work = SharedBoard {
+      board: board_with_bad_items(each(1, 10, 100), each(Outcome.not_tried, Outcome.unanswered)),
+    } {
+  sim.set_max_delay(0ms)
+  first_due = Clock.now() + 10m
+  run(each(1, 4), policy_with([]), first_due + 2h)
+  due_times = [first_due]
+    + Journal.record.calls
+      .filter(call => call.args.item.id == "decline-a")
+      .filter_map(call => call.args.item.due_at())
+      .filter(at => at > first_due)
+  times = Seen.now().times_of("decline-a")
+  expect times.size == 3
+  for at in times {
+    due_at = due_times.last_where(due => due <= at) else panic("no call is early")
+    expect at - due_at < 5m + 30s
+  }
 }
 
 test "a cancel lets the attempts in flight finish" {
