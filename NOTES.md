@@ -29,6 +29,7 @@
 - An item that's left out of the file isn't attempted or reported, but its record is kept.
 - An attempt that a crash cut off counts as one that got no answer.
 - After a call that gets no result, all workers pause: for 1 s, doubling to 5 minutes while that goes on, or for the answer's `Retry-After` (up to a day) if that's longer, whatever its status. A pause isn't carried over to the next run.
+- Items are taken in the order that they came due. But while calls are getting no result, an item whose own last call got none goes after the others that are due, so that bad items don't hold up good ones.
 - Only one run can use a state folder at a time. A second is refused.
 - A bad row, a repeated id or a damaged journal stops the run before any call. Only a journal's last line is dropped, if a crash tore it.
 - An id is ASCII with no spaces, and its case matters. Columns that aren't used are ignored.

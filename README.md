@@ -54,7 +54,7 @@ Proved:
 - **Starting an attempt.** A worker begins one only if its latest reading of the clock is at or after the item's time and the end of any pause, outside every window, and within `--for`. Just before it calls the processor, it reads the clock again and finds it outside every window and past any pause.
 - **The cap.** No attempt takes an item's count over its cap, and an item at its cap is never due. An item that's settled or given up never changes again.
 - **The call.** Only an attempt calls the processor. It hands at most one request to the HTTP client, marked as not to be repeated, and only after the journal has said that the attempt is saved. The request has the key of the earliest attempt that's still unanswered, or else its own. Only a 2xx can settle or decline an item, and an attempt is given back only if no call was made or the HTTP client says that it wasn't carried out.
-- **The board** that workers take items from hands out the earliest first, and never one that's held. It never loses, duplicates or alters one. After an attempt, the item goes back on it only once the result is saved.
+- **The board** that workers take items from hands out the earliest first, except that it can be asked to put those whose last call got no result after the others. It never hands out one that's held. It never loses, duplicates or alters one. After an attempt, the item goes back on it only once the result is saved.
 - **A later run.** Each row gives one item. No count that was read from the journal is lowered, no unanswered key is forgotten, no finished item comes back, and no backoff is cut short unless the count has gone up. The function that resumes an item gives it the first moment outside this run's windows once its backoff has passed, unless it's now at its cap. If its attempt was cut off, or the file's count is higher, it gives it a whole new backoff.
 - **Nobody is charged twice, in a model** (src/history.stet) that puts the real item through any series of lost answers, late calls, crashes and reruns. There, no call takes a card's tries over its cap, a settled item was paid, and a paid one is settled or marked as in doubt. The model assumes that the processor honors keys, and that the journal keeps what it said was saved.
 

@@ -6,24 +6,33 @@ type Waiting { at: Moment, item: Item }
 
 pub type Board {
   waiting: Heap<Waiting> = Heap(),
+  suspects: Heap<Waiting> = Heap(),  // These wait apart, so that the others can overtake them.
   pub readonly held: Set<Id> = Set(),
   finished: List<Item> = [],
 }
-  claim every entry in @waiting.items() { entry.item.due_at() == entry.at }
+  claim every entry in @waiting.items() {
+    entry.item.due_at() == entry.at and not entry.item.is_suspect
+  }
+  claim every entry in @suspects.items() {
+    entry.item.due_at() == entry.at and entry.item.is_suspect
+  }
   claim every id: Id { @places_of(id) <= 1 }
-  claim is_heap(@waiting.items(), is_due_before)
+  claim is_heap(@waiting.items(), is_due_before) and is_heap(@suspects.items(), is_due_before)
   claim every item in @finished { item.status is :settled | :given_up(_) }
 
 // How many times the board has this item.
 pub spec fn Board.places_of(self, id: Id) -> Int {
   @waiting.items().count(entry => entry.item.id == id)
+    + @suspects.items().count(entry => entry.item.id == id)
     + Int(@held.has(id))
     + @finished.count(item => item.id == id)
 }
 
 // Whether the board has this item, exactly as it is, and no worker holds it.
 pub spec fn Board.has(self, item: Item) -> Bool {
-  @finished.has(item) or any entry in @waiting.items() { entry.item == item }
+  @finished.has(item)
+    or any entry in @waiting.items() { entry.item == item }
+    or any entry in @suspects.items() { entry.item == item }
 }
 
 fn is_due_before(a: Waiting, b: Waiting) -> Bool { a.at < b.at }
@@ -54,17 +63,31 @@ pub fn Board.next_due(self) -> Moment? {
     if @has(item) and item.due_at() is some(at) { result is some(earliest) and earliest <= at }
   }
 
-  (try @waiting.peek()).at
+  first = @waiting.peek() else return @suspects.peek()?.at
+  min(first.at, @suspects.peek()?.at else first.at)
 }
 
-// Hands the earliest waiting item to the caller if its time has come. The caller has to `release`
-// it.
-pub fn Board.hold_due(edit self, now: Moment) -> Item? {
+// Hands the earliest waiting item to the caller if its time has come. With `suspects_last`, that's
+// a suspect only if no other item is due. The caller has to `release` it.
+pub fn Board.hold_due(edit self, now: Moment, suspects_last: Bool = false) -> Item? {
   claim (result is not none) == (old @next_due() is some(at) and at <= now)
   claim if result is some(item) {
-    item.due_at() is some(at) and at <= now and old @next_due() == at
+    item.due_at() is some(at) and at <= now and (suspects_last or old @next_due() == at)
   } else {
     identical(self, old self)
+  }
+
+  claim every other: Item {
+    if result is some(item)
+        and (old self).has(other)
+        and other.due_at() is some(other_at)
+        and other_at <= now {
+      if suspects_last and item.is_suspect != other.is_suspect {
+        other.is_suspect
+      } else {
+        item.due_at() is some(at) and at <= other_at
+      }
+    }
   }
 
   claim if result is some(item) {
@@ -75,8 +98,15 @@ pub fn Board.hold_due(edit self, now: Moment) -> Item? {
   claim every id: Id { @places_of(id) == (old self).places_of(id) }
   claim every item: Item { (old self).has(item) == (@has(item) or result == item) }
 
-  if (try @waiting.peek()).at > now { return none }
-  entry = try @waiting.pop(is_due_before)
+  earliest = try @next_due()
+  if earliest > now { return none }
+  latest_allowed = if suspects_last { now } else { earliest }
+  entry = try if @waiting.peek() is some(first) and first.at <= latest_allowed {
+    @waiting.pop(is_due_before)
+  } else {
+    @suspects.pop(is_due_before)
+  }
+
   @held.add(entry.item.id)
   entry.item
 }
@@ -89,7 +119,8 @@ pub fn Board.release(edit self, take item: Item) {
 
   @held.swap_remove(item.id)
   if item.due_at() is some(at) {
-    @waiting.push(Waiting { at, item }, is_due_before)
+    edit heap = if item.is_suspect { @suspects } else { @waiting }
+    heap.push(Waiting { at, item }, is_due_before)
   } else {
     @finished.push(item)
   }
@@ -103,5 +134,7 @@ pub fn Board.unheld(self) -> List<Item> {
 
   claim every item: Item { result.has(item) == @has(item) }
 
-  @finished + @waiting.unordered().map(entry => entry.item)
+  @finished
+    + @waiting.unordered().map(entry => entry.item)
+    + @suspects.unordered().map(entry => entry.item)
 }

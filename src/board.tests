@@ -24,3 +24,13 @@ test "a held item waits again once it's released" {
   board.release(item)
   expect board.next_due() == minute(30) and board.held.is_empty()
 }
+
+test "a suspect is overtaken only on request, and only by an item that's due" {
+  (now, suspects_last, id) = each((40, false, "suspect"), (40, true, "b"), (39, true, "suspect"))
+  var suspect = new_item("suspect", 1, 9)
+  suspect.begin_attempt()
+  suspect.end_attempt(each(:not_tried, :unanswered), policy_with([]), minute(0), 0)
+  var board = Board.new([suspect, new_item("b", 3, 9)])
+  expect board.next_due() == suspect.due_at()
+  expect board.hold_due(minute(now), suspects_last)?.id == id
+}

@@ -24,6 +24,9 @@ pub type Item {
   // The number of the first attempt since the last answer. Later attempts repeat its idempotency
   // key, so that the processor can't charge the card twice.
   pub readonly open_attempt: Size? = none,
+
+  // Whether its last call got no result, which may be this item's fault and not the processor's.
+  pub readonly is_suspect: Bool = false,
 }
   // An item at its cap is never scheduled, and no attempt goes over the cap.
   claim if @status is :due(_) { @attempts < @cap }
@@ -172,6 +175,8 @@ pub fn Item.end_attempt(edit self, outcome: Outcome, policy: Policy, now: Moment
     :soft_decline | :not_tried | :unanswered => is_rescheduled(self, policy, now, jitter)
   }
 
+  claim @is_suspect == (outcome is :not_tried | :unanswered)
+
   // A key that may have charged the card is kept until the processor says what became of it.
   claim if outcome is :unanswered
       or (outcome is :not_tried and old @open_attempt != old @attempts) {
@@ -188,6 +193,7 @@ pub fn Item.end_attempt(edit self, outcome: Outcome, policy: Policy, now: Moment
 
   if not is_still_open { @open_attempt = none }
   if outcome is :not_tried { @attempts -= 1 }
+  @is_suspect = outcome is :not_tried | :unanswered
   @status = match outcome {
     :approved => :settled
     :hard_decline => :given_up(:hard_decline)

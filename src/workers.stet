@@ -19,7 +19,7 @@ pub port Journal {
 pub port Work {
   next_due() readonly -> Moment?
 
-  hold_due(now: Moment) -> Item?
+  hold_due(now: Moment, suspects_last: Bool) -> Item?
     claim if result is some(item) { item.due_at() is some(at) and at <= now }
 
   release(take item: Item)
@@ -30,7 +30,11 @@ pub shared data SharedBoard { board: Board }
 
 pub SharedBoard is Work {
   fn next_due(self) -> Moment? { @board.next_due() }
-  fn hold_due(edit self, now: Moment) -> Item? { @board.hold_due(now) }
+
+  fn hold_due(edit self, now: Moment, suspects_last: Bool) -> Item? {
+    @board.hold_due(now, suspects_last)
+  }
+
   fn release(edit self, take item: Item) { @board.release(item) }
   fn unheld(self) -> List<Item> { @board.unheld() }
 }
@@ -77,11 +81,11 @@ spec fn is_next_start(start: Moment) -> Bool {
     and start == max(due_at, resumes_at)
 }
 
-// Claims the earliest item if it's due, and counts its attempt or postpones it, all in one step.
+// Claims an item if one is due, and counts its attempt or postpones it, all in one step.
 fn take_turn(policy: Policy, now: Moment, until: Moment) -> Turn {
   // An attempt starts only once its item is due, and not in a window, in a pause or after the run.
   claim if result is :attempt(item, held) {
-    last Work.hold_due(_) returned some(taken)
+    last Work.hold_due(_, _) returned some(taken)
       and taken == held
       and held.due_at() is some(due_at)
       and due_at <= now < until
@@ -91,7 +95,7 @@ fn take_turn(policy: Policy, now: Moment, until: Moment) -> Turn {
       and item.open_attempt == (held.open_attempt else item.attempts)
   }
 
-  claim before Work.hold_due(_) {
+  claim before Work.hold_due(_, _) {
     any start: Moment { is_next_start(start) and start <= now }
   }
 
@@ -105,7 +109,7 @@ fn take_turn(policy: Policy, now: Moment, until: Moment) -> Turn {
 
   // An item that's taken is either the caller's to attempt, or back on the board.
   claim Work.hold_due.calls.size <= 1
-  claim every Work.hold_due(_) returned taken {
+  claim every Work.hold_due(_, _) returned taken {
     if taken is some(held) {
       result is :attempt(_, _) or (result is :postponed(item) and item.id == held.id)
     }
@@ -124,7 +128,10 @@ fn take_turn(policy: Policy, now: Moment, until: Moment) -> Turn {
     if max(start, now) >= until { return :stop }
     if start > now { return :wait(start - now) }
 
-    held = Work.hold_due(now) else panic("the earliest item is due")
+    // An item that isn't a suspect shows whether it's the processor that's failing. Otherwise a row
+    // of bad items would look like an outage, and hold up all that are behind them.
+    held =
+      Work.hold_due(now, suspects_last: Pace.is_failing()) else panic("the earliest item is due")
     var item = held
     if item.postpone(policy, now) {
       Work.release(item)
