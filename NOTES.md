@@ -1,8 +1,14 @@
 # Notes
 
 ## Open questions about the spec
-- **How is the processor called?** The spec names no API. This program uses a small HTTP one of its own, and relies on the processor honoring idempotency keys.
-- **Does a call that got no answer count against the cap?** Here it does, since the processor may have counted it. So an item can be given up without our knowing whether its last attempt charged the card, and the report says so.
+- **How is the processor called?** The spec names no API. This program uses a small HTTP one of its own, and relies on the processor honoring idempotency keys. How long does it keep them? By default a key can be repeated 36 hours later, or any time later in another run. If it has expired by then, the card can be charged twice.
+- **Does a call that got no answer count against the cap?** Here it does, since the processor may have counted it. So an item can be given up without our knowing whether its last attempt charged the card, and the report says so. A long outage of 5xx answers can use up every attempt of a small batch. The alternative is to repeat an unanswered key without counting it.
+- **Does a call that's turned away count against the cap?** Here a 401, 403, 404 or 429 doesn't, since the card wasn't tried. So if a 404 can mean "no such charge", that item is called in every run and never given up. The alternative is to give it up.
+- **Which answers are about one item, and not the processor?** Here none are, so each call for a bad item pauses all workers for at least 1 s, and many new bad items in a row look like an outage. The alternative is not to pause after a 4xx, but a mistake in every request could then use up the whole batch's attempts.
+- **Must a request have arrived before a window opens?** Here it only has to start before. Over a slow connection it can arrive up to 25 s into the window. The alternative is to stop that long before each one.
+- **Should a `Retry-After` outlast its run?** Here a pause isn't saved, so a new run makes up to `--workers` calls before it's told again. The alternative is to keep the pause in `--state`.
+- **Can windows change during a run?** Here both files are read once, at the start. To add a window, stop the run and start another. The alternative is to read the file again before each call.
+- **Must the program notice a journal that has lost records?** Here one that's deleted, cut short or put back from a backup is believed, even during a run, so attempts can go over the cap, under keys that were used before. The alternative is to ask the processor for its counts.
 - **When is "the end", if items are still due?** Here a run lasts for a time that the operator chooses, and a later run carries on.
 
 ## Rules that must always hold
@@ -16,7 +22,6 @@
 
 ## Other rules
 - A window includes its start and not its end. Windows may overlap, and come in any order.
-- A call that starts just before a window may still be in flight when it opens. Widen the window if the processor minds.
 - An item that comes due outside a window, but isn't reached until one has opened, moves to that window's end.
 - If a window opens or a pause starts while an attempt is being saved, its call isn't made. The attempt isn't counted, and the item waits for that to end. The end of `--for`, or a signal, doesn't stop such a call.
 - A backoff counts from when the call ended.
@@ -28,8 +33,8 @@
 - Each run goes by its own windows. If one has been shortened or removed, the items that it held back come forward, though never to before their backoff has passed.
 - An item that's left out of the file isn't attempted or reported, but its record is kept.
 - An attempt that a crash cut off counts as one that got no answer.
-- After a call that gets no result, all workers pause: for 1 s, doubling to 5 minutes while that goes on, or for the answer's `Retry-After` (up to a day) if that's longer, whatever its status. A pause isn't carried over to the next run.
-- Items are taken in the order that they came due. But while calls are getting no result, an item whose own last call got none goes after the others that are due, so that bad items don't hold up good ones.
+- After a call that gets no result, all workers pause: for 1 s, doubling to 5 minutes while that goes on, or for the answer's `Retry-After` (up to a day) if that's longer, whatever its status.
+- Items are taken in the order that they came due. But while calls are getting no result, an item whose own last call got none goes after the others that are due, so that bad items don't hold up good ones for hours.
 - Only one run can use a state folder at a time. A second is refused.
 - A bad row, a repeated id or a damaged journal stops the run before any call. Only a journal's last line is dropped, if a crash tore it.
 - An id is ASCII with no spaces, and its case matters. Columns that aren't used are ignored.

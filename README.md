@@ -46,23 +46,26 @@ An attempt is `POST $PROCESSOR_URL/retries`, with the body `{"id":"ch_1001"}`, `
 | 401, 403, 404, 429, or no connection | The card wasn't tried, so the attempt isn't counted. It's scheduled again. |
 | Anything else, or nothing in 25 s | The attempt counts, and the next one repeats its key. Until that's answered, the report says `MAY HAVE BEEN CHARGED`. Check such an item with the processor before you bill it another way. |
 
+After either of the last two, all workers pause, for at least as long as any `Retry-After` asks, up to a day.
+
 ## What's proved, and what's tested
 
 Proved:
 - **Picking a time.** The next attempt's time is never inside a blackout window, or earlier than the backoff's lower bound. It's the first moment outside the windows once the backoff and its jitter have passed, and the jitter adds at most half as much again. The backoff is the one that the options give, and the windows are all those that were read.
 - **Backing off.** After a call, the backoff counts from a reading of the clock that was taken once the call had ended, with a new draw of jitter.
 - **Starting an attempt.** A worker begins one only if its latest reading of the clock is at or after the item's time and the end of any pause, outside every window, and within `--for`. Just before it calls the processor, it reads the clock again and finds it outside every window and past any pause.
-- **The cap.** No attempt takes an item's count over its cap, and an item at its cap is never due. An item that's settled or given up never changes again.
-- **The call.** Only an attempt calls the processor. It hands at most one request to the HTTP client, marked as not to be repeated, and only after the journal has said that the attempt is saved. The request has the key of the earliest attempt that's still unanswered, or else its own. Only a 2xx can settle or decline an item, and an attempt is given back only if no call was made or the HTTP client says that it wasn't carried out.
+- **The cap.** No attempt takes an item's count over its cap, and an item at its cap is never due. A call that's turned away isn't counted, so the cap doesn't limit those. An item that's settled or given up never changes again.
+- **The call.** Only an attempt calls the processor. It hands at most one request to the HTTP client, marked as not to be repeated, and only after the journal has said that the attempt is saved. The request has the key of the earliest attempt that's still unanswered, or else its own. Only a 2xx can settle or decline an item, and an attempt is given back only if no call was made or the HTTP client says that it wasn't carried out. If no call was made, the item goes back as it was.
 - **The board** that workers take items from hands out the earliest first, except that it can be asked to put those whose last call got no result after the others. It never hands out one that's held. It never loses, duplicates or alters one. After an attempt, the item goes back on it only once the result is saved.
 - **A later run.** Each row gives one item. No count that was read from the journal is lowered, no unanswered key is forgotten, no finished item comes back, and no backoff is cut short unless the count has gone up. The function that resumes an item gives it the first moment outside this run's windows once its backoff has passed, unless it's now at its cap. If its attempt was cut off, or the file's count is higher, it gives it a whole new backoff.
-- **Nobody is charged twice, in a model** (src/history.stet) that puts the real item through any series of lost answers, late calls, crashes and reruns. There, no call takes a card's tries over its cap, a settled item was paid, and a paid one is settled or marked as in doubt. The model assumes that the processor honors keys, and that the journal keeps what it said was saved.
+- **Nobody is charged twice, in a model** (src/history.stet) that puts the real item through any series of lost answers, late calls, crashes and reruns. There, no call takes a card's tries over its cap, a settled item was paid, and a paid one is settled or marked as in doubt. The model assumes that the processor honors a key however late it's repeated, and that the journal keeps what it said was saved.
 
-Where the proofs stop: they say what may happen, and not that a due item is ever reached. They take the clock, the random numbers and Stet's own libraries on trust, and say nothing of when a request arrives.
+Where the proofs stop: they say what may happen, and not that a due item is ever reached. They take the clock, the random numbers and Stet's own libraries on trust, and say nothing of when a request arrives: one that starts just before a window can arrive inside it.
 
 Only tested:
-- That those parts add up in the running program: the processor never sees more calls than an item's cap allows, or one in a window or before its backoff, no item has two workers, and no card is charged twice. Simulations check these while tasks are reordered, replies are lost, the disk fills, the program is killed and the power fails.
-- Parsing the command line, the CSV files and the processor's answers, and which statuses give an attempt back.
+- That those parts add up in the running program: no card is tried more often than its cap allows, no call starts in a window or before its backoff, no item has two workers, and no card is charged twice. Simulations check these while tasks are reordered, replies are lost, the disk fills, the program is killed and the power fails.
+- That items which keep failing don't stop the others from being reached.
+- Parsing the command line, the CSV files and the processor's answers, that a request names the right item, and which statuses give an attempt back.
 - That the journal reads back what was written, is recovered after a crash and stays locked.
 - How long a pause lasts, signals, the log, and that the report's text lists each item once.
 
