@@ -29,7 +29,7 @@ The report looks like this. Run the last line again to carry on with what's stil
 | `--blackouts FILE` | A CSV file with the columns `start` and `end`, as in `2027-01-08T02:00:00Z`. If there are no windows, give just the header. |
 | `--state DIR` | Where counts and results are kept. **Use the same folder for every run**, or earlier attempts are forgotten. |
 | `--workers N` | How many items to work on at once. The default is 4. |
-| `--for TIME` | Start no attempt after this long. The default is `8h`. `0s` loads and reports, and makes no calls. |
+| `--for TIME` | Start no attempt after this long. The default is `8h`. `0s` loads and reports, and makes no calls, so it needs neither `PROCESSOR_URL` nor `PROCESSOR_TOKEN`. |
 | `--backoff TIME`, `--max-backoff TIME` | After attempt n, the shortest wait is `--backoff` × 2ⁿ⁻¹, up to `--max-backoff`. Jitter adds up to half as much again. The defaults are `15m` and `24h`. |
 
 Ctrl-C or SIGTERM lets the calls in flight finish, and prints the report. Otherwise the exit code is 0 for a normal run, even if items are given up or still due; 1 if the last call to the processor got no result; 2 if the run couldn't start; and 3 if the journal or the report couldn't be written.

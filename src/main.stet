@@ -148,6 +148,12 @@ fn load(rows: [Declined], file: JournalFile, policy: Policy) -> List<Item> {
   loaded
 }
 
+// A run with no time makes no calls, so it needs no processor.
+fn processor_for(run_time: RunTime) -> HttpProcessor? {
+  if run_time == 0s { return none }
+  HttpProcessor.from_env() catch e { fail Failure.cannot_start("{e}") }
+}
+
 fn run(options: Options) {
   // Items are loaded and worked with the operator's backoff, windows and running time.
   claim before load(rows, _, policy) {
@@ -175,7 +181,7 @@ fn run(options: Options) {
   // The journal isn't read until other runs are locked out.
   claim before load(_, _, _) { lock_state(_) returned _ }
 
-  processor = HttpProcessor.from_env() catch e { fail Failure.cannot_start("{e}") }
+  processor = processor_for(options.run_time)
   rows = read_table(options.items, inputs.parse_items)
   policy = Policy {
     backoff: Backoff { first: options.backoff, longest: options.max_backoff },
@@ -185,9 +191,14 @@ fn run(options: Options) {
   _lock = lock_state(options.state.path())
   file = JournalFile { path: "{options.state.path()}/journal" }
   board = SharedBoard { board: Board.new(load(rows, file, policy)) }
-  with Work = take board, Pace = Throttle.new(), Journal = file, Processor = processor {
-    workers.run(min(options.workers, rows.size), policy, Clock.now() + options.run_time) catch e {
-      fail Failure.cannot_write("stopped, as the journal can't be written: {e.reason}")
+  with Work = take board, Pace = Throttle.new(), Journal = file {
+    if processor is some(http) {
+      until = Clock.now() + options.run_time
+      with Processor = http {
+        workers.run(min(options.workers, rows.size), policy, until) catch e {
+          fail Failure.cannot_write("stopped, as the journal can't be written: {e.reason}")
+        }
+      }
     }
 
     // The report is printed even after a signal.

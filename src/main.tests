@@ -66,6 +66,12 @@ fn with_tool(scene: fn()) {
   )
 }
 
+// Neither PROCESSOR_URL nor PROCESSOR_TOKEN is set, and one window lasts until 2072.
+fn without_processor(scene: fn()) {
+  windows = "start,end\n2020-01-01T00:00:00Z,2072-01-01T00:00:00Z\n"
+  scenarios.run(main, autostart: false, files: [("blackouts.csv", windows)], scene)
+}
+
 const final_report = """
   Settled: 1
     paid  2 of 4 attempts
@@ -125,6 +131,26 @@ test "short runs don't put an item's time off" with scenarios {
     first = run_command("{command} --for 0s")
     wait(5m)
     expect run_command("{command} --for 0s").stdout == first.stdout
+  })
+}
+
+test "only a run with no time can do without the processor's settings" with scenarios {
+  without_processor(() => {
+    write_file("items.csv", "id,attempts,cap\nch_1,4,4\nch_2,1,4\n")
+    refused = run_command("{command} --for {each("1ms", "1s")}")
+    expect refused.exit_code == 2 and refused.stdout == ""
+    expect refused.stderr.contains("PROCESSOR_URL")
+
+    ended = run_command("{command} --for 0s")
+    expect ended.exit_code == 0
+    expect ended.stdout == """
+      Settled: 0
+      Still due: 1
+        ch_2  1 of 4 attempts  next at 2072-01-01T00:00:00.000Z, after a blackout
+      Given up: 1
+        ch_1  4 of 4 attempts  reached its cap
+
+      """
   })
 }
 

@@ -37,5 +37,9 @@ expect_text err 'no such file or folder'
 expect_exit 2 env -u PROCESSOR_URL "$PROGRAM" items.csv --blackouts blackouts.csv --state state
 expect_text err PROCESSOR_URL
 
+expect_exit 0 env -u PROCESSOR_URL -u PROCESSOR_TOKEN \
+  "$PROGRAM" items.csv --blackouts blackouts.csv --state state --for 0s
+diff expected out
+
 expect_exit 0 "$PROGRAM" --help
 expect_text out usage
