@@ -410,3 +410,44 @@ test "an attempt isn't made early if the date is set back" with scenarios {
     expect process.wait_for_exit(8h) == 0 and Peers.calls.all(call => call.1 >= due_from)
   })
 }
+
+// It approves every charge, and hangs up on its first calls once it has acted on them.
+shared type ForgetfulCards {
+  keeps_keys_for: Duration,
+  lost_answers: Size,
+  acted_at: Map<Text, Moment> = Map(),
+  calls: Int = 0,
+  charges: Int = 0,
+}
+
+ForgetfulCards is Peers {
+  fn respond(edit self, request: PeerRequest) -> FakeResponse {
+    key = request.header("idempotency-key") else panic("no key")
+    is_known = @acted_at.get(key) is some(at) and request.at - at <= @keeps_keys_for
+    if not is_known {
+      @acted_at[key] = request.at
+      @charges += 1
+    }
+
+    @calls += 1
+    FakeResponse {
+      status: if @calls <= @lost_answers { 0 } else { 200 },
+      body: `{"result":"approved"}`,
+    }
+  }
+}
+
+test "a key whose answer was lost isn't repeated after a weekend"
+    with Peers = ForgetfulCards { keeps_keys_for: 24h, lost_answers: 1 }, scenarios {
+  with_tool(() => {
+    write_file("items.csv", "id,attempts,cap\nch_1,1,4\n")
+    expect run_command("{command} --for 30m").exit_code == 1 and Peers.charges == 1
+    wait(60h)
+    ended = run_command(command)
+    expect Peers.charges == 1 and Peers.calls == 1
+    expect ended.exit_code == 0
+    expect ended.stdout.ends_with(
+      "  ch_1  2 of 4 attempts  key too old, MAY HAVE BEEN CHARGED: no answer for key ch_1:2\n"
+    )
+  })
+}
