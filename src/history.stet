@@ -2,9 +2,10 @@
 // use it. It drives the real Item, and its claims are proved after each method, so they hold for
 // any events in any order.
 //
-// It assumes that the journal keeps what it said was saved, and that the processor honors keys.
+// It assumes that the journal keeps what it said was saved, that the clock isn't set back, and that
+// the processor honors a key for a minute longer than `key_life`.
 import ./items { Declined, Item, Outcome }
-import ./schedule { Jitter, Policy }
+import ./schedule { Delay, Jitter, Policy }
 
 // What the card would say if it were tried now.
 pub table Verdict | outcome: Outcome {
@@ -16,12 +17,21 @@ pub table Verdict | outcome: Outcome {
 // What becomes of a call. One that's `:delayed` may reach the processor later, or never.
 pub type Fate = turned_away | delayed | answer_lost(Verdict) | answered(Verdict)
 
+const margin = 1m
+pub type Wait = Duration where it >= 0s
+pub type Latency = Duration where 0s <= it <= margin
+
+// What the processor did with a key, and when.
+data Action { verdict: Verdict, at: Moment }
+
 pub type History {
+  key_life: Delay,
+  now: Moment,
   pub readonly item: Item,   // as the journal has it
   pub readonly tries: Size,  // the batch's, and each call since that may have tried the card
   pub readonly charges: Size = 0,
-  sent: Set<Size> = Set(),               // the keys of those calls, by their numbers
-  verdicts: Map<Size, Verdict> = Map(),  // for each key that the processor has acted on
+  sent: Map<Size, Moment> = Map(),  // when each of those calls' keys was last sent, by its number
+  actions: Map<Size, Action> = Map(),
 }
   // Nobody is charged twice.
   claim @charges <= 1
@@ -35,75 +45,99 @@ pub type History {
 
   // The rest say why. Only the open key can still charge the card, and one that has stays open.
   claim if @item.open_attempt is some(key) { key <= @item.attempts }
-  claim every key in @sent { @verdicts.has(key) or @item.open_attempt == key }
+  claim every key, _ in @sent { @actions.has(key) or @item.open_attempt == key }
   claim if @charges == 0 {
-    every _, verdict in @verdicts { verdict is not :approved }
+    every _, action in @actions { action.verdict is not :approved }
   } else if @item.status is :settled {
-    every key in @sent { @verdicts.has(key) }
+    every key, _ in @sent { @actions.has(key) }
   } else {
-    @item.open_attempt is some(key) and @verdicts.get(key) == :approved
+    @item.open_attempt is some(key) and @actions.get(key)?.verdict == :approved
   }
 
-pub fn History.new(row: Declined, policy: Policy, now: Moment, jitter: Jitter) -> History {
-  History { item: Item.new(row, policy, now, jitter), tries: row.attempts }
+pub fn History.new(
+  row: Declined,
+  key_life: Delay,
+  policy: Policy,
+  now: Moment,
+  jitter: Jitter,
+) -> History {
+  History { key_life, now, item: Item.new(row, policy, now, jitter), tries: row.attempts }
 }
 
-// The processor acts on a key once, and gives a repeat the same answer.
+pub fn History.wait(edit self, time: Wait) { @now += time }
+
+fn Action.is_forgotten(self, key_life: Delay, now: Moment) -> Bool {
+  now - @at >= key_life + margin
+}
+
+// The processor gives a repeat the same answer, unless it has forgotten the key.
 fn process(
-  edit verdicts: Map<Size, Verdict>,
+  edit actions: Map<Size, Action>,
   edit charges: Size,
+  key_life: Delay,
   key: Size,
-  verdict: Verdict,
+  action: Action,
 ) -> Verdict {
-  if verdicts.get(key) is some(first) { return first }
-  verdicts[key] = verdict
-  if verdict is :approved { charges += 1 }
-  verdict
+  if actions.get(key) is some(first) and not first.is_forgotten(key_life, action.at) {
+    return first.verdict
+  }
+
+  actions[key] = action
+  if action.verdict is :approved { charges += 1 }
+  action.verdict
 }
 
-// A worker makes an attempt. If `dies`, the run ends before it has saved the result. An attempt
-// whose call isn't made leaves the item as it was, or if the run dies, is like one that's turned
-// away.
+// A worker makes an attempt, which takes `saving` to be saved and `latency` to reach the processor.
+// If `dies`, the run ends before it has saved the result. An attempt whose call isn't made leaves
+// the item as it was, or if the run dies, is like one that's turned away.
 pub fn History.attempt(
   edit self,
   fate: Fate,
   dies: Bool,
   policy: Policy,
-  now: Moment,
   jitter: Jitter,
+  saving: Wait = 0s,
+  latency: Latency = 0s,
 ) {
   // No call takes the card's tries over its cap.
   claim @tries == old @tries or @tries <= @item.cap
 
   if @item.status is not :due(_) { return }
   @item.begin_attempt()
+  @now += saving
   key = @item.open_attempt else panic("an attempt is open")
   if fate is not :turned_away {
     @tries += 1
-    @sent.add(key)
+    @sent[key] = @now
   }
 
+  @now += latency
   outcome: Outcome = match fate {
     :turned_away => :not_tried
     :delayed => :unanswered
     :answer_lost(verdict) => {
-      _ = process(edit @verdicts, edit @charges, key, verdict)
+      _ = process(edit @actions, edit @charges, @key_life, key, Action { verdict, at: @now })
       :unanswered
     }
-    :answered(verdict) => process(edit @verdicts, edit @charges, key, verdict).outcome
+    :answered(verdict) =>
+      process(edit @actions, edit @charges, @key_life, key, Action { verdict, at: @now }).outcome
   }
 
-  if not dies { @item.end_attempt(outcome, policy, now, jitter) }
+  if not dies { @item.end_attempt(outcome, policy, @now, jitter) }
 }
 
-// A call that was sent at any time before reaches the processor now.
+// A call that was sent at any time before reaches the processor now. No program could help one that
+// is held up for over a minute and finds its key forgotten, so that's left out.
 pub fn History.arrive_late(edit self, key: Size, verdict: Verdict) {
-  if @sent.has(key) { _ = process(edit @verdicts, edit @charges, key, verdict) }
+  sent_at = @sent.get(key) else return
+  is_forgotten = @actions.get(key) is some(first) and first.is_forgotten(@key_life, @now)
+  if @now - sent_at > margin and is_forgotten { return }
+  _ = process(edit @actions, edit @charges, @key_life, key, Action { verdict, at: @now })
 }
 
-pub fn History.postpone(edit self, policy: Policy, now: Moment) { _ = @item.postpone(policy, now) }
+pub fn History.postpone(edit self, policy: Policy) { _ = @item.postpone(policy, @now) }
 
 // Another run starts, with any count and cap in its file, and any options.
-pub fn History.rerun(edit self, row: Declined, policy: Policy, now: Moment, jitter: Jitter) {
-  @item.resume(row, policy, now, jitter)
+pub fn History.rerun(edit self, row: Declined, policy: Policy, jitter: Jitter) {
+  @item.resume(row, policy, @now, jitter)
 }

@@ -451,3 +451,27 @@ test "a key whose answer was lost isn't repeated after a weekend"
     )
   })
 }
+
+type Hours = Int where 0 <= it <= 40
+type FewAnswers = Int where 0 <= it <= 8
+
+// A run that's killed if it lasts too long, and the time until the next.
+data Shift { longest: Hours, gap: Hours }
+
+test "however far apart the runs are, a processor that forgets keys charges no card twice" (
+  shifts: [Shift; 3],
+  lost_answers: FewAnswers,
+) with Peers = ForgetfulCards { keeps_keys_for: 23h + 1m, lost_answers }, scenarios {
+  with_tool(() => {
+    write_file("items.csv", "id,attempts,cap\nch_1,1,12\n")
+    for shift in shifts {
+      process = start_command("{command} --for 48h")
+      if process.wait_for_exit(shift.longest * 1h + 25m) is none { process.signal(:kill) }
+      wait(shift.gap * 1h + 1s)
+    }
+
+    report = run_command("{command} --for 0s").stdout
+    expect Peers.charges == 1
+    expect report.starts_with("Settled: 1") or report.contains("no answer for key ch_1:2")
+  })
+}
