@@ -1,7 +1,7 @@
 # Notes
 
 ## Open questions about the spec
-- **How is the processor called?** The spec names no API. This program uses a small HTTP one of its own, and relies on the processor honoring idempotency keys. How long does it keep them? By default a key can be repeated 36 hours later, or any time later in another run. If it has expired by then, the card can be charged twice.
+- **How is the processor called?** The spec names no API. This program uses a small HTTP one of its own, and relies on the processor honoring idempotency keys.
 - **Does a call that got no answer count against the cap?** Here it does, since the processor may have counted it. So an item can be given up without our knowing whether its last attempt charged the card, and the report says so. A long outage of 5xx answers can use up every attempt of a small batch. The alternative is to repeat an unanswered key without counting it.
 - **Does a call that's turned away count against the cap?** Here a 401, 403, 404 or 429 doesn't, since the card wasn't tried. So if a 404 can mean "no such charge", that item is called in every run and never given up. The alternative is to give it up.
 - **Which answers are about one item, and not the processor?** Here none are, so each call for a bad item pauses all workers for at least 1 s, and many new bad items in a row look like an outage. The alternative is not to pause after a 4xx, but a mistake in every request could then use up the whole batch's attempts.
@@ -17,13 +17,15 @@
 3. No item is attempted more times than its cap, even across crashes and reruns.
 4. Two workers never hold the same item at the same time.
 5. An item that hits its cap without settling is marked given up, and is never scheduled again.
-6. Nobody is charged twice.
+6. Nobody is charged twice by a processor that keeps its keys a minute longer than `--key-life`, however far apart the runs are.
 7. Every item that was loaded is in the report once, as settled, still due or given up.
 
 ## Other rules
 - A window includes its start and not its end. Windows may overlap, and come in any order.
 - An item that comes due outside a window, but isn't reached until one has opened, moves to that window's end.
 - If a window opens or a pause starts while an attempt is being saved, its call isn't made. The attempt isn't counted, and the item waits for that to end. The end of `--for`, or a signal, doesn't stop such a call.
+- If an unanswered key grows too old while an attempt is being saved, its call isn't made either. The attempt isn't counted, and the item is given up when it next comes up or is loaded.
+- An item stays due until its key is too old, even if its next attempt is later than that.
 - A backoff counts from when the call ended.
 - An item's first backoff counts from when it's first loaded. One with no attempts yet waits as if it had one.
 - An item that's loaded at or over its cap is given up with no attempt.

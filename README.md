@@ -31,12 +31,13 @@ The report looks like this. Run the last line again to carry on with what's stil
 | `--workers N` | How many items to work on at once. The default is 4. |
 | `--for TIME` | Start no attempt after this long. The default is `8h`. `0s` loads and reports, and makes no calls, so it needs neither `PROCESSOR_URL` nor `PROCESSOR_TOKEN`. |
 | `--backoff TIME`, `--max-backoff TIME` | After attempt n, the shortest wait is `--backoff` × 2ⁿ⁻¹, up to `--max-backoff`. Jitter adds up to half as much again. The defaults are `15m` and `24h`. |
+| `--key-life TIME` | How long an idempotency key that got no answer may be repeated, from `1ms` to a year. The default is `23h`. **Set it safely below the processor's own limit for keeping keys**, by a minute at the very least, or a card can be charged twice. |
 
 Ctrl-C or SIGTERM lets the calls in flight finish, and prints the report. Otherwise the exit code is 0 for a normal run, even if items are given up or still due; 1 if the last call to the processor got no result; 2 if the run couldn't start; and 3 if the journal or the report couldn't be written.
 
 ## The processor's API
 
-An attempt is `POST $PROCESSOR_URL/retries`, with the body `{"id":"ch_1001"}`, `PROCESSOR_TOKEN` as a bearer token, and an `Idempotency-Key` such as `ch_1001:2`. The processor must act on a key at most once, and give a repeat the same answer. To use another API, change src/processor.stet.
+An attempt is `POST $PROCESSOR_URL/retries`, with the body `{"id":"ch_1001"}`, `PROCESSOR_TOKEN` as a bearer token, and an `Idempotency-Key` such as `ch_1001:2`. The processor must act on a key at most once, and give a repeat the same answer, for at least a minute longer than `--key-life`. To use another API, change src/processor.stet.
 
 | Answer | What happens to the item |
 |-|-|
@@ -48,6 +49,8 @@ An attempt is `POST $PROCESSOR_URL/retries`, with the body `{"id":"ch_1001"}`, `
 
 After either of the last two, all workers pause, for at least as long as any `Retry-After` asks, up to a day.
 
+An unanswered key's age counts from the start of the first attempt that may have tried the card under it, through any repeats, reruns and crashes. Once that reaches this run's `--key-life`, the key isn't sent again. When the item is loaded or comes up for its attempt, it's given up for good as `key too old, MAY HAVE BEEN CHARGED`, with no call and no attempt counted. If it's at its cap, the reason stays `reached its cap`. An unanswered key in state from before `--key-life` existed has no known age, so is too old.
+
 ## What's proved, and what's tested
 
 Proved:
@@ -56,9 +59,10 @@ Proved:
 - **Starting an attempt.** A worker begins one only if its latest reading of the clock is at or after the item's time and the end of any pause, outside every window, and within `--for`. Just before it calls the processor, it reads the clock again and finds it outside every window and past any pause.
 - **The cap.** No attempt takes an item's count over its cap, and an item at its cap is never due. A call that's turned away isn't counted, so the cap doesn't limit those. An item that's settled or given up never changes again.
 - **The call.** Only an attempt calls the processor. It hands at most one request to the HTTP client, marked as not to be repeated, and only after the journal has said that the attempt is saved. The request has the key of the earliest attempt that's still unanswered, or else its own. Only a 2xx can settle or decline an item, and an attempt is given back only if no call was made or the HTTP client says that it wasn't carried out. If no call was made, the item goes back as it was.
+- **A key's age.** Just before a call that would repeat an unanswered key, the worker reads the clock and finds the key younger than `--key-life`. An item whose key is too old isn't left due by loading, and is given up with no attempt counted when a worker takes it.
 - **The board** that workers take items from hands out the earliest first, except that it can be asked to put those whose last call got no result after the others. It never hands out one that's held. It never loses, duplicates or alters one. After an attempt, the item goes back on it only once the result is saved.
-- **A later run.** Each row gives one item. No count that was read from the journal is lowered, no unanswered key is forgotten, no finished item comes back, and no backoff is cut short unless the count has gone up. The function that resumes an item gives it the first moment outside this run's windows once its backoff has passed, unless it's now at its cap. If its attempt was cut off, or the file's count is higher, it gives it a whole new backoff.
-- **Nobody is charged twice, in a model** (src/history.stet) that puts the real item through any series of lost answers, late calls, crashes and reruns. There, no call takes a card's tries over its cap, a settled item was paid, and a paid one is settled or marked as in doubt. The model assumes that the processor honors a key however late it's repeated, and that the journal keeps what it said was saved.
+- **A later run.** Each row gives one item. No count that was read from the journal is lowered, no unanswered key or its age is forgotten, no finished item comes back, and no backoff is cut short unless the count has gone up. The function that resumes an item gives it the first moment outside this run's windows once its backoff has passed, unless it's now at its cap. If its attempt was cut off, or the file's count is higher, it gives it a whole new backoff.
+- **Nobody is charged twice, in a model** (src/history.stet) that puts the real item through any series of lost answers, late calls, slow saves, crashes and reruns, however far apart. There, no call takes a card's tries over its cap, a settled item was paid, and a paid one is settled or marked as in doubt. Its processor forgets a key a minute after `--key-life`. The model assumes that a call isn't held up on its way for over a minute and then finds its key forgotten, that the clock isn't set back, and that the journal keeps what it said was saved.
 
 Where the proofs stop: they say what may happen, and not that a due item is ever reached. They take the clock, the random numbers and Stet's own libraries on trust, and say nothing of when a request arrives: one that starts just before a window can arrive inside it.
 

@@ -12,6 +12,7 @@ pub fn policy_with(windows: [(Int, Int)], origin: Moment = Moment.epoch()) -> Po
       start: origin + start * 1m,
       end: origin + end * 1m,
     })),
+    key_life: 23h,
   }
 }
 

@@ -3,7 +3,8 @@
 // any events in any order.
 //
 // It assumes that the journal keeps what it said was saved, that the clock isn't set back, and that
-// the processor honors a key for a minute longer than `key_life`.
+// the processor honors a key for a minute longer than `key_life`, which no run's --key-life
+// exceeds.
 import ./items { Declined, Item, Outcome }
 import ./schedule { Delay, Jitter, Policy }
 
@@ -54,6 +55,19 @@ pub type History {
     @item.open_attempt is some(key) and @actions.get(key)?.verdict == :approved
   }
 
+  // A key is never sent a whole life after the processor acted on it, since its age counts from
+  // before then.
+  claim every key, sent_at in @sent { key <= @item.attempts and sent_at <= @now }
+  claim every key, action in @actions {
+    @sent.get(key) is some(sent_at) and sent_at - action.at < @key_life
+  }
+
+  claim if @item.open_attempt is some(key) {
+    @item.open_since is some(since)
+      and since <= @now
+      and if @actions.get(key) is some(action) { since <= action.at }
+  }
+
 pub fn History.new(
   row: Declined,
   key_life: Delay,
@@ -102,9 +116,16 @@ pub fn History.attempt(
   // No call takes the card's tries over its cap.
   claim @tries == old @tries or @tries <= @item.cap
 
-  if @item.status is not :due(_) { return }
-  @item.begin_attempt()
+  if policy.key_life > @key_life or @item.status is not :due(_) { return }
+  if @item.expire(policy, @now) { return }
+  held = @item
+  @item.begin_attempt(@now)
   @now += saving
+  if held.is_key_too_old(policy, @now) {
+    if not dies { @item = held }
+    return
+  }
+
   key = @item.open_attempt else panic("an attempt is open")
   if fate is not :turned_away {
     @tries += 1
@@ -140,4 +161,5 @@ pub fn History.postpone(edit self, policy: Policy) { _ = @item.postpone(policy, 
 // Another run starts, with any count and cap in its file, and any options.
 pub fn History.rerun(edit self, row: Declined, policy: Policy, jitter: Jitter) {
   @item.resume(row, policy, @now, jitter)
+  _ = @item.expire(policy, @now)
 }

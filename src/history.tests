@@ -17,3 +17,13 @@ test "a call that charges the card after its run has died is found by the next r
   history.attempt(:answered(:approved), dies: false, policy, 0)
   expect history.charges == 1 and history.tries == 3 and history.item.status is :settled
 }
+
+test "a key is repeated just until it's too old, however long the attempt takes to save" {
+  (saving, is_repeated) = each((1m - 1us, true), (1m, false))
+  policy = policy_with([])
+  var history = History.new(Declined { id: "a", attempts: 1, cap: 3 }, 23h, policy, minute(0), 0)
+  history.attempt(:answer_lost(:approved), dies: false, policy, 0)
+  history.wait(23h - 1m)
+  history.attempt(:answered(:approved), dies: false, policy, 0, saving, latency: 1m)
+  expect history.charges == 1 and (history.item.status is :settled) == is_repeated
+}

@@ -8,7 +8,7 @@ pub type Id = Text
   where not it.is_empty() and it.bytes.all(byte => byte is '!'..='~'),
     "must be ASCII letters, digits or punctuation, with no spaces"
 
-pub type Reason = reached_cap | hard_decline
+pub type Reason = reached_cap | hard_decline | key_too_old
 pub type Status = due(Slot) | in_flight | settled | given_up(Reason)
 
 // How an attempt ended. After `:not_tried` the processor is known not to have tried the card.
@@ -24,6 +24,9 @@ pub type Item {
   // The number of the first attempt since the last answer. Later attempts repeat its idempotency
   // key, so that the processor can't charge the card twice.
   pub readonly open_attempt: Size? = none,
+
+  // When that attempt began. Older journals don't say.
+  pub readonly open_since: Moment? = none,
 
   // Whether its last call got no result, which may be this item's fault and not the processor's.
   pub readonly is_suspect: Bool = false,
@@ -74,7 +77,8 @@ pub fn Item.new(declined: Declined, policy: Policy, now: Moment, jitter: Jitter)
 // Brings an item that an earlier run saved up to date with its row in the items file. An attempt
 // that was in flight when that run died is taken to have got no answer.
 pub fn Item.resume(edit self, row: Declined, policy: Policy, now: Moment, jitter: Jitter) {
-  claim @id == old @id and @open_attempt == old @open_attempt and @status is not :in_flight
+  claim @id == old @id and @status is not :in_flight
+  claim @open_attempt == old @open_attempt and @open_since == old @open_since
   claim if old @status is :settled | :given_up(_) {
     self == old self
   } else {
@@ -148,14 +152,40 @@ pub fn Item.postpone(edit self, policy: Policy, now: Moment) -> Bool {
   true
 }
 
-pub fn Item.begin_attempt(edit self) {
+// Whether it has an unanswered key that the processor may have forgotten.
+pub fn Item.is_key_too_old(self, policy: Policy, now: Moment) -> Bool {
+  if @open_attempt is none { return false }
+  since = @open_since else return true
+  now - since >= policy.key_life
+}
+
+// Gives up a due item whose key is too old to repeat, and returns true. Any other key could charge
+// the card twice too.
+pub fn Item.expire(edit self, policy: Policy, now: Moment) -> Bool {
+  claim result
+    == (old @status is :due(_)
+      and @open_attempt is not none
+      and not (@open_since is some(since) and now - since < policy.key_life))
+  claim self == if result { Item { ..old self, status: :given_up(:key_too_old) } } else { old self }
+
+  if @status is not :due(_) or not @is_key_too_old(policy, now) { return false }
+  @status = :given_up(:key_too_old)
+  true
+}
+
+pub fn Item.begin_attempt(edit self, now: Moment) {
   require @status is :due(_)
   claim @status is :in_flight and @attempts == old @attempts + 1 and @attempts <= @cap
   claim @id == old @id and @cap == old @cap
   claim @open_attempt == (old @open_attempt else @attempts)
+  claim if old @open_attempt is none { @open_since == now } else { @open_since == old @open_since }
 
   @attempts += 1
-  @open_attempt = @open_attempt else @attempts
+  if @open_attempt is none {
+    @open_attempt = @attempts
+    @open_since = now
+  }
+
   @status = :in_flight
 }
 
@@ -180,9 +210,9 @@ pub fn Item.end_attempt(edit self, outcome: Outcome, policy: Policy, now: Moment
   // A key that may have charged the card is kept until the processor says what became of it.
   claim if outcome is :unanswered
       or (outcome is :not_tried and old @open_attempt != old @attempts) {
-    @open_attempt == old @open_attempt
+    @open_attempt == old @open_attempt and @open_since == old @open_since
   } else {
-    @open_attempt is none
+    @open_attempt is none and @open_since is none
   }
 
   is_still_open = match outcome {
@@ -191,7 +221,11 @@ pub fn Item.end_attempt(edit self, outcome: Outcome, policy: Policy, now: Moment
     :approved | :soft_decline | :hard_decline => false
   }
 
-  if not is_still_open { @open_attempt = none }
+  if not is_still_open {
+    @open_attempt = none
+    @open_since = none
+  }
+
   if outcome is :not_tried { @attempts -= 1 }
   @is_suspect = outcome is :not_tried | :unanswered
   @status = match outcome {

@@ -1,9 +1,9 @@
 import ./examples { minute, new_item, policy_with }
 import ./schedule { Backoff }
 
-// Makes an attempt that ends at minute 100, and returns the key that it was sent with.
+// Makes an attempt from minute 90 to minute 100, and returns the key that it was sent with.
 fn Item.attempt(edit self, outcome: Outcome) -> Text {
-  @begin_attempt()
+  @begin_attempt(minute(90))
   key = @idempotency_key()
   @end_attempt(outcome, policy_with([]), minute(100), 0)
   key
@@ -43,6 +43,31 @@ test "a key is repeated until it gets an answer" {
   expect item.attempt(:not_tried) == "a:2"
   expect item.attempt(:soft_decline) == "a:2"
   expect item.attempt(:approved) == "a:4"
+}
+
+test "a key's age counts from the first attempt that may have tried the card" {
+  policy = Policy { ..policy_with([]), key_life: 60m }
+  var item = new_item("a", 1, 9)
+  for (start, outcome) in [
+    (10, Outcome.not_tried),
+    (30, :unanswered),
+    (50, :unanswered),
+    (70, :not_tried),
+  ] {
+    item.begin_attempt(minute(start))
+    item.end_attempt(outcome, policy, minute(start + 1), 0)
+  }
+
+  expect not item.expire(policy, minute(90) - 1us)
+  expect item.expire(policy, minute(90))
+  expect item.status == :given_up(:key_too_old) and item.attempts == 3
+}
+
+test "a key that has been answered never expires" {
+  var item = new_item("a", 1, 9)
+  _ = item.attempt(:unanswered)
+  _ = item.attempt(:soft_decline)
+  expect not item.expire(policy_with([]), minute(1_000_000))
 }
 
 test "an overdue item is postponed only while a window is open" {
@@ -87,7 +112,7 @@ test "a higher cap doesn't bring back an item that was given up" {
 
 test "an attempt that a crash cut off is counted, and its key is repeated" {
   var item = new_item("a", 1, 4)
-  item.begin_attempt()
+  item.begin_attempt(minute(90))
   item.resume_with(1, 4)
   expect item.attempts == 2 and item.due_at() == minute(220)
   expect item.attempt(:approved) == "a:2"

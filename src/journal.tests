@@ -1,9 +1,9 @@
 import system { FakeDisk }
-import ./examples { new_item }
+import ./examples { minute, new_item }
 
 fn in_flight(id: Str) -> Item {
   var item = new_item(id, 1, 4)
-  item.begin_attempt()
+  item.begin_attempt(minute(10))
   item
 }
 

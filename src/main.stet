@@ -25,6 +25,7 @@ data Options {
   run_time: RunTime = 8h,    // start no attempt after this long
   backoff: Delay = 15m,      // the shortest wait after a first attempt, which then doubles
   max_backoff: Delay = 24h,  // where the doubling stops
+  key_life: Delay = 23h,     // repeat no unanswered idempotency key that's this old
 } where backoff <= max_backoff, "--backoff is longer than --max-backoff"
 
 Options is cli.Cli {
@@ -74,7 +75,7 @@ spec fn carries_on(item: Item, earlier: Item) -> Bool {
   } else {
     item.id == earlier.id
       and item.attempts >= earlier.attempts
-      and item.open_attempt == earlier.open_attempt
+      and (item.open_attempt, item.open_since) == (earlier.open_attempt, earlier.open_since)
       and (item.attempts > earlier.attempts or keeps_backoff(item, earlier))
   }
 }
@@ -117,6 +118,15 @@ fn load(rows: [Declined], file: JournalFile, policy: Policy) -> List<Item> {
   claim before Item.new(_, used, now, jitter) { used == policy and is_fresh(now, jitter) }
   claim before Item.resume(_, _, used, now, jitter) { used == policy and is_fresh(now, jitter) }
 
+  // No item is left due with a key that's already too old.
+  claim if succeeds {
+    any Clock.now() returned now {
+      every item in result {
+        item.status is not :due(_) or not item.is_key_too_old(policy, now)
+      }
+    }
+  }
+
   var saved = file.read() catch e {
     fail Failure.cannot_start(match e {
       journal.Damaged(damage) => "line {damage.line} of the journal in --state is damaged"
@@ -139,6 +149,7 @@ fn load(rows: [Declined], file: JournalFile, policy: Policy) -> List<Item> {
     earlier = saved.get(row.id)
     var item = earlier else Item.new(row, policy, now, jitter)
     item.resume(row, policy, now, jitter)
+    _ = item.expire(policy, now)
     if earlier?.status != item.status { workers.log_status(item) }
     saved[row.id] = item
     loaded.push(item)
@@ -155,11 +166,12 @@ fn processor_for(run_time: RunTime) -> HttpProcessor? {
 }
 
 fn run(options: Options) {
-  // Items are loaded and worked with the operator's backoff, windows and running time.
+  // Items are loaded and worked with the operator's backoff, windows, key life and running time.
   claim before load(rows, _, policy) {
     inputs.parse_items(_) returned rows
       and inputs.parse_blackouts(_) returned (policy.blackouts)
       and policy.backoff == Backoff { first: options.backoff, longest: options.max_backoff }
+      and policy.key_life == options.key_life
   }
 
   claim before workers.run(count, policy, _) {
@@ -186,6 +198,7 @@ fn run(options: Options) {
   policy = Policy {
     backoff: Backoff { first: options.backoff, longest: options.max_backoff },
     blackouts: read_table(options.blackouts, inputs.parse_blackouts),
+    key_life: options.key_life,
   }
 
   _lock = lock_state(options.state.path())

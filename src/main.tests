@@ -235,6 +235,8 @@ test "bad input stops the run before any call" with scenarios {
     ("state/journal", "nonsense\n", "", "line 1 of the journal in --state is damaged"),
     ("other", "", " --workers 0", "--workers"),
     ("other", "", " --backoff 0s", "must be from 1ms to a year"),
+    ("other", "", " --key-life 0s", "--key-life"),
+    ("other", "", " --key-life 8761h", "--key-life"),
     ("other", "", " --backoff 25h", "--backoff is longer than --max-backoff"),
   )
 
@@ -473,5 +475,89 @@ test "however far apart the runs are, a processor that forgets keys charges no c
     report = run_command("{command} --for 0s").stdout
     expect Peers.charges == 1
     expect report.starts_with("Settled: 1") or report.contains("no answer for key ch_1:2")
+  })
+}
+
+test "a key's age goes by this run's --key-life, and no crash or rerun resets it"
+    with Peers = ForgetfulCards { keeps_keys_for: 24h, lost_answers: 9 }, scenarios {
+  (options, key_life) = each(("", 23h), (" --key-life 2h", 2h))
+  with_tool(() => {
+    write_file("items.csv", "id,attempts,cap\nch_1,1,9\n")
+    set_peer("cards", :slow(10s))
+    first = start_command("{command} --backoff 1s --key-life 1ms")
+    wait(5s)
+    first.signal(:kill)
+    set_peer("cards", :ok)
+    wait(key_life - 1m)
+    expect run_command("{command} --backoff 1s --for 4s{options}").stdout.contains("Still due: 1")
+    expect Peers.calls == 2
+
+    wait(1m)
+    expect run_command("{command} --for 0s{options}").stdout
+      .contains("3 of 9 attempts  key too old")
+    expect run_command("{command} --key-life 8760h").stdout.contains("key too old")
+    expect Peers.calls == 2
+  })
+}
+
+fn write_journal(lines: [Str]) { write_file("state/journal", lines.join("\n") + "\n") }
+
+test "an unanswered key from an older journal is too old, for good" with scenarios {
+  without_processor(() => {
+    write_file("items.csv", "id,attempts,cap\nch_1,1,5\nch_2,1,5\nch_3,1,5\nch_4,1,5\nch_5,1,2\n")
+    write_journal([
+      `fe38559e {"id":"ch_1","attempts":3,"cap":5,"status":{"due":{"at":"2027-01-05T10:00:00Z"}},"open_attempt":2,"is_suspect":true}`,
+      `4393df78 {"id":"ch_2","attempts":2,"cap":5,"status":"in_flight","open_attempt":2,"is_suspect":false}`,
+      `c9810840 {"id":"ch_3","attempts":2,"cap":5,"status":{"due":{"at":"2027-01-05T10:00:00Z"}},"is_suspect":false}`,
+      `58f547d4 {"id":"ch_4","attempts":2,"cap":5,"status":"settled","is_suspect":false}`,
+      `0196d753 {"id":"ch_5","attempts":2,"cap":2,"status":{"given_up":"reached_cap"},"open_attempt":2,"is_suspect":true}`,
+    ])
+
+    first = run_command("{command} --for 0s")
+    expect first.exit_code == 0
+    expect first.stdout == """
+      Settled: 1
+        ch_4  2 of 5 attempts
+      Still due: 1
+        ch_3  2 of 5 attempts  next at 2072-01-01T00:00:00.000Z, after a blackout
+      Given up: 3
+        ch_1  3 of 5 attempts  key too old, MAY HAVE BEEN CHARGED: no answer for key ch_1:2
+        ch_2  2 of 5 attempts  key too old, MAY HAVE BEEN CHARGED: no answer for key ch_2:2
+        ch_5  2 of 2 attempts  reached its cap, MAY HAVE BEEN CHARGED: no answer for key ch_5:2
+
+      """
+
+    write_file("items.csv", "id,attempts,cap\nch_1,1,9\nch_2,1,9\n")
+    second = run_command("{command} --for 0s --key-life 8000h")
+    expect second.exit_code == 0
+    expect second.stdout == """
+      Settled: 0
+      Still due: 0
+      Given up: 2
+        ch_1  3 of 5 attempts  key too old, MAY HAVE BEEN CHARGED: no answer for key ch_1:2
+        ch_2  2 of 5 attempts  key too old, MAY HAVE BEEN CHARGED: no answer for key ch_2:2
+
+      """
+  })
+}
+
+test "an item at its cap is given up for that, even if its key is too old" with scenarios {
+  without_processor(() => {
+    write_file("items.csv", "id,attempts,cap\nch_1,4,4\nch_2,1,3\n")
+    write_journal([
+      `b421d660 {"id":"ch_1","attempts":2,"cap":4,"status":{"due":{"at":"2027-01-05T10:00:00Z"}},"open_attempt":2,"is_suspect":true}`,
+      `fdd1a2d9 {"id":"ch_2","attempts":3,"cap":3,"status":"in_flight","open_attempt":3,"is_suspect":false}`,
+    ])
+
+    ended = run_command("{command} --for 0s")
+    expect ended.exit_code == 0
+    expect ended.stdout == """
+      Settled: 0
+      Still due: 0
+      Given up: 2
+        ch_1  4 of 4 attempts  reached its cap, MAY HAVE BEEN CHARGED: no answer for key ch_1:2
+        ch_2  3 of 3 attempts  reached its cap, MAY HAVE BEEN CHARGED: no answer for key ch_2:3
+
+      """
   })
 }

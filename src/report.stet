@@ -26,6 +26,7 @@ fn details(item: Item) -> Text {
     }
     :given_up(:reached_cap) => notes.push("reached its cap")
     :given_up(:hard_decline) => notes.push("hard decline")
+    :given_up(:key_too_old) => notes.push("key too old")
     :settled | :in_flight => {}
   }
 

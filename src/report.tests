@@ -3,7 +3,7 @@ import ./items { Outcome }
 
 fn after(outcome: Outcome, id: Str, cap: Size) -> Item {
   var item = new_item(id, 1, cap)
-  item.begin_attempt()
+  item.begin_attempt(minute(10))
   item.end_attempt(outcome, policy_with([(15, 45)]), minute(10), 0)
   item
 }

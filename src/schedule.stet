@@ -73,7 +73,8 @@ pub spec fn Backoff.jittered(self, attempts: Size, jitter: Jitter) -> Duration {
   (shortest + shortest / 2 * jitter / jitter_steps) * 1us
 }
 
-pub data Policy { backoff: Backoff, blackouts: Blackouts }
+// `key_life` is how long an idempotency key that got no answer may be repeated.
+pub data Policy { backoff: Backoff, blackouts: Blackouts, key_life: Delay }
 
 // When an attempt is due. `postponed_from` is the time in a blackout that it was moved from.
 pub data Slot { at: Moment, postponed_from: Moment? = none }

@@ -71,8 +71,9 @@ pub fn log_status(item: Item) {
   }
 }
 
-// An attempt has the item as it is in flight, and as it was on the board.
-type Turn = attempt(Item, Item) | postponed(Item) | wait(Duration) | stop
+// An attempt has the item as it is in flight, and as it was on the board. An item that has expired
+// is still held.
+type Turn = attempt(Item, Item) | expired(Item) | postponed(Item) | wait(Duration) | stop
 
 // Whether this is when the board's earliest item is due and any pause is over.
 spec fn is_next_start(start: Moment) -> Bool {
@@ -81,7 +82,7 @@ spec fn is_next_start(start: Moment) -> Bool {
     and start == max(due_at, resumes_at)
 }
 
-// Claims an item if one is due, and counts its attempt or postpones it, all in one step.
+// Claims an item if one is due, and counts its attempt, postpones it or gives it up, in one step.
 fn take_turn(policy: Policy, now: Moment, until: Moment) -> Turn {
   // An attempt starts only once its item is due, and not in a window, in a pause or after the run.
   claim if result is :attempt(item, held) {
@@ -93,6 +94,23 @@ fn take_turn(policy: Policy, now: Moment, until: Moment) -> Turn {
       and item.status is :in_flight
       and (item.id, item.attempts, item.cap) == (held.id, held.attempts + 1, held.cap)
       and item.open_attempt == (held.open_attempt else item.attempts)
+      and not held.is_key_too_old(policy, now)
+      and if held.open_attempt is none {
+        item.open_since == now
+      } else {
+        item.open_since == held.open_since
+      }
+  }
+
+  // An item expires if and only if its key is too old, and nothing else about it changes.
+  claim every Work.hold_due(_, _) returned taken {
+    if taken is some(held) { (result is :expired(_)) == held.is_key_too_old(policy, now) }
+  }
+
+  claim if result is :expired(item) {
+    last Work.hold_due(_, _) returned some(held)
+      and item.status == :given_up(:key_too_old)
+      and (item.id, item.attempts, item.open_attempt) == (held.id, held.attempts, held.open_attempt)
   }
 
   claim before Work.hold_due(_, _) {
@@ -104,14 +122,14 @@ fn take_turn(policy: Policy, now: Moment, until: Moment) -> Turn {
     :wait(time) => time > 0s and is_next_start(now + time)
     :stop => Work.next_due() returned none
       or any start: Moment { is_next_start(start) and max(start, now) >= until }
-    :attempt(_, _) | :postponed(_) => true
+    :attempt(_, _) | :expired(_) | :postponed(_) => true
   }
 
-  // An item that's taken is either the caller's to attempt, or back on the board.
+  // An item that's taken is either the caller's to see to, or back on the board.
   claim Work.hold_due.calls.size <= 1
   claim every Work.hold_due(_, _) returned taken {
     if taken is some(held) {
-      result is :attempt(_, _) or (result is :postponed(item) and item.id == held.id)
+      result is :attempt(_, _) | :expired(_) or (result is :postponed(item) and item.id == held.id)
     }
   }
 
@@ -133,12 +151,13 @@ fn take_turn(policy: Policy, now: Moment, until: Moment) -> Turn {
     held =
       Work.hold_due(now, suspects_last: Pace.is_failing()) else panic("the earliest item is due")
     var item = held
+    if item.expire(policy, now) { return :expired(item) }
     if item.postpone(policy, now) {
       Work.release(item)
       return :postponed(item)
     }
 
-    item.begin_attempt()
+    item.begin_attempt(now)
     :attempt(item, held)
   }
 }
@@ -153,20 +172,35 @@ fn record(item: Item) {
   }
 }
 
-fn is_blackout_now(policy: Policy) -> Bool {
-  claim last Clock.now() returned now and result == policy.blackouts.covers(now)
+// The item is held until it's saved, so that its records reach the journal in order.
+fn save_and_release(take item: Item) {
+  claim before Work.release(released) { last Journal.record(released) returned :saved }
+  claim if succeeds { Work.release(old item) called }
+
+  record(item)
+  log_status(item)
+  Work.release(item)
+}
+
+// A pause may have started, a window opened or a key grown too old while an attempt was being
+// saved.
+fn may_call_now(held: Item, policy: Policy) -> Bool {
+  claim last Clock.now() returned now
+    and last Pace.resumes_at() returned resumes_at
+    and result
+      == (now >= resumes_at
+        and not policy.blackouts.covers(now)
+        and not held.is_key_too_old(policy, now))
 
   now = Clock.now()
-  policy.blackouts.first_clear(now) != now
+  now >= Pace.resumes_at()
+    and policy.blackouts.first_clear(now) == now
+    and not held.is_key_too_old(policy, now)
 }
 
 // Returns none if the call wasn't made.
-fn send(item: Item, policy: Policy) -> Outcome? {
-  claim before Processor.retry(_, _) { last is_blackout_now(policy) returned false }
-  claim before Processor.retry(_, _) {
-    last Pace.resumes_at() returned resumes_at
-      and any Clock.now() returned now { now >= resumes_at }
-  }
+fn send(item: Item, held: Item, policy: Policy) -> Outcome? {
+  claim before Processor.retry(_, _) { last may_call_now(held, policy) returned true }
 
   // The outcome is the processor's answer, and a call that got none is taken to have been made.
   claim (result is none) == (Processor.retry never called)
@@ -187,8 +221,7 @@ fn send(item: Item, policy: Policy) -> Outcome? {
     }
   }
 
-  // A pause may have started, or a window opened, while the attempt was being recorded.
-  if Clock.now() < Pace.resumes_at() or is_blackout_now(policy) { return none }
+  if not may_call_now(held, policy) { return none }
 
   (outcome, stay_away) = match Processor.retry(item.id, item.idempotency_key()) {
     :answer(answer) => (answer, 0s)
@@ -220,15 +253,15 @@ fn attempt(take item: Item, held: Item, policy: Policy) {
       and saved.attempts <= saved.cap
   }
 
-  claim before send(_, used) { used == policy }
+  claim before send(_, taken, used) { (taken, used) == (held, policy) }
   claim never uses Processor except [send]
 
   // It ends with the call's outcome, a time that was read after the call, and a new draw of jitter.
   claim before Item.end_attempt(begun, outcome, used, now, jitter) {
     (begun, used) == (old item, policy)
-      and send(_, _) returned some(outcome)
+      and send(_, _, _) returned some(outcome)
       and random_jitter() returned jitter
-      and after send(_, _) returned _ { Clock.now() returned now }
+      and after send(_, _, _) returned _ { Clock.now() returned now }
   } except [Processor.retry]
 
   // The item goes back on the board as that left it, or as it was if no call was made, and only
@@ -246,7 +279,7 @@ fn attempt(take item: Item, held: Item, policy: Policy) {
   // However slow a call was, the card gets its whole backoff after it.
   claim before Work.release(released) {
     if Processor.retry called and released.due_at() is some(due_at) {
-      after send(_, _) returned _ {
+      after send(_, _, _) returned _ {
         any Clock.now() returned now {
           due_at >= now + policy.backoff.lower_bound(released.attempts)
         }
@@ -255,19 +288,15 @@ fn attempt(take item: Item, held: Item, policy: Policy) {
   } except [Processor.retry]
 
   record(item)
-  outcome = send(item, policy) else {
-    // It's still due, so a later turn postpones it or tries again.
+  outcome = send(item, held, policy) else {
+    // It's still due, so a later turn postpones it, gives it up or tries again.
     record(held)
     Work.release(held)
     return
   }
 
   item.end_attempt(outcome, policy, Clock.now(), random_jitter())
-
-  // The item is held until its result is saved, so that its records reach the journal in order.
-  record(item)
-  log_status(item)
-  Work.release(item)
+  save_and_release(item)
 }
 
 fn work(policy: Policy, until: Moment) {
@@ -286,6 +315,7 @@ fn work(policy: Policy, until: Moment) {
     match take_turn(policy, Clock.now(), until) {
       // Canceling a call would use up an attempt and lose its answer.
       :attempt(item, held) => tasks.uncanceled(forever, () => attempt(item, held, policy))
+      :expired(item) => tasks.uncanceled(forever, () => save_and_release(item))
       :postponed(item) => log_status(item)
       :wait(time) => _ = tasks.sleep(min(time, longest_sleep))
       :stop => return

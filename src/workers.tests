@@ -230,7 +230,7 @@ fn board_with_bad_items(count: Size, outcome: Outcome) -> Board {
   now = Clock.now()
   var items = [new_item("decline-a", 1, 4, now)] + List.filled_by(count, n => {
     var item = new_item("{outcome.name}-{n}", 1, 9, now - 2h)
-    item.begin_attempt()
+    item.begin_attempt(now - 1h)
     item.end_attempt(outcome, policy_with([]), now - 1h, 0)
     item
   })
@@ -256,6 +256,30 @@ test "however many items keep failing, they delay another by at most one pause"
     due_at = due_times.last_where(due => due <= at) else panic("no call is early")
     expect at - due_at < 5m + 30s
   }
+}
+
+// Its first call comes after 10 minutes and gets no answer, and its second is 20 to 30 minutes
+// later.
+fn board_with_unanswered_item() -> Board { Board.new([new_item("unanswered", 1, 3, Clock.now())]) }
+
+test "an item whose key is too old when it comes up is given up, and that's saved"
+    with Work = SharedBoard { board: board_with_unanswered_item() } {
+  // A save takes longer than 1 ms, which mustn't stop a key's first call.
+  run(2, Policy { ..policy_with([]), key_life: each(1ms, 20m) }, Clock.now() + 24h)
+  expect Seen.now().calls.size == 1 and statuses() == ["unanswered 2 given_up(key_too_old)"]
+  expect Journal.record.calls.size == 3 and Work.unheld() == [Journal.record.calls[2].args.item]
+  expect Log.lines.any(line => line.contains(`given up item="unanswered" reason="key_too_old"`))
+}
+
+test "a key that grows too old while its attempt is being saved isn't sent"
+    with Work = SharedBoard { board: board_with_unanswered_item() } {
+  sim.set_max_delay(0ms)
+  run(1, policy_with([]), Clock.now() + 11m)
+  [item] = Work.unheld() else panic("there's one item")
+  (some(due_at), some(since)) = (item.due_at(), item.open_since) else panic("it got no answer")
+  run(1, Policy { ..policy_with([]), key_life: due_at - since + 500ms }, Clock.now() + 24h)
+  expect Journal.record.calls.count(call => call.args.item.status is :in_flight) == 2
+  expect Seen.now().calls.size == 1 and statuses() == ["unanswered 2 given_up(key_too_old)"]
 }
 
 test "a cancel lets the attempts in flight finish" {
