@@ -561,3 +561,38 @@ test "an item at its cap is given up for that, even if its key is too old" with 
       """
   })
 }
+
+// It answers every call after a second, with a Retry-After.
+shared type BusyCards { status: Int, retry_after: Duration, calls: List<Moment> = [] }
+
+BusyCards is Peers {
+  fn respond(edit self, request: PeerRequest) -> FakeResponse {
+    @calls.push(request.at)
+    headers: List<(Text, Text)> = [("retry-after", "{@retry_after.seconds()}")]
+    FakeResponse { status: @status, headers, delay_ms: 1000 }
+  }
+}
+
+fn write_last_attempts(prefix: Str, count: Size) {
+  write_file(
+    "items.csv",
+    "id,attempts,cap\n" + List.filled_by(count, n => "{prefix}{n},1,2\n").join(""),
+  )
+}
+
+test "of five runs within a Retry-After, only the first calls"
+    with Peers = BusyCards { status: 503, retry_after: 1h }, scenarios {
+  with_tool(() => {
+    write_last_attempts("ch_", 20)
+    first = run_command("{command} --backoff 1ms --for 5m")
+    expect first.exit_code == 1 and first.stdout.contains("Still due: 16")
+    for _ in 0..4 {
+      wait(10m)
+      start = Clock.now()
+      later = run_command("{command} --backoff 1ms --for 5m")
+      expect Peers.calls.size == 4
+      expect later.exit_code == 0 and later.stdout == first.stdout and Clock.now() - start < 1s
+      expect later.stderr.contains(`waiting for a Retry-After until="2027-03-01T10:00:0`)
+    }
+  })
+}
