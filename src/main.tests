@@ -596,3 +596,44 @@ test "of five runs within a Retry-After, only the first calls"
     }
   })
 }
+
+type RunEnd = interrupted | killed | power_cut
+
+// A run that has `count` items of its own or the first run's, and the time until the next.
+data Visit { has_own_items: Bool, count: FewItems, longest: Hours, end: RunEnd, gap: Hours }
+type FewItems = Int where 1 <= it <= 5
+
+test "however runs end, and whichever items they load, none calls during a Retry-After" (
+  visits: [Visit; 3],
+  hours: Hours,
+  is_counted: Bool,
+)
+    with Peers = BusyCards {
+      status: if is_counted { 503 } else { 429 },
+      retry_after: hours * 1h + 30m,
+    },
+      scenarios {
+  with_tool(() => {
+    for number, visit in visits {
+      write_last_attempts(if visit.has_own_items { "run{number}_" } else { "run0_" }, visit.count)
+      process = start_command("{command} --backoff 1ms --for 48h")
+      if process.wait_for_exit(visit.longest * 1h + 1m) is none {
+        // An answer only binds a later run once it's recorded.
+        if Peers.calls.any(at => Clock.now() - at < 5s) { wait(5s) }
+        match visit.end {
+          :interrupted => process.signal(:int)
+          :killed => process.signal(:kill)
+          :power_cut => power_loss()
+        }
+      }
+
+      wait(visit.gap * 1h + 1s)
+    }
+
+    // Calls that are under a second apart were in flight together.
+    stay_away = min(Peers.retry_after, 24h)
+    calls = Peers.calls
+    expect not calls.is_empty()
+    expect calls.all(first => calls.all(later => not (1s <= later - first < 1s + stay_away)))
+  })
+}
