@@ -6,7 +6,6 @@
 - **Does a call that's turned away count against the cap?** Here a 401, 403, 404 or 429 doesn't, since the card wasn't tried. So if a 404 can mean "no such charge", that item is called in every run and never given up. The alternative is to give it up.
 - **Which answers are about one item, and not the processor?** Here none are, so each call for a bad item pauses all workers for at least 1 s, and many new bad items in a row look like an outage. The alternative is not to pause after a 4xx, but a mistake in every request could then use up the whole batch's attempts.
 - **Must a request have arrived before a window opens?** Here it only has to start before. Over a slow connection it can arrive up to 25 s into the window. The alternative is to stop that long before each one.
-- **Should a `Retry-After` outlast its run?** Here a pause isn't saved, so a new run makes up to `--workers` calls before it's told again. The alternative is to keep the pause in `--state`.
 - **Can windows change during a run?** Here both files are read once, at the start. To add a window, stop the run and start another. The alternative is to read the file again before each call.
 - **Must the program notice a journal that has lost records?** Here one that's deleted, cut short or put back from a backup is believed, even during a run, so attempts can go over the cap, under keys that were used before. The alternative is to ask the processor for its counts.
 - **When is "the end", if items are still due?** Here a run lasts for a time that the operator chooses, and a later run carries on.
@@ -19,6 +18,7 @@
 5. An item that hits its cap without settling is marked given up, and is never scheduled again.
 6. Nobody is charged twice by a processor that keeps its keys a minute longer than `--key-life`, however far apart the runs are.
 7. Every item that was loaded is in the report once, as settled, still due or given up.
+8. No call starts while a recorded `Retry-After` is in force, in any run.
 
 ## Other rules
 - A window includes its start and not its end. Windows may overlap, and come in any order.
@@ -35,7 +35,8 @@
 - Each run goes by its own windows. If one has been shortened or removed, the items that it held back come forward, though never to before their backoff has passed.
 - An item that's left out of the file isn't attempted or reported, but its record is kept.
 - An attempt that a crash cut off counts as one that got no answer.
-- After a call that gets no result, all workers pause: for 1 s, doubling to 5 minutes while that goes on, or for the answer's `Retry-After` (up to a day) if that's longer, whatever its status.
+- After a call that gets no result, all workers pause: for 1 s, doubling to 5 minutes while that goes on, or for the answer's `Retry-After` (up to a day) if that's longer, whatever its status. The doubling starts again in each run.
+- A recorded `Retry-After` holds a later run back even if the item that got it is finished, or is left out of the file.
 - Items are taken in the order that they came due. But while calls are getting no result, an item whose own last call got none goes after the others that are due, so that bad items don't hold up good ones for hours.
 - Only one run can use a state folder at a time. A second is refused.
 - A bad row, a repeated id or a damaged journal stops the run before any call. Only a journal's last line is dropped, if a crash tore it.

@@ -47,7 +47,7 @@ An attempt is `POST $PROCESSOR_URL/retries`, with the body `{"id":"ch_1001"}`, `
 | 401, 403, 404, 429, or no connection | The card wasn't tried, so the attempt isn't counted. It's scheduled again. |
 | Anything else, or nothing in 25 s | The attempt counts, and the next one repeats its key. Until that's answered, the report says `MAY HAVE BEEN CHARGED`. Check such an item with the processor before you bill it another way. |
 
-After either of the last two, all workers pause, for at least as long as any `Retry-After` asks, up to a day.
+After either of the last two, all workers pause, for at least as long as any `Retry-After` asks, up to a day. A `Retry-After` is saved with its answer, so later runs on the same `--state` wait for it too, even after a kill. Such a run logs until when it's waiting, and if that's past `--for`, it reports at once and exits with 0. Items' `next at` times don't move.
 
 An unanswered key's age counts from the start of the first attempt that may have tried the card under it, through any repeats, reruns and crashes. Once that reaches this run's `--key-life`, the key isn't sent again. When the item is loaded or comes up for its attempt, it's given up for good as `key too old, MAY HAVE BEEN CHARGED`, with no call and no attempt counted. If it's at its cap, the reason stays `reached its cap`. An unanswered key in state from before `--key-life` existed has no known age, so is too old.
 
@@ -60,6 +60,7 @@ Proved:
 - **The cap.** No attempt takes an item's count over its cap, and an item at its cap is never due. A call that's turned away isn't counted, so the cap doesn't limit those. An item that's settled or given up never changes again.
 - **The call.** Only an attempt calls the processor. It hands at most one request to the HTTP client, marked as not to be repeated, and only after the journal has said that the attempt is saved. The request has the key of the earliest attempt that's still unanswered, or else its own. Only a 2xx can settle or decline an item, and an attempt is given back only if no call was made or the HTTP client says that it wasn't carried out. If no call was made, the item goes back as it was.
 - **A key's age.** Just before a call that would repeat an unanswered key, the worker reads the clock and finds the key younger than `--key-life`. An item whose key is too old isn't left due by loading, and is given up with no attempt counted when a worker takes it.
+- **A `Retry-After`.** Its end is saved in the same record as its answer, and no change to the item brings it forward. Loading finds a time that's no earlier than any in the journal, whichever items the file lists, and nothing cuts a pause short.
 - **The board** that workers take items from hands out the earliest first, except that it can be asked to put those whose last call got no result after the others. It never hands out one that's held. It never loses, duplicates or alters one. After an attempt, the item goes back on it only once the result is saved.
 - **A later run.** Each row gives one item. No count that was read from the journal is lowered, no unanswered key or its age is forgotten, no finished item comes back, and no backoff is cut short unless the count has gone up. The function that resumes an item gives it the first moment outside this run's windows once its backoff has passed, unless it's now at its cap. If its attempt was cut off, or the file's count is higher, it gives it a whole new backoff.
 - **Nobody is charged twice, in a model** (src/history.stet) that puts the real item through any series of lost answers, late calls, slow saves, crashes and reruns, however far apart. There, no call takes a card's tries over its cap, a settled item was paid, and a paid one is settled or marked as in doubt. Its processor forgets a key a minute after `--key-life`. The model assumes that a call isn't held up on its way for over a minute and then finds its key forgotten, that the clock isn't set back, and that the journal keeps what it said was saved.
@@ -67,7 +68,7 @@ Proved:
 Where the proofs stop: they say what may happen, and not that a due item is ever reached. They take the clock, the random numbers and Stet's own libraries on trust, and say nothing of when a request arrives: one that starts just before a window can arrive inside it.
 
 Only tested:
-- That those parts add up in the running program: no card is tried more often than its cap allows, no call starts in a window or before its backoff, no item has two workers, and no card is charged twice. Simulations check these while tasks are reordered, replies are lost, the disk fills, the program is killed and the power fails.
+- That those parts add up in the running program: no card is tried more often than its cap allows, no call starts in a window or before its backoff, no item has two workers, no run calls during a recorded `Retry-After`, and no card is charged twice. Simulations check these, between them, while tasks are reordered, replies are lost, the disk fills, the program is killed and the power fails.
 - That items which keep failing don't stop the others from being reached.
 - Parsing the command line, the CSV files and the processor's answers, that a request names the right item, and which statuses give an attempt back.
 - That the journal reads back what was written, is recovered after a crash and stays locked.

@@ -30,6 +30,10 @@ pub type Item {
 
   // Whether its last call got no result, which may be this item's fault and not the processor's.
   pub readonly is_suspect: Bool = false,
+
+  // An answer about this item asked for no calls, for any item, until this time. It's kept here so
+  // that the answer can't be saved without it.
+  pub readonly retry_after: Moment? = none,
 }
   // An item at its cap is never scheduled, and no attempt goes over the cap.
   claim if @status is :due(_) { @attempts < @cap }
@@ -38,6 +42,11 @@ pub type Item {
   // An item that's settled or given up never changes again.
   claim every method {
     if old @status is :settled | :given_up(_) { self == old self }
+  }
+
+  // A Retry-After is never forgotten or cut short.
+  claim every method {
+    if old @retry_after is some(asked) { @retry_after is some(kept) and kept >= asked }
   }
 
 pub Item is Json { is_saved = true }
@@ -77,7 +86,7 @@ pub fn Item.new(declined: Declined, policy: Policy, now: Moment, jitter: Jitter)
 // Brings an item that an earlier run saved up to date with its row in the items file. An attempt
 // that was in flight when that run died is taken to have got no answer.
 pub fn Item.resume(edit self, row: Declined, policy: Policy, now: Moment, jitter: Jitter) {
-  claim @id == old @id and @status is not :in_flight
+  claim @id == old @id and @retry_after == old @retry_after and @status is not :in_flight
   claim @open_attempt == old @open_attempt and @open_since == old @open_since
   claim if old @status is :settled | :given_up(_) {
     self == old self
@@ -195,7 +204,14 @@ pub fn Item.idempotency_key(self) -> Text {
   "{@id}:{@open_attempt else panic("only an open attempt is sent")}"
 }
 
-pub fn Item.end_attempt(edit self, outcome: Outcome, policy: Policy, now: Moment, jitter: Jitter) {
+pub fn Item.end_attempt(
+  edit self,
+  outcome: Outcome,
+  policy: Policy,
+  now: Moment,
+  jitter: Jitter,
+  retry_after: Moment? = none,
+) {
   require @status is :in_flight
   claim @id == old @id and @cap == old @cap
   claim @attempts == if outcome is :not_tried { old @attempts - 1 } else { old @attempts }
@@ -206,6 +222,11 @@ pub fn Item.end_attempt(edit self, outcome: Outcome, policy: Policy, now: Moment
   }
 
   claim @is_suspect == (outcome is :not_tried | :unanswered)
+  claim if retry_after is some(asked) {
+    @retry_after is some(kept) and kept >= asked and (kept == asked or kept == old @retry_after)
+  } else {
+    @retry_after == old @retry_after
+  }
 
   // A key that may have charged the card is kept until the processor says what became of it.
   claim if outcome is :unanswered
@@ -228,6 +249,7 @@ pub fn Item.end_attempt(edit self, outcome: Outcome, policy: Policy, now: Moment
 
   if outcome is :not_tried { @attempts -= 1 }
   @is_suspect = outcome is :not_tried | :unanswered
+  if retry_after is some(asked) { @retry_after = max(asked, @retry_after else asked) }
   @status = match outcome {
     :approved => :settled
     :hard_decline => :given_up(:hard_decline)

@@ -3,6 +3,7 @@
 // Loads the failed items and what earlier runs recorded, runs the workers, and prints the report.
 import cli
 import io
+import logging
 import sockets
 import system
 import tasks
@@ -75,6 +76,7 @@ spec fn carries_on(item: Item, earlier: Item) -> Bool {
   } else {
     item.id == earlier.id
       and item.attempts >= earlier.attempts
+      and item.retry_after == earlier.retry_after
       and (item.open_attempt, item.open_since) == (earlier.open_attempt, earlier.open_since)
       and (item.attempts > earlier.attempts or keeps_backoff(item, earlier))
   }
@@ -94,16 +96,34 @@ spec fn is_fresh(now: Moment, jitter: Jitter) -> Bool {
   Clock.now() returned now and last workers.random_jitter() returned jitter
 }
 
+fn latest_retry_after(items: Map<Id, Item>) -> Moment {
+  claim every _, item in items {
+    if item.retry_after is some(asked) { asked <= result }
+  }
+
+  claim result == Moment.epoch() or any _, item in items { item.retry_after == result }
+
+  var latest = Moment.epoch()
+  for _, item in items {
+    if item.retry_after is some(asked) { latest = max(latest, asked) }
+  }
+
+  latest
+}
+
+data Loaded { items: List<Item>, paused_until: Moment }
+
 // Items that are only in the journal stay there, in case a later file lists them again.
-fn load(rows: [Declined], file: JournalFile, policy: Policy) -> List<Item> {
+fn load(rows: [Declined], file: JournalFile, policy: Policy) -> Loaded {
   // Each row gives one item, and one that can be attempted keeps to the row's count and cap.
   claim if succeeds {
-    result.size == rows.size and every at, item in result { is_item_for(item, rows[at]) }
+    result.items.size == rows.size
+      and every at, item in result.items { is_item_for(item, rows[at]) }
   }
 
   // Neither the run nor the new journal forgets anything that the old journal had.
   claim if succeeds {
-    last JournalFile.read(_) returned recorded and every item in result {
+    last JournalFile.read(_) returned recorded and every item in result.items {
       if recorded.get(item.id) is some(earlier) { carries_on(item, earlier) }
     }
   }
@@ -114,6 +134,13 @@ fn load(rows: [Declined], file: JournalFile, policy: Policy) -> List<Item> {
 
   claim if succeeds { JournalFile.rewrite returned _ }
 
+  // Every recorded Retry-After counts, even if its item is finished or isn't in the file.
+  claim if succeeds {
+    last JournalFile.read(_) returned recorded and every _, item in recorded {
+      if item.retry_after is some(asked) { asked <= result.paused_until }
+    }
+  }
+
   // A backoff that starts here counts from the clock's time, with a draw of jitter for each item.
   claim before Item.new(_, used, now, jitter) { used == policy and is_fresh(now, jitter) }
   claim before Item.resume(_, _, used, now, jitter) { used == policy and is_fresh(now, jitter) }
@@ -121,7 +148,7 @@ fn load(rows: [Declined], file: JournalFile, policy: Policy) -> List<Item> {
   // No item is left due with a key that's already too old.
   claim if succeeds {
     any Clock.now() returned now {
-      every item in result {
+      every item in result.items {
         item.status is not :due(_) or not item.is_key_too_old(policy, now)
       }
     }
@@ -135,6 +162,7 @@ fn load(rows: [Declined], file: JournalFile, policy: Policy) -> List<Item> {
   }
 
   now = Clock.now()
+  paused_until = latest_retry_after(saved)
   var loaded = List<Item>()
   spec recorded = saved
   for done, row in rows {
@@ -156,7 +184,11 @@ fn load(rows: [Declined], file: JournalFile, policy: Policy) -> List<Item> {
   }
 
   file.rewrite(saved) catch e { fail Failure.cannot_write("{e}") }
-  loaded
+  if paused_until > now {
+    logging.info("waiting for a Retry-After", [("until", "{paused_until}")])
+  }
+
+  Loaded { items: loaded, paused_until }
 }
 
 // A run with no time makes no calls, so it needs no processor.
@@ -185,9 +217,17 @@ fn run(options: Options) {
   }
 
   // All that's loaded goes on the board, and all that's on the board goes in the report.
-  claim before Board.new(items) { load(_, _, _) returned items }
+  claim before Board.new(items) {
+    any load(_, _, _) returned loaded { loaded.items == items }
+  }
+
   claim before report.render(items) {
     any SharedBoard.unheld(_) returned unheld { unheld == items }
+  }
+
+  // The workers begin in the pause that loading found.
+  claim before Throttle.new(until) {
+    any load(_, _, _) returned loaded { loaded.paused_until == until }
   }
 
   // The journal isn't read until other runs are locked out.
@@ -203,8 +243,9 @@ fn run(options: Options) {
 
   _lock = lock_state(options.state.path())
   file = JournalFile { path: "{options.state.path()}/journal" }
-  board = SharedBoard { board: Board.new(load(rows, file, policy)) }
-  with Work = take board, Pace = Throttle.new(), Journal = file {
+  Loaded { items, paused_until } = load(rows, file, policy)
+  board = SharedBoard { board: Board.new(items) }
+  with Work = take board, Pace = Throttle.new(paused_until), Journal = file {
     if processor is some(http) {
       until = Clock.now() + options.run_time
       with Processor = http {

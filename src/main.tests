@@ -592,7 +592,7 @@ test "of five runs within a Retry-After, only the first calls"
       later = run_command("{command} --backoff 1ms --for 5m")
       expect Peers.calls.size == 4
       expect later.exit_code == 0 and later.stdout == first.stdout and Clock.now() - start < 1s
-      expect later.stderr.contains(`waiting for a Retry-After until="2027-03-01T10:00:0`)
+      expect later.stderr.contains(`waiting for a Retry-After until=2027-03-01T10:00:01`)
     }
   })
 }
@@ -635,5 +635,37 @@ test "however runs end, and whichever items they load, none calls during a Retry
     calls = Peers.calls
     expect not calls.is_empty()
     expect calls.all(first => calls.all(later => not (1s <= later - first < 1s + stay_away)))
+  })
+}
+
+test "a later run calls as soon as a killed run's Retry-After has passed, or after a day"
+    with Peers = BusyCards { status: each(429, 503), retry_after: each(2h, 100h) }, scenarios {
+  with_tool(() => {
+    write_last_attempts("ch_", 2)
+    first = start_command("{command} --backoff 1ms --workers 1 --for 48h")
+    wait(1m)
+    first.signal(:kill)
+    wait(1m)
+
+    // A run that only reports writes the journal anew.
+    expect run_command("{command} --for 0s").exit_code == 0
+    _ = start_command("{command} --workers 1 --for 48h")
+    stay_away = min(Peers.retry_after, 24h)
+
+    // A long wait moves the clock in jumps, which could time a call out.
+    wait(stay_away - 5m)
+    wait(5m)
+    [earlier, later] = Peers.calls else panic("each run has made one call")
+    expect stay_away + 1s <= later - earlier < stay_away + 2s
+  })
+}
+
+test "a pause that the processor didn't ask for ends with its run" with scenarios {
+  with_tool(() => {
+    set_peer("cards", :status(500))
+    write_last_attempts("ch_", 40)
+    expect run_command("{command} --backoff 1ms --workers 1 --for 10m").exit_code == 1
+    later = run_command("{command} --for 1s")
+    expect later.stderr.contains("attempt item=") and not later.stderr.contains("waiting")
   })
 }

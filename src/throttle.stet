@@ -5,9 +5,16 @@ import backoff
 const first_pause = 1s
 const longest_pause = 5m
 
-pub type Throttle { pauses_in_a_row: Size = 0, paused_until: Moment = Moment.epoch() }
+pub type Throttle { pauses_in_a_row: Size = 0, paused_until: Moment }
+  // Nothing cuts a pause short, not even a result for a call that was already in flight.
+  claim every method { @paused_until >= old @paused_until }
 
-pub fn Throttle.new() -> Throttle { Throttle {} }
+// A run can begin in a pause that an earlier one was asked for. No call of its own has failed then.
+pub fn Throttle.new(paused_until: Moment = Moment.epoch()) -> Throttle {
+  claim result.resumes_at() == paused_until and not result.is_failing()
+
+  Throttle { paused_until }
+}
 
 pub fn Throttle.resumes_at(self) -> Moment { @paused_until }
 
@@ -18,7 +25,7 @@ pub fn Throttle.note_result(edit self) { @pauses_in_a_row = 0 }
 
 // `at_least` is how long the processor has asked us to stay away.
 pub fn Throttle.note_failure(edit self, now: Moment, at_least: Duration) {
-  claim @paused_until >= now + at_least and @paused_until >= old @paused_until
+  claim @paused_until >= now + at_least
 
   // Calls that were in flight together count as one failure.
   if now >= @paused_until or not @is_failing() { @pauses_in_a_row += 1 }

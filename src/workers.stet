@@ -102,7 +102,7 @@ fn take_turn(policy: Policy, now: Moment, until: Moment) -> Turn {
       }
   }
 
-  // An item expires if and only if its key is too old, and nothing else about it changes.
+  // An item expires if and only if its key is too old, and it keeps its count and its key.
   claim every Work.hold_due(_, _) returned taken {
     if taken is some(held) { (result is :expired(_)) == held.is_key_too_old(policy, now) }
   }
@@ -198,14 +198,14 @@ fn may_call_now(held: Item, policy: Policy) -> Bool {
     and not held.is_key_too_old(policy, now)
 }
 
-// Returns none if the call wasn't made.
-fn send(item: Item, held: Item, policy: Policy) -> Outcome? {
+// Returns the outcome and the end of any Retry-After, or none if the call wasn't made.
+fn send(item: Item, held: Item, policy: Policy) -> (Outcome, Moment?)? {
   claim before Processor.retry(_, _) { last may_call_now(held, policy) returned true }
 
   // The outcome is the processor's answer, and a call that got none is taken to have been made.
   claim (result is none) == (Processor.retry never called)
   claim every Processor.retry(_, _) returned reply {
-    result is some(outcome)
+    result is some((outcome, _))
       and outcome == match reply {
         :answer(answer) | :busy(answer, _) => answer
         else => :unanswered
@@ -214,28 +214,37 @@ fn send(item: Item, held: Item, policy: Policy) -> Outcome? {
 
   // A call that gets no result pauses the workers, for at least as long as the processor asked.
   claim after Processor.retry(_, _) returned reply {
-    if result is some(:not_tried | :unanswered) {
-      any Pace.note_failure(_, pause) returned _ {
-        if reply is :busy(_, asked) { pause >= asked }
+    if result is some((:not_tried | :unanswered, retry_after)) {
+      any Pace.note_failure(now, pause) returned _ {
+        Clock.now() returned now
+          and if reply is :busy(_, asked) {
+            pause >= asked and retry_after == now + asked
+          } else {
+            retry_after is none
+          }
       }
     }
   }
 
   if not may_call_now(held, policy) { return none }
 
-  (outcome, stay_away) = match Processor.retry(item.id, item.idempotency_key()) {
-    :answer(answer) => (answer, 0s)
+  (outcome, stay_away): (Outcome, Duration?) = match Processor.retry(
+    item.id,
+    item.idempotency_key(),
+  ) {
+    :answer(answer) => (answer, none)
     :busy(answer, time) => (answer, time)
-    :timed_out | :canceled | :malformed | :cut_short(_) => (Outcome.unanswered, 0s)
+    :timed_out | :canceled | :malformed | :cut_short(_) => (:unanswered, none)
   }
 
+  now = Clock.now()
   match outcome {
     :approved | :soft_decline | :hard_decline => Pace.note_result()
-    :not_tried | :unanswered => Pace.note_failure(Clock.now(), stay_away)
+    :not_tried | :unanswered => Pace.note_failure(now, stay_away else 0s)
   }
 
   log_item(:info, "attempt", item, [("outcome", "{outcome.name}")])
-  outcome
+  (outcome, stay_away.map(time => now + time))
 }
 
 fn attempt(take item: Item, held: Item, policy: Policy) {
@@ -256,10 +265,11 @@ fn attempt(take item: Item, held: Item, policy: Policy) {
   claim before send(_, taken, used) { (taken, used) == (held, policy) }
   claim never uses Processor except [send]
 
-  // It ends with the call's outcome, a time that was read after the call, and a new draw of jitter.
-  claim before Item.end_attempt(begun, outcome, used, now, jitter) {
+  // It ends with the call's outcome and Retry-After, a time that was read after the call, and a new
+  // draw of jitter.
+  claim before Item.end_attempt(begun, outcome, used, now, jitter, retry_after) {
     (begun, used) == (old item, policy)
-      and send(_, _, _) returned some(outcome)
+      and send(_, _, _) returned some((outcome, retry_after))
       and random_jitter() returned jitter
       and after send(_, _, _) returned _ { Clock.now() returned now }
   } except [Processor.retry]
@@ -272,7 +282,7 @@ fn attempt(take item: Item, held: Item, policy: Policy) {
       and if Processor.retry never called {
         released == held
       } else {
-        any Item.end_attempt(ended, _, _, _, _) returned _ { ended == released }
+        any Item.end_attempt(ended, _, _, _, _, _) returned _ { ended == released }
       }
   }
 
@@ -288,14 +298,14 @@ fn attempt(take item: Item, held: Item, policy: Policy) {
   } except [Processor.retry]
 
   record(item)
-  outcome = send(item, held, policy) else {
+  (outcome, retry_after) = send(item, held, policy) else {
     // It's still due, so a later turn postpones it, gives it up or tries again.
     record(held)
     Work.release(held)
     return
   }
 
-  item.end_attempt(outcome, policy, Clock.now(), random_jitter())
+  item.end_attempt(outcome, policy, Clock.now(), random_jitter(), retry_after)
   save_and_release(item)
 }
 
