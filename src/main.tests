@@ -669,3 +669,35 @@ test "a pause that the processor didn't ask for ends with its run" with scenario
     expect later.stderr.contains("attempt item=") and not later.stderr.contains("waiting")
   })
 }
+
+// An id says how it's answered, as in "unknown_charge.7". If it ends in ".lost", its first call
+// gets a 500.
+shared type ScriptedCards { calls: List<(Text, Moment)> = [] }
+
+ScriptedCards is Peers {
+  fn respond(edit self, request: PeerRequest) -> FakeResponse {
+    id = request.text_at("id")
+    is_first = not @calls.any(call => call.0 == id)
+    @calls.push((id, request.at))
+    if is_first and id.ends_with(".lost") { return FakeResponse { status: 500 } }
+    result = id.cut('.').0
+    FakeResponse {
+      status: if result == "unknown_charge" { 404 } else { 200 },
+      body: "\{\"result\":\"{result}\"}",
+    }
+  }
+}
+
+test "an unknown charge is called once, and given up" with Peers = ScriptedCards {}, scenarios {
+  with_tool(() => {
+    write_file("items.csv", "id,attempts,cap\nunknown_charge.1,1,2\n")
+    runs = List.filled_by(3, _ => run_command("{command} --for 1h"))
+    expect Peers.calls.size == 1
+    for ended in runs {
+      expect ended.exit_code == 0
+      expect ended.stdout.ends_with(
+        "Given up: 1\n  unknown_charge.1  1 of 2 attempts  unknown charge\n"
+      )
+    }
+  })
+}
