@@ -701,3 +701,31 @@ test "an unknown charge is called once, and given up" with Peers = ScriptedCards
     }
   })
 }
+
+// Each result in the API, how many calls it allows an item that has had 1 of 3 attempts, and how
+// the report then ends that item's line.
+table ApiResult  | calls: Int | ending: Str {
+  approved       | 1          | "2 of 3 attempts"
+  soft_decline   | 2          | "3 of 3 attempts  reached its cap"
+  hard_decline   | 1          | "2 of 3 attempts  hard decline"
+  unknown_charge | 1          | "1 of 3 attempts  unknown charge"
+}
+
+test "any mix of results finishes every item, with no pause and no failure" (
+  results: [ApiResult; 6],
+) with Peers = ScriptedCards {}, scenarios {
+  with_tool(() => {
+    ids = List.filled_by(results.size, n => "{results[n].name}.{n}")
+    write_file("items.csv", "id,attempts,cap\n" + ids.map(id => "{id},1,3\n").join(""))
+
+    // The shortest pause is 1 s.
+    ended = run_command("{command} --backoff 1ms --workers 2 --for 900ms")
+    expect ended.exit_code == 0
+    expect run_command(command) == CommandResult { stdout: ended.stdout }
+    for n, id in ids {
+      expect Peers.calls.count(call => call.0 == id) == results[n].calls
+      expect ended.stdout.lines()
+        .any(line => line.starts_with("  {id} ") and line.ends_with(results[n].ending))
+    }
+  })
+}

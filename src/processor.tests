@@ -37,6 +37,16 @@ test "no other status gives an attempt back" {
   }
 }
 
+test "each result is read with its own status, and with no other" {
+  name = each("approved", "soft_decline", "hard_decline", "unknown_charge")
+  for status in 200..600 {
+    is_its_own = if name == "unknown_charge" { status == 404 } else { status < 300 }
+    without_result = if status is 401 | 403 | 404 | 429 { "not_tried" } else { "unanswered" }
+    expect outcome_of(web.reply(u16(status), "\{\"result\":\"{name}\"}")).name
+      == if is_its_own { name } else { without_result }
+  }
+}
+
 test "a refusal's Retry-After is passed on" {
   Http.send.answer_next(:ok(web.reply(429, headers: [("retry-after", "90")])))
   expect Processor.retry("ch_1", "ch_1:2") == :busy(:not_tried, 90s)
