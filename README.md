@@ -44,7 +44,8 @@ An attempt is `POST $PROCESSOR_URL/retries`, with the body `{"id":"ch_1001"}`, `
 | 2xx, `{"result":"approved"}` | It's settled. |
 | 2xx, `{"result":"soft_decline"}` | It's scheduled again, or given up if it's at its cap. |
 | 2xx, `{"result":"hard_decline"}` | It's given up. |
-| 401, 403, 404, 429, or no connection | The card wasn't tried, so the attempt isn't counted. It's scheduled again. |
+| 404, `{"result":"unknown_charge"}` | It's given up as `unknown charge`, and the attempt isn't counted. An earlier unanswered key is still shown. |
+| 401, 403, any other 404, 429, or no connection | The card wasn't tried, so the attempt isn't counted. It's scheduled again. |
 | Anything else, or nothing in 25 s | The attempt counts, and the next one repeats its key. Until that's answered, the report says `MAY HAVE BEEN CHARGED`. Check such an item with the processor before you bill it another way. |
 
 After either of the last two, all workers pause, for at least as long as any `Retry-After` asks, up to a day. A `Retry-After` is saved with its answer, so later runs on the same `--state` wait for it too, even after a kill. Such a run logs until when it's waiting, and if that's past `--for`, it reports at once and exits with 0. Items' `next at` times don't move.
@@ -58,7 +59,7 @@ Proved:
 - **Backing off.** After a call, the backoff counts from a reading of the clock that was taken once the call had ended, with a new draw of jitter.
 - **Starting an attempt.** A worker begins one only if its latest reading of the clock is at or after the item's time and the end of any pause, outside every window, and within `--for`. Just before it calls the processor, it reads the clock again and finds it outside every window and past any pause.
 - **The cap.** No attempt takes an item's count over its cap, and an item at its cap is never due. A call that's turned away isn't counted, so the cap doesn't limit those. An item that's settled or given up never changes again.
-- **The call.** Only an attempt calls the processor. It hands at most one request to the HTTP client, marked as not to be repeated, and only after the journal has said that the attempt is saved. The request has the key of the earliest attempt that's still unanswered, or else its own. Only a 2xx can settle or decline an item, and an attempt is given back only if no call was made or the HTTP client says that it wasn't carried out. If no call was made, the item goes back as it was.
+- **The call.** Only an attempt calls the processor. It hands at most one request to the HTTP client, marked as not to be repeated, and only after the journal has said that the attempt is saved. The request has the key of the earliest attempt that's still unanswered, or else its own. Only a 2xx can settle or decline an item, only a 404 can give it up as unknown, and none of those results starts a pause. An attempt is given back only if no call was made or the HTTP client says that it wasn't carried out. If no call was made, the item goes back as it was.
 - **A key's age.** Just before a call that would repeat an unanswered key, the worker reads the clock and finds the key younger than `--key-life`. An item whose key is too old isn't left due by loading, and is given up with no attempt counted when a worker takes it.
 - **A `Retry-After`.** Its end is saved in the same record as its answer, and no change to the item brings it forward. Loading finds a time that's no earlier than any in the journal, whichever items the file lists, and nothing cuts a pause short.
 - **The board** that workers take items from hands out the earliest first, except that it can be asked to put those whose last call got no result after the others. It never hands out one that's held. It never loses, duplicates or alters one. After an attempt, the item goes back on it only once the result is saved.

@@ -3,7 +3,8 @@
 usage: python3 demo/processor.py PORT [SECONDS]
 
 An id that begins with "stolen" gets a hard decline, and one that begins with "broke" only ever
-gets soft declines. Any other is declined once, and then approved. It stops after SECONDS, or 60.
+gets soft declines. One that begins with "unknown" is an unknown charge. Any other is declined
+once, and then approved. It stops after SECONDS, or 60.
 """
 import json
 import sys
@@ -18,8 +19,9 @@ class Handler(BaseHTTPRequestHandler):
 
     def do_POST(self):
         item = json.loads(self.rfile.read(int(self.headers["content-length"])))["id"]
-        body = json.dumps({"result": self.server.retry(item, self.headers["idempotency-key"])})
-        self.send_response(200)
+        result = self.server.retry(item, self.headers["idempotency-key"])
+        body = json.dumps({"result": result})
+        self.send_response(404 if result == "unknown_charge" else 200)
         self.send_header("content-length", str(len(body)))
         self.end_headers()
         self.wfile.write(body.encode())
@@ -41,6 +43,8 @@ class Processor(ThreadingHTTPServer):
             earlier = self.results.setdefault(item, {})
             if item.startswith("stolen"):
                 result = "hard_decline"
+            elif item.startswith("unknown"):
+                result = "unknown_charge"
             elif item.startswith("broke") or not earlier:
                 result = "soft_decline"
             else:

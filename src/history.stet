@@ -16,7 +16,7 @@ pub table Verdict | outcome: Outcome {
 }
 
 // What becomes of a call. One that's `:delayed` may reach the processor later, or never.
-pub type Fate = turned_away | delayed | answer_lost(Verdict) | answered(Verdict)
+pub type Fate = turned_away | unknown_charge | delayed | answer_lost(Verdict) | answered(Verdict)
 
 const margin = 1m
 pub type Wait = Duration where it >= 0s
@@ -127,7 +127,7 @@ pub fn History.attempt(
   }
 
   key = @item.open_attempt else panic("an attempt is open")
-  if fate is not :turned_away {
+  if fate is not :turned_away | :unknown_charge {
     @tries += 1
     @sent[key] = @now
   }
@@ -135,6 +135,7 @@ pub fn History.attempt(
   @now += latency
   outcome: Outcome = match fate {
     :turned_away => :not_tried
+    :unknown_charge => :unknown_charge
     :delayed => :unanswered
     :answer_lost(verdict) => {
       _ = process(edit @actions, edit @charges, @key_life, key, Action { verdict, at: @now })

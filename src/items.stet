@@ -8,12 +8,12 @@ pub type Id = Text
   where not it.is_empty() and it.bytes.all(byte => byte is '!'..='~'),
     "must be ASCII letters, digits or punctuation, with no spaces"
 
-pub type Reason = reached_cap | hard_decline | key_too_old
+pub type Reason = reached_cap | hard_decline | key_too_old | unknown_charge
 pub type Status = due(Slot) | in_flight | settled | given_up(Reason)
 
-// How an attempt ended. After `:not_tried` the processor is known not to have tried the card.
-// After `:unanswered` it may have.
-pub type Outcome = approved | soft_decline | hard_decline | not_tried | unanswered
+// How an attempt ended. After `:unknown_charge` or `:not_tried` the processor is known not to have
+// tried the card. After `:unanswered` it may have. Those last two aren't results.
+pub type Outcome = approved | soft_decline | hard_decline | unknown_charge | not_tried | unanswered
 
 pub type Item {
   pub readonly id: Id,
@@ -214,10 +214,12 @@ pub fn Item.end_attempt(
 ) {
   require @status is :in_flight
   claim @id == old @id and @cap == old @cap
-  claim @attempts == if outcome is :not_tried { old @attempts - 1 } else { old @attempts }
+  claim @attempts
+    == if outcome is :unknown_charge | :not_tried { old @attempts - 1 } else { old @attempts }
   claim match outcome {
     :approved => @status is :settled
     :hard_decline => @status == :given_up(:hard_decline)
+    :unknown_charge => @status == :given_up(:unknown_charge)
     :soft_decline | :not_tried | :unanswered => is_rescheduled(self, policy, now, jitter)
   }
 
@@ -230,7 +232,7 @@ pub fn Item.end_attempt(
 
   // A key that may have charged the card is kept until the processor says what became of it.
   claim if outcome is :unanswered
-      or (outcome is :not_tried and old @open_attempt != old @attempts) {
+      or (outcome is :unknown_charge | :not_tried and old @open_attempt != old @attempts) {
     @open_attempt == old @open_attempt and @open_since == old @open_since
   } else {
     @open_attempt is none and @open_since is none
@@ -238,7 +240,7 @@ pub fn Item.end_attempt(
 
   is_still_open = match outcome {
     :unanswered => true
-    :not_tried => @open_attempt != @attempts
+    :unknown_charge | :not_tried => @open_attempt != @attempts
     :approved | :soft_decline | :hard_decline => false
   }
 
@@ -247,12 +249,13 @@ pub fn Item.end_attempt(
     @open_since = none
   }
 
-  if outcome is :not_tried { @attempts -= 1 }
+  if outcome is :unknown_charge | :not_tried { @attempts -= 1 }
   @is_suspect = outcome is :not_tried | :unanswered
   if retry_after is some(asked) { @retry_after = max(asked, @retry_after else asked) }
   @status = match outcome {
     :approved => :settled
     :hard_decline => :given_up(:hard_decline)
+    :unknown_charge => :given_up(:unknown_charge)
     :soft_decline | :not_tried | :unanswered => after_failure(@attempts, @cap, policy, now, jitter)
   }
 }

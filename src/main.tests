@@ -672,13 +672,13 @@ test "a pause that the processor didn't ask for ends with its run" with scenario
 
 // An id says how it's answered, as in "unknown_charge.7". If it ends in ".lost", its first call
 // gets a 500.
-shared type ScriptedCards { calls: List<(Text, Moment)> = [] }
+shared type ScriptedCards { calls: List<Text> = [] }
 
 ScriptedCards is Peers {
   fn respond(edit self, request: PeerRequest) -> FakeResponse {
     id = request.text_at("id")
-    is_first = not @calls.any(call => call.0 == id)
-    @calls.push((id, request.at))
+    is_first = not @calls.has(id)
+    @calls.push(id)
     if is_first and id.ends_with(".lost") { return FakeResponse { status: 500 } }
     result = id.cut('.').0
     FakeResponse {
@@ -723,9 +723,21 @@ test "any mix of results finishes every item, with no pause and no failure" (
     expect ended.exit_code == 0
     expect run_command(command) == CommandResult { stdout: ended.stdout }
     for n, id in ids {
-      expect Peers.calls.count(call => call.0 == id) == results[n].calls
+      expect Peers.calls.count(called => called == id) == results[n].calls
       expect ended.stdout.lines()
         .any(line => line.starts_with("  {id} ") and line.ends_with(results[n].ending))
     }
+  })
+}
+
+test "an unknown charge still shows an earlier unanswered key"
+    with Peers = ScriptedCards {}, scenarios {
+  with_tool(() => {
+    write_file("items.csv", "id,attempts,cap\nunknown_charge.lost,1,3\n")
+    ended = run_command(command)
+    expect ended.exit_code == 0 and Peers.calls.size == 2
+    expect ended.stdout.ends_with(
+      "2 of 3 attempts  unknown charge, MAY HAVE BEEN CHARGED: no answer for key unknown_charge.lost:2\n"
+    )
   })
 }

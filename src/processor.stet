@@ -9,6 +9,7 @@ data Retry is Json { id: Text }
 
 type Verdict = approved | soft_decline | hard_decline
 data Reply is Json { result: Verdict }
+data Refusal is Json { result: Text }
 
 table outcome_for(verdict: Verdict) -> Outcome {
   :approved     => :approved
@@ -22,8 +23,19 @@ fn was_not_tried(sent: web.SendResult) -> Bool {
   sent.shows_not_done() and (sent.status() is none or sent.status() is some(401 | 403 | 404 | 429))
 }
 
+// Any other 404 may mean a wrong address, and says nothing about the item.
+fn is_unknown_charge(sent: web.SendResult) -> Bool {
+  :response(response) = sent else return false
+  if response.status != 404 { return false }
+  refusal = json.decode<Refusal>(response.body) catch _ { return false }
+  refusal.result == "unknown_charge"
+}
+
 fn outcome_of(sent: web.SendResult) -> Outcome {
-  if was_not_tried(sent) { return :not_tried }
+  if was_not_tried(sent) {
+    return if is_unknown_charge(sent) { :unknown_charge } else { :not_tried }
+  }
+
   :response(response) = sent else return :unanswered
   if not response.ok() { return :unanswered }
   reply = json.decode<Reply>(response.body) catch _ { return :unanswered }
@@ -48,9 +60,11 @@ pub HttpProcessor is Processor {
     claim Http.send.calls.size <= 1
     claim never uses network except [web.Client.send]
 
-    // An attempt is given back only if the card wasn't tried, and only a 2xx gives a result.
+    // An attempt is given back only if the card wasn't tried. Only a 404 says that a charge is
+    // unknown, and only a 2xx gives any other result.
     claim last web.Client.send returned sent and match result {
       :answer(:not_tried) | :busy(:not_tried, _) => sent.shows_not_done()
+      :answer(:unknown_charge) => sent.shows_not_done() and sent.status() == 404
       :busy(outcome, _) => outcome is :unanswered
       :answer(:approved | :soft_decline | :hard_decline) =>
         sent is :response(response) and 200 <= response.status <= 299

@@ -47,6 +47,24 @@ test "each result is read with its own status, and with no other" {
   }
 }
 
+test "a 404 with any other body may be a wrong address" {
+  body = each(
+    "unknown_charge",
+    "\{}",
+    `{"result":"unknown"}`,
+    `{"error":"unknown_charge"}`,
+    `{"result":"unknown_charge"`,
+  )
+  expect outcome_of(web.reply(404, body)) == :not_tried
+}
+
+test "an unknown charge asks for no pause, even with a Retry-After" {
+  Http.send.answer_next(:ok(web.reply(404, `{ "result": "unknown_charge" }`, [
+    ("retry-after", "90"),
+  ])))
+  expect Processor.retry("ch_1", "ch_1:2") == :answer(:unknown_charge)
+}
+
 test "a refusal's Retry-After is passed on" {
   Http.send.answer_next(:ok(web.reply(429, headers: [("retry-after", "90")])))
   expect Processor.retry("ch_1", "ch_1:2") == :busy(:not_tried, 90s)

@@ -27,6 +27,7 @@ fn details(item: Item) -> Text {
     :given_up(:reached_cap) => notes.push("reached its cap")
     :given_up(:hard_decline) => notes.push("hard decline")
     :given_up(:key_too_old) => notes.push("key too old")
+    :given_up(:unknown_charge) => notes.push("unknown charge")
     :settled | :in_flight => {}
   }
 

@@ -226,6 +226,11 @@ fn send(item: Item, held: Item, policy: Policy) -> (Outcome, Moment?)? {
     }
   }
 
+  // A result pauses nobody.
+  claim if result is some((outcome, _)) and outcome is not :not_tried | :unanswered {
+    Pace.note_result called and Pace.note_failure never called
+  }
+
   if not may_call_now(held, policy) { return none }
 
   (outcome, stay_away): (Outcome, Duration?) = match Processor.retry(
@@ -239,7 +244,7 @@ fn send(item: Item, held: Item, policy: Policy) -> (Outcome, Moment?)? {
 
   now = Clock.now()
   match outcome {
-    :approved | :soft_decline | :hard_decline => Pace.note_result()
+    :approved | :soft_decline | :hard_decline | :unknown_charge => Pace.note_result()
     :not_tried | :unanswered => Pace.note_failure(now, stay_away else 0s)
   }
 

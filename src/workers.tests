@@ -51,6 +51,7 @@ type FakeProcessor { call_time: Duration = 5s }
 FakeProcessor is Processor {
   fn retry(self, id: Str, idempotency_key: Str) -> Processor.retry {
     if sim.should_fail("turn away") { return :answer(:not_tried) }
+    if sim.should_fail("lose the charge") { return :answer(:unknown_charge) }
     Seen.add_call(id, Clock.now())
     if id == "approve" { Seen.add_charge(idempotency_key) }
     stay_busy(id, @call_time)

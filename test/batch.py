@@ -13,7 +13,7 @@ sys.dont_write_bytecode = True
 sys.path.insert(0, str(Path(__file__).resolve().parent.parent / "demo"))
 from processor import Processor
 
-SIZE = int(os.environ.get("ITEMS", 1500))
+SIZE = int(os.environ.get("ITEMS", 2000))
 ATTEMPTS, CAP = 1, 5
 
 
@@ -54,7 +54,7 @@ def timestamp(seconds):
     return datetime.fromtimestamp(seconds, timezone.utc).isoformat()
 
 
-ids = [f"{('ch', 'broke', 'stolen')[n % 3]}_{n}" for n in range(SIZE)]
+ids = [f"{('ch', 'broke', 'stolen', 'unknown')[n % 4]}_{n}" for n in range(SIZE)]
 Path("items.csv").write_text("id,attempts,cap\n" + "".join(f"{id},{ATTEMPTS},{CAP}\n" for id in ids))
 Path("blackouts.csv").write_text("start,end\n")
 processor = Watcher(int(os.environ["PORT"]))
