@@ -1,14 +1,7 @@
 # Notes
 
 ## Open questions about the spec
-- **How is the processor called?** The spec names no API. This program uses a small HTTP one of its own, and relies on the processor honoring idempotency keys.
-- **Does a call that got no answer count against the cap?** Here it does, since the processor may have counted it. So an item can be given up without our knowing whether its last attempt charged the card, and the report says so. A long outage of 5xx answers can use up every attempt of a small batch. The alternative is to repeat an unanswered key without counting it.
-- **Does a call that's turned away count against the cap?** Here a 401, 403, 404 or 429 doesn't, since the card wasn't tried.
-- **Which answers are about one item, and not the processor?** Here none are, so each call for a bad item pauses all workers for at least 1 s, and many new bad items in a row look like an outage. The alternative is not to pause after a 4xx, but a mistake in every request could then use up the whole batch's attempts.
-- **Must a request have arrived before a window opens?** Here it only has to start before. Over a slow connection it can arrive up to 25 s into the window. The alternative is to stop that long before each one.
-- **Can windows change during a run?** Here both files are read once, at the start. To add a window, stop the run and start another. The alternative is to read the file again before each call.
-- **Must the program notice a journal that has lost records?** Here one that's deleted, cut short or put back from a backup is believed, even during a run, so attempts can go over the cap, under keys that were used before. The alternative is to ask the processor for its counts.
-- **When is "the end", if items are still due?** Here a run lasts for a time that the operator chooses, and a later run carries on.
+None.
 
 ## Rules that must always hold
 1. No attempt is scheduled for, or started in, a blackout window.

@@ -52,6 +52,17 @@ After either of the last two, all workers pause, for at least as long as any `Re
 
 An unanswered key's age counts from the start of the first attempt that may have tried the card under it, through any repeats, reruns and crashes. Once that reaches this run's `--key-life`, the key isn't sent again. When the item is loaded or comes up for its attempt, it's given up for good as `key too old, MAY HAVE BEEN CHARGED`, with no call and no attempt counted. If it's at its cap, the reason stays `reached its cap`. An unanswered key in state from before `--key-life` existed has no known age, so is too old.
 
+## Limits
+
+- **The API is this program's own.** A processor has to speak it as it's given above.
+- **A call with no answer counts against the cap, and one that's turned away doesn't.** So a long outage of 5xx answers can use up every attempt of a small batch, and an item that's always turned away is called in every run.
+- **Any call without a result pauses all the workers,** for at least 1 s, even if just one item is at fault.
+- **A call need only start before a window.** Over a slow connection it can arrive up to 25 s into one. If that matters, widen your windows.
+- **Both files are read once, at the start.** To add a window or an item, stop the run and start another.
+- **A journal that has lost records is believed.** If it's deleted, cut short or put back from a backup, attempts can go over the cap, keys can be used again however old they are, and a `Retry-After` can be forgotten.
+- **A run lasts for `--for`,** even if items are still due. A later run carries on with them.
+- **Times go by the machine's date.** Setting it back makes a key look younger than it is, and a saved `Retry-After` last longer.
+
 ## What's proved, and what's tested
 
 Proved:
@@ -71,7 +82,7 @@ Where the proofs stop: they say what may happen, and not that a due item is ever
 Only tested:
 - That those parts add up in the running program: no card is tried more often than its cap allows, no call starts in a window or before its backoff, no item has two workers, no run calls during a recorded `Retry-After`, and no card is charged twice. Simulations check these, between them, while tasks are reordered, replies are lost, the disk fills, the program is killed and the power fails.
 - That items which keep failing don't stop the others from being reached.
-- Parsing the command line, the CSV files and the processor's answers, that a request names the right item, and which statuses give an attempt back.
+- Parsing the command line, the CSV files and the processor's answers, that a request names the right item, which statuses give an attempt back, and which 404s are unknown charges.
 - That the journal reads back what was written, is recovered after a crash and stays locked.
 - How long a pause lasts, signals, the log, and that the report's text lists each item once.
 
