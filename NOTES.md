@@ -9,9 +9,13 @@ None.
 3. No item is attempted more times than its cap, even across crashes and reruns.
 4. Two workers never hold the same item at the same time.
 5. An item that hits its cap without settling is marked given up, and is never scheduled again.
-6. Nobody is charged twice by a processor that keeps its keys a minute longer than `--key-life`, however far apart the runs are.
+6. Nobody is charged twice by a processor that keeps its keys a minute longer than `--key-life`, however far apart the runs are, and however late or often true findings are given.
 7. Every item that was loaded is in the report once, as settled, still due or given up.
 8. No call starts while a recorded `Retry-After` is in force, in any run.
+9. A closed item is never called again, in any run, whatever the files say.
+10. No finding lowers a count, or brings back an item that reached its cap.
+11. Only a finding can change a finished item, and a settled one stays settled.
+12. Giving a finding again changes nothing.
 
 ## Other rules
 - A window includes its start and not its end. Windows may overlap, and come in any order.
@@ -26,7 +30,7 @@ None.
 - On a later run, an item's count is the higher of the file's and the journal's, and its cap is the file's. A higher cap doesn't bring back an item that was given up.
 - New backoff options don't move a time that was already picked. But if the file's count is higher than the journal's, a new backoff counts from when it's loaded.
 - Each run goes by its own windows. If one has been shortened or removed, the items that it held back come forward, though never to before their backoff has passed.
-- An item that's left out of the file isn't attempted or reported, but its record is kept.
+- An item that's left out of the file isn't attempted or reported, but its record is kept, and findings apply to it.
 - An attempt that a crash cut off counts as one that got no answer.
 - After a call that gets no result, all workers pause: for 1 s, doubling to 5 minutes while that goes on, or for the answer's `Retry-After` (up to a day) if that's longer, whatever its status. The doubling starts again in each run.
 - A recorded `Retry-After` holds a later run back even if the item that got it is finished, or is left out of the file.
@@ -34,4 +38,10 @@ None.
 - Only one run can use a state folder at a time. A second is refused.
 - A bad row, a repeated id or a damaged journal stops the run before any call. Only a journal's last line is dropped, if a crash tore it.
 - An id is ASCII with no spaces, and its case matters. Columns that aren't used are ignored.
+- A findings file needs all four columns, even if it only closes items. A `finding` and a `key` have to match exactly, and `attempts` is digits alone, so `Closed`, `2.0` and `-1` are refused.
+- Every finding is checked against the state as the last run left it. So a `charged` with the wrong key is refused even if another row would settle that item.
+- An item that's closed keeps the count and cap that were recorded, or the file's if it's new.
+- The backoff of an item that `not_charged` brings back counts from that run's start, even if the file leaves the item out.
+- If `not_charged` clears the key of an attempt that a crash cut off, the attempt still counts, and the item is loaded like any other that was cut off.
+- A `not_charged` that has been applied is logged as `out of date` each time that it's given again.
 - `--backoff` and `--max-backoff` are from 1 ms to a year.
