@@ -32,6 +32,7 @@ The report looks like this. Run the last line again to carry on with what's stil
 | `--for TIME` | Start no attempt after this long. The default is `8h`. `0s` loads and reports, and makes no calls, so it needs neither `PROCESSOR_URL` nor `PROCESSOR_TOKEN`. |
 | `--backoff TIME`, `--max-backoff TIME` | After attempt n, the shortest wait is `--backoff` × 2ⁿ⁻¹, up to `--max-backoff`. Jitter adds up to half as much again. The defaults are `15m` and `24h`. |
 | `--key-life TIME` | How long an idempotency key that got no answer may be repeated, from `1ms` to a year. The default is `23h`. **Set it safely below the processor's own limit for keeping keys**, by a minute at the very least, or a card can be charged twice. |
+| `--report FORMAT` | `text`, which is the default, or `csv`. That has the columns `id,status,attempts,cap,next_at,note,key`, and a row for each item, sorted by id. `status` is `settled`, `due` or `given_up`, and `key` is the item's unanswered key, if it has one. |
 
 Ctrl-C or SIGTERM lets the calls in flight finish, and prints the report. Otherwise the exit code is 0 for a normal run, even if items are given up or still due; 1 if the last call to the processor got no result; 2 if the run couldn't start; and 3 if the journal or the report couldn't be written.
 

@@ -204,6 +204,10 @@ pub fn Item.idempotency_key(self) -> Text {
   "{@id}:{@open_attempt else panic("only an open attempt is sent")}"
 }
 
+pub fn Item.unanswered_key(self) -> Text? {
+  if @open_attempt is none { none } else { @idempotency_key() }
+}
+
 pub fn Item.end_attempt(
   edit self,
   outcome: Outcome,

@@ -19,14 +19,15 @@ import ./workers { Journal, Pace, Processor, SharedBoard, Work }
 
 // Retries declined card charges at PROCESSOR_URL, with PROCESSOR_TOKEN, and reports on them.
 data Options {
-  items: cli.File,           // a CSV file with the columns id, attempts and cap
-  blackouts: cli.File,       // a CSV file with the columns start and end
-  state: cli.File,           // the folder that keeps attempt counts between runs
-  workers: WorkerCount = 4,  // how many items to work on at once
-  run_time: RunTime = 8h,    // start no attempt after this long
-  backoff: Delay = 15m,      // the shortest wait after a first attempt, which then doubles
-  max_backoff: Delay = 24h,  // where the doubling stops
-  key_life: Delay = 23h,     // repeat no unanswered idempotency key that's this old
+  items: cli.File,                // a CSV file with the columns id, attempts and cap
+  blackouts: cli.File,            // a CSV file with the columns start and end
+  state: cli.File,                // the folder that keeps attempt counts between runs
+  workers: WorkerCount = 4,       // how many items to work on at once
+  run_time: RunTime = 8h,         // start no attempt after this long
+  backoff: Delay = 15m,           // the shortest wait after a first attempt, which then doubles
+  max_backoff: Delay = 24h,       // where the doubling stops
+  key_life: Delay = 23h,          // repeat no unanswered idempotency key that's this old
+  report: report.Format = :text,  // how to print the report
 } where backoff <= max_backoff, "--backoff is longer than --max-backoff"
 
 Options is cli.Cli {
@@ -34,6 +35,7 @@ Options is cli.Cli {
   blackouts as "--blackouts FILE"
   state as "--state DIR"
   run_time as "--for"
+  report as "--report"
 }
 
 type WorkerCount = Int where it >= 1
@@ -221,7 +223,7 @@ fn run(options: Options) {
     any load(_, _, _) returned loaded { loaded.items == items }
   }
 
-  claim before report.render(items) {
+  claim before report.render(items, _) {
     any SharedBoard.unheld(_) returned unheld { unheld == items }
   }
 
@@ -256,7 +258,8 @@ fn run(options: Options) {
     }
 
     // The report is printed even after a signal.
-    tasks.uncanceled(forever, () => io.write_stdout(report.render(Work.unheld()))) catch e {
+    text = report.render(Work.unheld(), options.report)
+    tasks.uncanceled(forever, () => io.write_stdout(text)) catch e {
       fail Failure.cannot_write("the report is incomplete: {e}")
     }
 

@@ -237,6 +237,7 @@ test "bad input stops the run before any call" with scenarios {
     ("other", "", " --backoff 0s", "must be from 1ms to a year"),
     ("other", "", " --key-life 0s", "--key-life"),
     ("other", "", " --key-life 8761h", "--key-life"),
+    ("other", "", " --report json", "--report"),
     ("other", "", " --backoff 25h", "--backoff is longer than --max-backoff"),
   )
 
@@ -739,5 +740,49 @@ test "an unknown charge still shows an earlier unanswered key"
     expect ended.stdout.ends_with(
       "2 of 3 attempts  unknown charge, MAY HAVE BEEN CHARGED: no answer for key unknown_charge.lost:2\n"
     )
+  })
+}
+
+test "the report can be printed as CSV" with scenarios {
+  without_processor(() => {
+    write_file(
+      "items.csv",
+      """
+        id,attempts,cap
+        "x,""y",4,4
+        ch_1,1,5
+        ch_2,1,5
+        ch_3,1,3
+        ch_4,1,5
+        ch_5,1,5
+        ch_6,1,5
+        ch_7,1,5
+
+        """,
+    )
+
+    write_journal([
+      `8211fbfa {"id":"ch_1","attempts":3,"cap":5,"status":{"given_up":"key_too_old"},"open_attempt":2,"is_suspect":true}`,
+      `45763a7d {"id":"ch_2","attempts":2,"cap":5,"status":{"given_up":"key_too_old"},"open_attempt":2,"is_suspect":true}`,
+      `70c170c1 {"id":"ch_3","attempts":3,"cap":3,"status":{"given_up":"reached_cap"},"open_attempt":3,"is_suspect":true}`,
+      `58f547d4 {"id":"ch_4","attempts":2,"cap":5,"status":"settled","is_suspect":false}`,
+      `cdb30863 {"id":"ch_5","attempts":2,"cap":5,"status":{"given_up":"unknown_charge"},"open_attempt":2,"is_suspect":true}`,
+      `d98e8dd9 {"id":"ch_6","attempts":2,"cap":5,"status":{"due":{"at":"2072-03-01T10:00:00Z"}},"is_suspect":false}`,
+    ])
+
+    ended = run_command("{command} --for 0s --report csv")
+    expect ended.exit_code == 0
+    expect ended.stdout == """
+      id,status,attempts,cap,next_at,note,key
+      ch_1,given_up,3,5,,key too old,ch_1:2
+      ch_2,given_up,2,5,,key too old,ch_2:2
+      ch_3,given_up,3,3,,reached its cap,ch_3:3
+      ch_4,settled,2,5,,,
+      ch_5,given_up,2,5,,unknown charge,ch_5:2
+      ch_6,due,2,5,2072-03-01T10:00:00.000Z,,
+      ch_7,due,1,5,2072-01-01T00:00:00.000Z,after a blackout,
+      "x,""y",given_up,4,4,,reached its cap,
+
+      """
   })
 }

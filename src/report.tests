@@ -54,3 +54,30 @@ test "every item is listed once, under its own heading" (generated: List<Item>) 
   expect lines.count(line => line.contains("MAY HAVE BEEN CHARGED"))
     == items.count(item => item.open_attempt is not none)
 }
+
+test "an empty CSV report has its header" {
+  expect render([], :csv) == "id,status,attempts,cap,next_at,note,key\n"
+}
+
+test "a CSV field is quoted only if it has a comma or a quotation mark" {
+  items = ["=1", "a,b", `a"b`, `\.`, "#a"].map(id => after(:unanswered, id, 2))
+  expect render(items, :csv).lines()[1..] == [
+    `#a,given_up,2,2,,reached its cap,#a:2`,
+    `=1,given_up,2,2,,reached its cap,=1:2`,
+    `\.,given_up,2,2,,reached its cap,\.:2`,
+    `"a""b",given_up,2,2,,reached its cap,"a""b:2"`,
+    `"a,b",given_up,2,2,,reached its cap,"a,b:2"`,
+  ]
+}
+
+test "the CSV report has a row for each item, with its count and its key" (generated: List<Item>) {
+  items = generated.filter(item => item.status is not :in_flight).sorted_by(item => item.id[..])
+  rows = csv.rows(render(items, :csv), ',')[1..]
+  expect rows.size == items.size
+  for at, item in items {
+    [id, _, attempts, cap, next_at, _, key] = rows[at] else panic("a row has seven fields")
+    expect id == item.id and attempts == "{item.attempts}" and cap == "{item.cap}"
+    expect next_at.is_empty() == (item.status is not :due(_))
+    expect key == if item.open_attempt is some(number) { "{id}:{number}" } else { "" }
+  }
+}
