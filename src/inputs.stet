@@ -1,15 +1,17 @@
-// Reads the two CSV files that an operator gives: the failed items, and the blackout windows.
+// Reads the CSV files that an operator gives: the failed items, the blackout windows and findings.
 import csv
-import ./items { Declined, Id }
+import ./findings { Entry }
+import ./items { Declined, Finding, Id }
 import ./schedule { Blackouts, Window }
 
-pub type BadTable = missing_column(Text) | repeated_id(Id)
+pub type BadTable = missing_column(Text) | repeated_id(Id) | unknown_finding(Text, Text)
 
 pub BadTable is Shown {
   fn text(self) -> LogLine {
     match self {
       :missing_column(name) => "the header row has no column {name}"
       :repeated_id(id) => "the id {id} is in more than one row"
+      :unknown_finding(id, word) => "the id {id} has the finding {word}, which isn't closed"
     }
   }
 }
@@ -47,4 +49,24 @@ pub fn parse_blackouts(text: Str) -> Blackouts {
   }
 
   Blackouts.new(parse_table<Window>(text))
+}
+
+// The cells are text, because a row's finding decides which of the others are read.
+data FindingRow { id: Text, finding: Text, key: Text, attempts: Text }
+FindingRow is csv.Csv
+
+fn finding_in(row: FindingRow) -> Finding {
+  match row.finding {
+    "closed" => :closed
+    else => fail BadTable.unknown_finding(row.id, row.finding)
+  }
+}
+
+pub fn parse_findings(text: Str) -> List<Entry> {
+  var entries = List<Entry>()
+  for row in parse_table<FindingRow>(text) {
+    if not row.finding.is_empty() { entries.push(Entry { id: row.id, finding: finding_in(row) }) }
+  }
+
+  entries
 }

@@ -32,3 +32,17 @@ test "a file with no header isn't taken to have no windows" {
   text = each("", "2027-01-07T02:00:00Z,2027-01-07T03:00:00Z\n")
   expect parse_blackouts(text) fails :missing_column("start")
 }
+
+test "a row with no finding is ignored, and so are a closed row's key and count" {
+  expect parse_findings("note,attempts,key,finding,id\n,x,,,not an id\n,,,,\n,x,y,closed,a\n")
+    == [Entry { id: "a", finding: :closed }]
+}
+
+test "any other finding is refused, by its id" {
+  word = each("paid", "Closed", "closed ", " ")
+  expect parse_findings("id,finding,key,attempts\na,{word},,\n") fails :unknown_finding("a", _)
+}
+
+test "a findings file needs all four columns" {
+  expect parse_findings("id,finding,key\na,closed,\n") fails :missing_column("attempts")
+}

@@ -8,8 +8,20 @@ pub type Id = Text
   where not it.is_empty() and it.bytes.all(byte => byte is '!'..='~'),
     "must be ASCII letters, digits or punctuation, with no spaces"
 
-pub type Reason = reached_cap | hard_decline | key_too_old | unknown_charge
+pub type Reason = reached_cap | hard_decline | key_too_old | unknown_charge | closed
 pub type Status = due(Slot) | in_flight | settled | given_up(Reason)
+
+// What findings have added to a settled item.
+pub type Remark = also_closed
+
+// What an operator has found out about an item.
+pub type Finding = | closed
+
+pub fn Finding.word(self) -> Str {
+  match self {
+    :closed => "closed"
+  }
+}
 
 // How an attempt ended. After `:unknown_charge` or `:not_tried` the processor is known not to have
 // tried the card. After `:unanswered` it may have. Those last two aren't results.
@@ -34,13 +46,17 @@ pub type Item {
   // An answer about this item asked for no calls, for any item, until this time. It's kept here so
   // that the answer can't be saved without it.
   pub readonly retry_after: Moment? = none,
+
+  pub readonly remark: Remark? = none,
 }
   // An item at its cap is never scheduled, and no attempt goes over the cap.
   claim if @status is :due(_) { @attempts < @cap }
   claim if @status is :in_flight { 1 <= @attempts <= @cap and @open_attempt is not none }
 
-  // An item that's settled or given up never changes again.
-  claim every method {
+  claim if @remark is not none { @status is :settled }
+
+  // Only a finding can change an item that's settled or given up.
+  claim every method except [apply] {
     if old @status is :settled | :given_up(_) { self == old self }
   }
 
@@ -261,5 +277,17 @@ pub fn Item.end_attempt(
     :hard_decline => :given_up(:hard_decline)
     :unknown_charge => :given_up(:unknown_charge)
     :soft_decline | :not_tried | :unanswered => after_failure(@attempts, @cap, policy, now, jitter)
+  }
+}
+
+pub fn Item.is_closed(self) -> Bool { @status == :given_up(:closed) or @remark == :also_closed }
+
+pub fn Item.apply(edit self, finding: Finding) {
+  match finding {
+    :closed => if @status is :settled {
+      @remark = :also_closed
+    } else {
+      @status = :given_up(:closed)
+    }
   }
 }

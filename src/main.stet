@@ -8,6 +8,7 @@ import sockets
 import system
 import tasks
 import ./board { Board }
+import ./findings { Entry }
 import ./inputs
 import ./items { Declined, Id, Item }
 import ./journal { JournalFile }
@@ -27,6 +28,7 @@ data Options {
   backoff: Delay = 15m,           // the shortest wait after a first attempt, which then doubles
   max_backoff: Delay = 24h,       // where the doubling stops
   key_life: Delay = 23h,          // repeat no unanswered idempotency key that's this old
+  findings: cli.File?,            // a CSV file with the columns id, finding, key and attempts
   report: report.Format = :text,  // how to print the report
 } where backoff <= max_backoff, "--backoff is longer than --max-backoff"
 
@@ -35,6 +37,7 @@ Options is cli.Cli {
   blackouts as "--blackouts FILE"
   state as "--state DIR"
   run_time as "--for"
+  findings as "--findings FILE"
   report as "--report"
 }
 
@@ -116,22 +119,29 @@ fn latest_retry_after(items: Map<Id, Item>) -> Moment {
 data Loaded { items: List<Item>, paused_until: Moment }
 
 // Items that are only in the journal stay there, in case a later file lists them again.
-fn load(rows: [Declined], file: JournalFile, policy: Policy) -> Loaded {
+fn load(rows: [Declined], entries: [Entry], file: JournalFile, policy: Policy) -> Loaded {
   // Each row gives one item, and one that can be attempted keeps to the row's count and cap.
   claim if succeeds {
     result.items.size == rows.size
       and every at, item in result.items { is_item_for(item, rows[at]) }
   }
 
-  // Neither the run nor the new journal forgets anything that the old journal had.
+  // The findings are applied to the journal as it was read.
+  claim before findings.apply(given, state, listed, used, now) {
+    last JournalFile.read(_) returned recorded
+      and (given, state, listed, used) == (entries, recorded, rows, policy)
+      and Clock.now() returned now
+  }
+
+  // Neither the run nor the new journal forgets anything that the findings left.
   claim if succeeds {
-    last JournalFile.read(_) returned recorded and every item in result.items {
-      if recorded.get(item.id) is some(earlier) { carries_on(item, earlier) }
+    last findings.apply returned amended and every item in result.items {
+      if amended.get(item.id) is some(earlier) { carries_on(item, earlier) }
     }
   }
 
   claim before JournalFile.rewrite(_, kept) {
-    last JournalFile.read(_) returned recorded and keeps_all(kept, recorded)
+    last findings.apply returned amended and keeps_all(kept, amended)
   }
 
   claim if succeeds { JournalFile.rewrite returned _ }
@@ -156,7 +166,7 @@ fn load(rows: [Declined], file: JournalFile, policy: Policy) -> Loaded {
     }
   }
 
-  var saved = file.read() catch e {
+  recorded = file.read() catch e {
     fail Failure.cannot_start(match e {
       journal.Damaged(damage) => "line {damage.line} of the journal in --state is damaged"
       io.Error(reason) => "{reason}"
@@ -164,15 +174,19 @@ fn load(rows: [Declined], file: JournalFile, policy: Policy) -> Loaded {
   }
 
   now = Clock.now()
-  paused_until = latest_retry_after(saved)
+  paused_until = latest_retry_after(recorded)
+  var saved = findings.apply(entries, recorded, rows, policy, now) catch e {
+    fail Failure.cannot_start("--findings: {e}")
+  }
+
   var loaded = List<Item>()
-  spec recorded = saved
+  spec amended = saved
   for done, row in rows {
     invariant every id, item in saved { item.id == id }
-    invariant keeps_all(saved, recorded)
+    invariant keeps_all(saved, amended)
     invariant loaded.size == done and every at, item in loaded { is_item_for(item, rows[at]) }
     invariant every item in loaded {
-      if recorded.get(item.id) is some(earlier) { carries_on(item, earlier) }
+      if amended.get(item.id) is some(earlier) { carries_on(item, earlier) }
     }
 
     jitter = workers.random_jitter()
@@ -201,7 +215,7 @@ fn processor_for(run_time: RunTime) -> HttpProcessor? {
 
 fn run(options: Options) {
   // Items are loaded and worked with the operator's backoff, windows, key life and running time.
-  claim before load(rows, _, policy) {
+  claim before load(rows, _, _, policy) {
     inputs.parse_items(_) returned rows
       and inputs.parse_blackouts(_) returned (policy.blackouts)
       and policy.backoff == Backoff { first: options.backoff, longest: options.max_backoff }
@@ -209,7 +223,7 @@ fn run(options: Options) {
   }
 
   claim before workers.run(count, policy, _) {
-    any load(rows, _, used) returned _ {
+    any load(rows, _, _, used) returned _ {
       used == policy and count == min(options.workers, rows.size)
     }
   }
@@ -220,7 +234,7 @@ fn run(options: Options) {
 
   // All that's loaded goes on the board, and all that's on the board goes in the report.
   claim before Board.new(items) {
-    any load(_, _, _) returned loaded { loaded.items == items }
+    any load(_, _, _, _) returned loaded { loaded.items == items }
   }
 
   claim before report.render(items, _) {
@@ -229,11 +243,11 @@ fn run(options: Options) {
 
   // The workers begin in the pause that loading found.
   claim before Throttle.new(until) {
-    any load(_, _, _) returned loaded { loaded.paused_until == until }
+    any load(_, _, _, _) returned loaded { loaded.paused_until == until }
   }
 
   // The journal isn't read until other runs are locked out.
-  claim before load(_, _, _) { lock_state(_) returned _ }
+  claim before load(_, _, _, _) { lock_state(_) returned _ }
 
   processor = processor_for(options.run_time)
   rows = read_table(options.items, inputs.parse_items)
@@ -243,9 +257,15 @@ fn run(options: Options) {
     key_life: options.key_life,
   }
 
+  entries: List<Entry> = if options.findings is some(given) {
+    read_table(given, inputs.parse_findings)
+  } else {
+    []
+  }
+
   _lock = lock_state(options.state.path())
   file = JournalFile { path: "{options.state.path()}/journal" }
-  Loaded { items, paused_until } = load(rows, file, policy)
+  Loaded { items, paused_until } = load(rows, entries, file, policy)
   board = SharedBoard { board: Board.new(items) }
   with Work = take board, Pace = Throttle.new(paused_until), Journal = file {
     if processor is some(http) {

@@ -786,3 +786,72 @@ test "the report can be printed as CSV" with scenarios {
       """
   })
 }
+
+const with_findings = "{command} --findings findings.csv"
+
+fn write_findings(rows: [Str]) {
+  write_file("findings.csv", "id,finding,key,attempts\n" + rows.join("\n"))
+}
+
+test "a closed item is never called, and one that was also settled is flagged" with scenarios {
+  with_tool(() => {
+    write_findings(["broke,closed,,", "spent,closed,,"])
+    first = run_command(with_findings)
+    expect first.stderr.contains(`finding item="broke" found="closed" attempts=1 cap=3`)
+    expect first.stderr.contains(`given up item="broke" reason="closed"`)
+
+    // This closes two items that the file leaves out.
+    write_file("items.csv", "id,attempts,cap\n")
+    write_findings(["paid,closed,,", "stolen,closed,,"])
+    expect run_command(with_findings).exit_code == 0
+
+    write_file("items.csv", "id,attempts,cap\nbroke,0,9\npaid,0,9\nspent,0,9\nstolen,0,9\n")
+    stdout = """
+      Settled: 1
+        paid  2 of 4 attempts  MAY HAVE PAID TWICE
+      Still due: 0
+      Given up: 3
+        broke   1 of 3 attempts  closed
+        spent   2 of 2 attempts  closed
+        stolen  2 of 4 attempts  closed
+
+      """
+    expect run_command(command) == CommandResult { stdout }
+    expect run_command(with_findings) == CommandResult { stdout }
+    expect Peers.calls.map(call => call.0).sorted() == ["paid", "stolen"]
+  })
+}
+
+test "one bad finding stops the run, with no call and no finding saved" with scenarios {
+  (row, id) = each(
+    ("nobody,closed,,", "nobody"),
+    ("not an id,closed,,", "not an id"),
+    ("paid,refunded,,", "paid"),
+  )
+
+  with_tool(() => {
+    expect run_command("{command} --for 0s").exit_code == 0
+    journal = read_file("state/journal")
+    write_findings(["broke,closed,,", row])
+    ended = run_command(with_findings)
+    expect ended.exit_code == 2 and ended.stdout == ""
+    expect ended.stderr.lines() is [line] and line.contains(id)
+    expect Peers.calls.is_empty() and read_file("state/journal") == journal
+  })
+}
+
+test "whatever fails, a run that's given a closed item doesn't call it" with scenarios {
+  with_tool(() => {
+    expect run_command("{command} --for 0s").exit_code == 0
+    write_findings(["paid,closed,,"])
+    _ = simulate(() => run_command(with_findings))
+    power_loss()
+
+    // If any call was made, the finding had been saved.
+    if not Peers.calls.is_empty() {
+      expect run_command(command).stdout.contains("attempts  closed")
+    }
+
+    expect Peers.charged_keys.is_empty()
+  })
+}

@@ -27,7 +27,11 @@ fn note_for(item: Item) -> Str? {
     :given_up(:hard_decline) => "hard decline"
     :given_up(:key_too_old) => "key too old"
     :given_up(:unknown_charge) => "unknown charge"
-    :settled | :in_flight => none
+    :given_up(:closed) => "closed"
+    :settled => match try item.remark {
+      :also_closed => "MAY HAVE PAID TWICE"
+    }
+    :in_flight => none
   }
 }
 

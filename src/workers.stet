@@ -52,7 +52,12 @@ pub fn random_jitter() -> Jitter {
   Random.below(jitter_steps)
 }
 
-fn log_item(level: logging.Level, message: LogLine, item: Item, fields: [(LogLine, LogLine)] = []) {
+pub fn log_item(
+  level: logging.Level,
+  message: LogLine,
+  item: Item,
+  fields: [(LogLine, LogLine)] = [],
+) {
   logging.log(level, message, [("item", "{item.id}")] + fields, [
     ("attempts", item.attempts),
     ("cap", item.cap),

@@ -1,0 +1,64 @@
+// Applies what an operator has found out about items to the state that the last run left.
+import ./items { Declined, Finding, Id, Item }
+import ./schedule { Policy }
+import ./workers
+
+// The id is as the operator wrote it, so it may not be any item's.
+pub data Entry { id: Text, finding: Finding }
+
+pub type Refused = unknown_id(Text)
+
+pub Refused is Shown {
+  fn text(self) -> LogLine {
+    match self {
+      :unknown_id(id) => "the id {id} is in neither ITEMS nor --state"
+    }
+  }
+}
+
+// The items that have a finding and no record yet, as loading would make them.
+fn new_items(
+  entries: [Entry],
+  state: Map<Id, Item>,
+  rows: [Declined],
+  policy: Policy,
+  now: Moment,
+) -> Map<Id, Item> {
+  named = Set.of(entries.map(entry => entry.id))
+  var items = Map<Id, Item>()
+  for row in rows {
+    if named.has(row.id) and not state.has(row.id) {
+      items[row.id] = Item.new(row, policy, now, workers.random_jitter())
+    }
+  }
+
+  items
+}
+
+// Returns the state with every finding applied, or fails before it has logged any.
+pub fn apply(
+  entries: [Entry],
+  take state: Map<Id, Item>,
+  rows: [Declined],
+  policy: Policy,
+  now: Moment,
+) -> Map<Id, Item> {
+  unrecorded = new_items(entries, state, rows, policy, now)
+  for entry in entries {
+    if not state.has(entry.id) and not unrecorded.has(entry.id) {
+      fail Refused.unknown_id(entry.id)
+    }
+  }
+
+  for entry in entries {
+    earlier = state.get(entry.id) else unrecorded.get(entry.id) else panic("the id was checked")
+    var item = earlier
+    item.apply(entry.finding)
+    if item == earlier { continue }
+    workers.log_item(:info, "finding", item, [("found", "{entry.finding.word()}")])
+    if item.status != earlier.status { workers.log_status(item) }
+    state[copy item.id] = item
+  }
+
+  state
+}
