@@ -6,12 +6,13 @@ import ./workers
 // The id is as the operator wrote it, so it may not be any item's.
 pub data Entry { id: Text, finding: Finding }
 
-pub type Refused = unknown_id(Text)
+pub type Refused = unknown_id(Text) | wrong_key(Text)
 
 pub Refused is Shown {
   fn text(self) -> LogLine {
     match self {
       :unknown_id(id) => "the id {id} is in neither ITEMS nor --state"
+      :wrong_key(id) => "the id {id} is found charged, but not with its unanswered key"
     }
   }
 }
@@ -45,9 +46,8 @@ pub fn apply(
 ) -> Map<Id, Item> {
   unrecorded = new_items(entries, state, rows, policy, now)
   for entry in entries {
-    if not state.has(entry.id) and not unrecorded.has(entry.id) {
-      fail Refused.unknown_id(entry.id)
-    }
+    item = state.get(entry.id) else unrecorded.get(entry.id) else fail Refused.unknown_id(entry.id)
+    if item.contradicts(entry.finding) { fail Refused.wrong_key(entry.id) }
   }
 
   for entry in entries {

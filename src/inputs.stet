@@ -11,7 +11,8 @@ pub BadTable is Shown {
     match self {
       :missing_column(name) => "the header row has no column {name}"
       :repeated_id(id) => "the id {id} is in more than one row"
-      :unknown_finding(id, word) => "the id {id} has the finding {word}, which isn't closed"
+      :unknown_finding(id, word) =>
+        "the id {id} has the finding {word}, which isn't charged or closed"
     }
   }
 }
@@ -57,6 +58,7 @@ FindingRow is csv.Csv
 
 fn finding_in(row: FindingRow) -> Finding {
   match row.finding {
+    "charged" => :charged(row.key)
     "closed" => :closed
     else => fail BadTable.unknown_finding(row.id, row.finding)
   }

@@ -12,13 +12,14 @@ pub type Reason = reached_cap | hard_decline | key_too_old | unknown_charge | cl
 pub type Status = due(Slot) | in_flight | settled | given_up(Reason)
 
 // What findings have added to a settled item.
-pub type Remark = also_closed
+pub type Remark = confirmed_by_hand | also_closed
 
 // What an operator has found out about an item.
-pub type Finding = | closed
+pub type Finding = charged(key: Text) | closed
 
 pub fn Finding.word(self) -> Str {
   match self {
+    :charged(_) => "charged"
     :closed => "closed"
   }
 }
@@ -282,8 +283,17 @@ pub fn Item.end_attempt(
 
 pub fn Item.is_closed(self) -> Bool { @status == :given_up(:closed) or @remark == :also_closed }
 
+// Whether the finding is of a charge that this item's record can't account for.
+pub fn Item.contradicts(self, finding: Finding) -> Bool {
+  finding is :charged(key) and @status is not :settled and @unanswered_key() != key
+}
+
 pub fn Item.apply(edit self, finding: Finding) {
   match finding {
+    :charged(key) => if @status is not :settled and @unanswered_key() == key {
+      remark: Remark = if @is_closed() { :also_closed } else { :confirmed_by_hand }
+      self = Item { ..self, status: :settled, remark, open_attempt: none, open_since: none }
+    }
     :closed => if @status is :settled {
       @remark = :also_closed
     } else {

@@ -131,3 +131,21 @@ test "a later run brings an item back from a window, but not to before its backo
   item.resume(row, policy_with([(5, end)]), minute(1), 0)
   expect item.due_at() == minute(due_at)
 }
+
+test "charged changes nothing of an item that's settled, whatever its key" {
+  var item = new_item("a", 1, 4)
+  _ = item.attempt(:approved)
+  settled = item
+  finding = Finding.charged(each("a:2", "a:1", ""))
+  expect not item.contradicts(finding)
+  item.apply(finding)
+  expect item == settled
+}
+
+test "an item that's charged and closed, in either order, is settled and flagged" {
+  var item = new_item("a", 1, each(2, 4))
+  _ = item.attempt(:unanswered)
+  findings: List<Finding> = [:charged("a:2"), :closed]
+  for finding in each(findings, findings.reversed()) { item.apply(finding) }
+  expect item.status is :settled and item.remark == :also_closed and item.open_attempt is none
+}

@@ -827,6 +827,8 @@ test "one bad finding stops the run, with no call and no finding saved" with sce
     ("nobody,closed,,", "nobody"),
     ("not an id,closed,,", "not an id"),
     ("paid,refunded,,", "paid"),
+    ("paid,charged,,", "paid"),
+    ("paid,charged,paid:1,", "paid"),
   )
 
   with_tool(() => {
@@ -853,5 +855,59 @@ test "whatever fails, a run that's given a closed item doesn't call it" with sce
     }
 
     expect Peers.charged_keys.is_empty()
+  })
+}
+
+test "a refused findings file closes nothing" with scenarios {
+  without_processor(() => {
+    write_file("items.csv", "id,attempts,cap\nch_1,1,5\nch_2,1,5\n")
+    write_journal([
+      `d4fe60ff {"id":"ch_1","attempts":2,"cap":5,"status":{"due":{"at":"2027-01-05T10:00:00Z"}},"is_suspect":false}`,
+      `28b7f90e {"id":"ch_2","attempts":3,"cap":5,"status":{"given_up":"key_too_old"},"open_attempt":2,"is_suspect":true}`,
+    ])
+
+    write_file("findings.csv", "id,finding,key,attempts\nch_1,closed,,\nch_99,closed,,\n")
+    unknown = run_command("{command} --for 0s --findings findings.csv")
+    expect unknown.exit_code == 2 and unknown.stderr.contains("ch_99")
+    expect unknown.stdout == ""
+
+    write_file("findings.csv", "id,finding,key,attempts\nch_1,closed,,\nch_2,charged,ch_2:3,3\n")
+    wrong_key = run_command("{command} --for 0s --findings findings.csv")
+    expect wrong_key.exit_code == 2 and wrong_key.stderr.contains("ch_2")
+    expect wrong_key.stdout == ""
+
+    later = run_command("{command} --for 0s --report text")
+    expect later.exit_code == 0
+    expect later.stdout == """
+      Settled: 0
+      Still due: 1
+        ch_1  2 of 5 attempts  next at 2072-01-01T00:00:00.000Z, after a blackout
+      Given up: 1
+        ch_2  3 of 5 attempts  key too old, MAY HAVE BEEN CHARGED: no answer for key ch_2:2
+
+      """
+  })
+}
+
+test "an item that's found charged is settled, and its key isn't repeated"
+    with Peers = ForgetfulCards { keeps_keys_for: 24h, lost_answers: 1 }, scenarios {
+  with_tool(() => {
+    write_file("items.csv", "id,attempts,cap\nch_1,1,4\n")
+    expect run_command("{command} --for 30m").stdout.contains("Still due: 1")
+
+    // A row that's right doesn't excuse one that's wrong.
+    write_findings(["ch_1,charged,ch_1:2,", "ch_1,charged,ch_1:1,"])
+    expect run_command(with_findings).exit_code == 2
+
+    write_findings(["ch_1,charged,ch_1:2,unread"])
+    stdout = "Settled: 1\n  ch_1  2 of 4 attempts  confirmed by hand\nStill due: 0\nGiven up: 0\n"
+    expect run_command(with_findings) == CommandResult {
+      stdout,
+      stderr: `info: finding item="ch_1" found="charged" attempts=2 cap=4` + "\n",
+    }
+
+    expect run_command(with_findings) == CommandResult { stdout }
+    expect run_command(command) == CommandResult { stdout }
+    expect Peers.calls == 1
   })
 }

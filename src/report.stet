@@ -29,6 +29,7 @@ fn note_for(item: Item) -> Str? {
     :given_up(:unknown_charge) => "unknown charge"
     :given_up(:closed) => "closed"
     :settled => match try item.remark {
+      :confirmed_by_hand => "confirmed by hand"
       :also_closed => "MAY HAVE PAID TWICE"
     }
     :in_flight => none
