@@ -1,4 +1,5 @@
 // Applies what an operator has found out about items to the state that the last run left.
+import logging
 import ./items { Declined, Finding, Id, Item }
 import ./schedule { Policy }
 import ./workers
@@ -36,6 +37,10 @@ fn new_items(
   items
 }
 
+fn log(level: logging.Level, message: LogLine, entry: Entry, item: Item) {
+  workers.log_item(level, message, item, [("found", "{entry.finding.word()}")])
+}
+
 // Returns the state with every finding applied, or fails before it has logged any.
 pub fn apply(
   entries: [Entry],
@@ -50,12 +55,14 @@ pub fn apply(
     if item.contradicts(entry.finding) { fail Refused.wrong_key(entry.id) }
   }
 
-  for entry in entries {
+  // The other findings win over `not_charged`, so they go first.
+  for entry in entries.sorted_by(entry => entry.finding is :not_charged(_, _)) {
     earlier = state.get(entry.id) else unrecorded.get(entry.id) else panic("the id was checked")
+    if earlier.has_outdated(entry.finding) { log(:warn, "finding is out of date", entry, earlier) }
     var item = earlier
-    item.apply(entry.finding)
+    item.apply(entry.finding, policy, now, workers.random_jitter())
     if item == earlier { continue }
-    workers.log_item(:info, "finding", item, [("found", "{entry.finding.word()}")])
+    log(:info, "finding", entry, item)
     if item.status != earlier.status { workers.log_status(item) }
     state[copy item.id] = item
   }

@@ -4,7 +4,11 @@ import ./findings { Entry }
 import ./items { Declined, Finding, Id }
 import ./schedule { Blackouts, Window }
 
-pub type BadTable = missing_column(Text) | repeated_id(Id) | unknown_finding(Text, Text)
+pub type BadTable =
+  | missing_column(Text)
+  | repeated_id(Id)
+  | unknown_finding(Text, Text)
+  | incomplete_finding(Text)
 
 pub BadTable is Shown {
   fn text(self) -> LogLine {
@@ -12,7 +16,9 @@ pub BadTable is Shown {
       :missing_column(name) => "the header row has no column {name}"
       :repeated_id(id) => "the id {id} is in more than one row"
       :unknown_finding(id, word) =>
-        "the id {id} has the finding {word}, which isn't charged or closed"
+        "the id {id} has the finding {word}, which isn't charged, not_charged or closed"
+      :incomplete_finding(id) =>
+        "the id {id} needs a key and a whole number of attempts for not_charged"
     }
   }
 }
@@ -59,6 +65,11 @@ FindingRow is csv.Csv
 fn finding_in(row: FindingRow) -> Finding {
   match row.finding {
     "charged" => :charged(row.key)
+    "not_charged" => {
+      is_whole = not row.attempts.is_empty() and row.attempts.bytes.all(byte => byte.is_digit())
+      if row.key.is_empty() or not is_whole { fail BadTable.incomplete_finding(row.id) }
+      :not_charged(row.key, row.attempts.parse_digits(10))
+    }
     "closed" => :closed
     else => fail BadTable.unknown_finding(row.id, row.finding)
   }

@@ -46,3 +46,15 @@ test "any other finding is refused, by its id" {
 test "a findings file needs all four columns" {
   expect parse_findings("id,finding,key\na,closed,\n") fails :missing_column("attempts")
 }
+
+test "not_charged needs a key and a whole number of attempts" {
+  cells = each(",2", "a:2,", "a:2,two", "a:2,2.5", "a:2,2.0", "a:2,-1", "a:2, 2")
+  expect parse_findings(
+    "id,finding,key,attempts\na,not_charged,{cells}\n"
+  ) fails :incomplete_finding("a")
+}
+
+test "a count that's too large for any item is still a whole number" {
+  expect parse_findings("id,finding,key,attempts\na,not_charged,a:2,99999999999999999999\n")
+    == [Entry { id: "a", finding: :not_charged("a:2", none) }]
+}

@@ -14,12 +14,14 @@ pub type Status = due(Slot) | in_flight | settled | given_up(Reason)
 // What findings have added to a settled item.
 pub type Remark = confirmed_by_hand | also_closed
 
-// What an operator has found out about an item.
-pub type Finding = charged(key: Text) | closed
+// What an operator has found out about an item. `attempts` is its count when they looked, or none
+// for a number that's too large to be any item's.
+pub type Finding = charged(key: Text) | not_charged(key: Text, attempts: Int?) | closed
 
 pub fn Finding.word(self) -> Str {
   match self {
     :charged(_) => "charged"
+    :not_charged(_, _) => "not_charged"
     :closed => "closed"
   }
 }
@@ -52,7 +54,7 @@ pub type Item {
 }
   // An item at its cap is never scheduled, and no attempt goes over the cap.
   claim if @status is :due(_) { @attempts < @cap }
-  claim if @status is :in_flight { 1 <= @attempts <= @cap and @open_attempt is not none }
+  claim if @status is :in_flight { 1 <= @attempts <= @cap }
 
   claim if @remark is not none { @status is :settled }
 
@@ -288,11 +290,25 @@ pub fn Item.contradicts(self, finding: Finding) -> Bool {
   finding is :charged(key) and @status is not :settled and @unanswered_key() != key
 }
 
-pub fn Item.apply(edit self, finding: Finding) {
+// Any repeat of a key that may have charged the card has raised the count.
+pub fn Item.has_outdated(self, finding: Finding) -> Bool {
+  finding is :not_charged(key, attempts) and (@unanswered_key() != key or attempts != @attempts)
+}
+
+// An attempt that a crash cut off stays in flight if its key is cleared, since what comes next
+// depends on the cap that the item is resumed with.
+pub fn Item.apply(edit self, finding: Finding, policy: Policy, now: Moment, jitter: Jitter) {
   match finding {
     :charged(key) => if @status is not :settled and @unanswered_key() == key {
       remark: Remark = if @is_closed() { :also_closed } else { :confirmed_by_hand }
       self = Item { ..self, status: :settled, remark, open_attempt: none, open_since: none }
+    }
+    :not_charged(_, _) => if not @has_outdated(finding) {
+      @open_attempt = none
+      @open_since = none
+      if @status is :given_up(:key_too_old) {
+        @status = after_failure(@attempts, @cap, policy, now, jitter)
+      }
     }
     :closed => if @status is :settled {
       @remark = :also_closed

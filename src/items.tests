@@ -132,13 +132,15 @@ test "a later run brings an item back from a window, but not to before its backo
   expect item.due_at() == minute(due_at)
 }
 
+fn Item.find(edit self, finding: Finding) { @apply(finding, policy_with([]), minute(150), 0) }
+
 test "charged changes nothing of an item that's settled, whatever its key" {
   var item = new_item("a", 1, 4)
   _ = item.attempt(:approved)
   settled = item
   finding = Finding.charged(each("a:2", "a:1", ""))
   expect not item.contradicts(finding)
-  item.apply(finding)
+  item.find(finding)
   expect item == settled
 }
 
@@ -146,6 +148,32 @@ test "an item that's charged and closed, in either order, is settled and flagged
   var item = new_item("a", 1, each(2, 4))
   _ = item.attempt(:unanswered)
   findings: List<Finding> = [:charged("a:2"), :closed]
-  for finding in each(findings, findings.reversed()) { item.apply(finding) }
+  for finding in each(findings, findings.reversed()) { item.find(finding) }
   expect item.status is :settled and item.remark == :also_closed and item.open_attempt is none
+}
+
+test "not_charged brings back an item whose key was too old, with a whole backoff and a new key" {
+  var item = new_item("a", 1, 4)
+  _ = item.attempt(:unanswered)
+  expect item.expire(Policy { ..policy_with([]), key_life: 1m }, minute(140))
+  item.find(:not_charged("a:2", 2))
+  expect item.due_at() == minute(170) and item.attempt(:approved) == "a:3"
+}
+
+test "not_charged is out of date after a repeat, unless that was turned away" {
+  (outcome, key) = each((Outcome.unanswered, "a:2"), (Outcome.not_tried, "a:3"))
+  var item = new_item("a", 1, 9)
+  _ = item.attempt(:unanswered)
+  _ = item.attempt(outcome)
+  item.find(:not_charged("a:2", 2))
+  expect item.attempt(:approved) == key
+}
+
+test "a cut-off attempt that's found not charged is counted, and goes by the file's cap" {
+  (cap, due_at) = each<(Size, Moment?)>((2, none), (3, minute(220)))
+  var item = new_item("a", 1, each(2, 9))
+  item.begin_attempt(minute(90))
+  item.find(:not_charged("a:2", 2))
+  item.resume_with(1, cap)
+  expect item.attempts == 2 and item.due_at() == due_at and item.open_attempt is none
 }

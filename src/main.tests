@@ -743,7 +743,7 @@ test "an unknown charge still shows an earlier unanswered key"
   })
 }
 
-test "the report can be printed as CSV" with scenarios {
+test "the report can be printed as CSV, and handed back with findings" with scenarios {
   without_processor(() => {
     write_file(
       "items.csv",
@@ -770,9 +770,9 @@ test "the report can be printed as CSV" with scenarios {
       `d98e8dd9 {"id":"ch_6","attempts":2,"cap":5,"status":{"due":{"at":"2072-03-01T10:00:00Z"}},"is_suspect":false}`,
     ])
 
-    ended = run_command("{command} --for 0s --report csv")
-    expect ended.exit_code == 0
-    expect ended.stdout == """
+    exported = run_command("{command} --for 0s --report csv")
+    expect exported.exit_code == 0
+    expect exported.stdout == """
       id,status,attempts,cap,next_at,note,key
       ch_1,given_up,3,5,,key too old,ch_1:2
       ch_2,given_up,2,5,,key too old,ch_2:2
@@ -782,6 +782,53 @@ test "the report can be printed as CSV" with scenarios {
       ch_6,due,2,5,2072-03-01T10:00:00.000Z,,
       ch_7,due,1,5,2072-01-01T00:00:00.000Z,after a blackout,
       "x,""y",given_up,4,4,,reached its cap,
+
+      """
+
+    write_file(
+      "items.csv",
+      """
+        id,attempts,cap
+        ch_1,1,5
+        ch_2,1,6
+        ch_3,1,9
+        ch_4,1,5
+        ch_5,1,5
+        ch_6,1,5
+        ch_7,1,5
+
+        """,
+    )
+
+    write_file(
+      "findings.csv",
+      """
+        id,status,attempts,cap,next_at,note,key,finding
+        ch_1,given_up,3,5,,key too old,ch_1:2,charged
+        ch_2,given_up,2,5,,key too old,ch_2:2,not_charged
+        ch_3,given_up,3,3,,reached its cap,ch_3:3,not_charged
+        ch_4,settled,2,5,,,,
+        ch_5,given_up,2,5,,unknown charge,ch_5:2,not_charged
+        ch_6,due,2,5,2072-03-01T10:00:00.000Z,,,closed
+        ch_7,due,1,5,2072-01-01T00:00:00.000Z,after a blackout,,
+        "x,""y",given_up,4,4,,reached its cap,,
+
+        """,
+    )
+
+    ended = run_command("{command} --for 0s --findings findings.csv")
+    expect ended.exit_code == 0
+    expect ended.stdout == """
+      Settled: 2
+        ch_1  3 of 5 attempts  confirmed by hand
+        ch_4  2 of 5 attempts
+      Still due: 2
+        ch_2  2 of 6 attempts  next at 2072-01-01T00:00:00.000Z, after a blackout
+        ch_7  1 of 5 attempts  next at 2072-01-01T00:00:00.000Z, after a blackout
+      Given up: 3
+        ch_3  3 of 3 attempts  reached its cap
+        ch_5  2 of 5 attempts  unknown charge
+        ch_6  2 of 5 attempts  closed
 
       """
   })
@@ -828,6 +875,9 @@ test "one bad finding stops the run, with no call and no finding saved" with sce
     ("not an id,closed,,", "not an id"),
     ("paid,refunded,,", "paid"),
     ("paid,charged,,", "paid"),
+    ("paid,not_charged,,1", "paid"),
+    ("paid,not_charged,paid:1,", "paid"),
+    ("nobody,not_charged,nobody:1,1", "nobody"),
     ("paid,charged,paid:1,", "paid"),
   )
 
@@ -909,5 +959,143 @@ test "an item that's found charged is settled, and its key isn't repeated"
     expect run_command(with_findings) == CommandResult { stdout }
     expect run_command(command) == CommandResult { stdout }
     expect Peers.calls == 1
+  })
+}
+
+test "not_charged applies only to the recorded key and count" with scenarios {
+  without_processor(() => {
+    write_file(
+      "items.csv",
+      """
+        id,attempts,cap
+        ch_1,1,5
+        ch_2,1,5
+        ch_3,1,5
+        ch_4,5,5
+        ch_5,1,5
+        ch_6,1,5
+
+        """,
+    )
+
+    write_journal([
+      `8211fbfa {"id":"ch_1","attempts":3,"cap":5,"status":{"given_up":"key_too_old"},"open_attempt":2,"is_suspect":true}`,
+      `76a02ac3 {"id":"ch_2","attempts":4,"cap":5,"status":{"given_up":"key_too_old"},"open_attempt":4,"is_suspect":true}`,
+      `9e6c3b0b {"id":"ch_3","attempts":2,"cap":5,"status":{"due":{"at":"2072-03-01T10:00:00Z"}},"open_attempt":2,"is_suspect":true}`,
+      `cb4b39d4 {"id":"ch_4","attempts":2,"cap":5,"status":{"given_up":"key_too_old"},"open_attempt":2,"is_suspect":true}`,
+      `14e67538 {"id":"ch_5","attempts":3,"cap":5,"status":"in_flight","open_attempt":2,"is_suspect":false}`,
+      `078f3a8c {"id":"ch_6","attempts":2,"cap":5,"status":{"given_up":"key_too_old"},"open_attempt":2,"is_suspect":true}`,
+    ])
+
+    write_file(
+      "findings.csv",
+      """
+        id,finding,key,attempts
+        ch_1,not_charged,ch_1:2,2
+        ch_2,not_charged,ch_2:2,4
+        ch_3,not_charged,ch_3:2,2
+        ch_4,not_charged,ch_4:2,2
+        ch_5,not_charged,ch_5:2,2
+        ch_6,not_charged,ch_6:2,2
+        ch_6,charged,ch_6:2,
+
+        """,
+    )
+
+    ended = run_command("{command} --for 0s --findings findings.csv")
+    expect ended.exit_code == 0 and ended.stderr.contains("out of date")
+    expect ended.stdout == """
+      Settled: 1
+        ch_6  2 of 5 attempts  confirmed by hand
+      Still due: 1
+        ch_3  2 of 5 attempts  next at 2072-03-01T10:00:00.000Z
+      Given up: 4
+        ch_1  3 of 5 attempts  key too old, MAY HAVE BEEN CHARGED: no answer for key ch_1:2
+        ch_2  4 of 5 attempts  key too old, MAY HAVE BEEN CHARGED: no answer for key ch_2:4
+        ch_4  5 of 5 attempts  reached its cap
+        ch_5  3 of 5 attempts  key too old, MAY HAVE BEEN CHARGED: no answer for key ch_5:2
+
+      """
+  })
+}
+
+test "a closed item stays so, and can still get a finding about its key" with scenarios {
+  without_processor(() => {
+    write_file("items.csv", "id,attempts,cap\nch_1,1,5\nch_2,1,5\nch_3,1,5\nch_4,1,5\nch_6,1,4\n")
+    write_journal([
+      `5b122ca7 {"id":"ch_1","attempts":2,"cap":5,"status":"settled","is_suspect":false}`,
+      `45763a7d {"id":"ch_2","attempts":2,"cap":5,"status":{"given_up":"key_too_old"},"open_attempt":2,"is_suspect":true}`,
+      `23143bd1 {"id":"ch_3","attempts":2,"cap":5,"status":{"given_up":"key_too_old"},"open_attempt":2,"is_suspect":true}`,
+      `f4665213 {"id":"ch_4","attempts":2,"cap":5,"status":"in_flight","open_attempt":2,"is_suspect":false}`,
+      `ee00b181 {"id":"ch_5","attempts":2,"cap":5,"status":{"due":{"at":"2027-01-05T10:00:00Z"}},"is_suspect":false}`,
+    ])
+
+    write_file(
+      "findings.csv",
+      """
+        id,finding,key,attempts
+        ch_1,closed,,
+        ch_2,charged,ch_2:2,
+        ch_2,closed,,
+        ch_3,not_charged,ch_3:2,2
+        ch_3,closed,,
+        ch_4,closed,,
+        ch_5,closed,,
+        ch_6,closed,,
+
+        """,
+    )
+
+    first = run_command("{command} --for 0s --findings findings.csv")
+    expect first.exit_code == 0
+    expect first.stdout == """
+      Settled: 2
+        ch_1  2 of 5 attempts  MAY HAVE PAID TWICE
+        ch_2  2 of 5 attempts  MAY HAVE PAID TWICE
+      Still due: 0
+      Given up: 3
+        ch_3  2 of 5 attempts  closed
+        ch_4  2 of 5 attempts  closed, MAY HAVE BEEN CHARGED: no answer for key ch_4:2
+        ch_6  1 of 4 attempts  closed
+
+      """
+
+    write_file(
+      "items.csv",
+      """
+        id,attempts,cap
+        ch_1,1,9
+        ch_2,1,9
+        ch_3,1,9
+        ch_4,1,9
+        ch_5,1,9
+        ch_6,1,9
+
+        """,
+    )
+
+    write_file(
+      "findings.csv",
+      """
+        id,finding,key,attempts
+        ch_2,charged,ch_2:2,
+        ch_3,not_charged,ch_3:2,2
+        ch_4,charged,ch_4:2,
+
+        """,
+    )
+
+    second = run_command("{command} --for 0s --findings findings.csv --report csv")
+    expect second.exit_code == 0
+    expect second.stdout == """
+      id,status,attempts,cap,next_at,note,key
+      ch_1,settled,2,5,,MAY HAVE PAID TWICE,
+      ch_2,settled,2,5,,MAY HAVE PAID TWICE,
+      ch_3,given_up,2,5,,closed,
+      ch_4,settled,2,5,,MAY HAVE PAID TWICE,
+      ch_5,given_up,2,5,,closed,
+      ch_6,given_up,1,4,,closed,
+
+      """
   })
 }
