@@ -1099,3 +1099,79 @@ test "a closed item stays so, and can still get a finding about its key" with sc
       """
   })
 }
+
+// Each of its first calls is lost before or after it's acted on. It approves all that it acts on,
+// and forgets a key after a day.
+shared type LossyCards {
+  is_acted_on: List<Bool>,
+  sent: List<Text> = [],
+  charged_at: Map<Text, Moment> = Map(),
+  charges: Int = 0,
+}
+
+LossyCards is Peers {
+  fn respond(edit self, request: PeerRequest) -> FakeResponse {
+    key = request.header("idempotency-key") else panic("no key")
+    loss = @is_acted_on.get(@sent.size)
+    @sent.push(key)
+    is_known = @charged_at.get(key) is some(at) and request.at - at <= 24h
+    if loss != false and not is_known {
+      @charged_at[key] = request.at
+      @charges += 1
+    }
+
+    FakeResponse { status: if loss is none { 200 } else { 500 }, body: `{"result":"approved"}` }
+  }
+}
+
+test "the round trip settles an item whose lost call never charged"
+    with Peers = LossyCards { is_acted_on: [false] }, scenarios {
+  with_tool(() => {
+    write_file("items.csv", "id,attempts,cap\nch_1,1,4\n")
+    expect run_command("{command} --for 30m").exit_code == 1
+    wait(60h)
+    [header, row] = run_command("{command} --report csv").stdout.lines() else panic("one row")
+    expect row == "ch_1,given_up,2,4,,key too old,ch_1:2"
+
+    write_file("findings.csv", "{header},finding\n{row},not_charged\n")
+    start = Clock.now()
+    expect run_command(with_findings).stdout.starts_with("Settled: 1\n  ch_1  3 of 4 attempts\n")
+    expect Peers.sent == ["ch_1:2", "ch_1:3"] and Peers.charges == 1
+    expect Peers.charged_at.get("ch_1:3") is some(at) and at - start >= 30m
+  })
+}
+
+// Each night's run makes at most one call, whose answer is lost. It may or may not be given the
+// findings so far, and the operator may then export the report and ask the processor about its key.
+test "however late or often true findings are given, no card is charged twice"
+    with Peers = LossyCards { is_acted_on: [each(false, true), each(false, true)] }, scenarios {
+  with_tool(() => {
+    write_file("items.csv", "id,attempts,cap\nch_1,1,9\n")
+    var rows = "id,finding,key,attempts\n"
+    for night in 0..2 {
+      write_file("findings.csv", rows)
+      has_findings = night > 0 and each(false, true)
+      options = "--backoff 1h --max-backoff 1h --for {if night == 0 { "100m" } else { "50m" }}"
+      calls = Peers.sent.size
+      ended = run_command("{if has_findings { with_findings } else { command }} {options}")
+      expect Peers.sent.size <= calls + 1 and Int(ended.exit_code) == Peers.sent.size - calls
+      wait(each(2h, 30h))
+      if each(false, true) { continue }
+
+      report = run_command("{command} --for 0s --report csv").stdout.lines()
+      [_, _, attempts, _, _, _, key] = report[1].split(',').list() else panic("seven fields")
+      if key.is_empty() { continue }
+      finding = if Peers.charged_at.has(key) { "charged" } else { "not_charged" }
+      rows.add("ch_1,{finding},{key},{attempts}\n")
+    }
+
+    write_file("findings.csv", rows)
+    ended = run_command(with_findings)
+    expect Peers.charges <= 1
+    if ended.stdout.starts_with("Settled: 1") {
+      expect Peers.charges == 1
+    } else {
+      expect Peers.charges == 0 or ended.stdout.contains("MAY HAVE BEEN CHARGED")
+    }
+  })
+}
