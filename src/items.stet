@@ -63,12 +63,24 @@ pub type Item {
     if old @status is :settled | :given_up(_) { self == old self }
   }
 
+  // Not even a finding can undo a settlement, reopen a closed item or bring back one at its cap.
+  claim every method { keeps_ending(self, old self) }
+
   // A Retry-After is never forgotten or cut short.
   claim every method {
     if old @retry_after is some(asked) { @retry_after is some(kept) and kept >= asked }
   }
 
 pub Item is Json { is_saved = true }
+
+// Whether `item` is still finished, if `earlier` was for any reason but the age of its key.
+pub spec fn keeps_ending(item: Item, earlier: Item) -> Bool {
+  (not earlier.is_closed() or item.is_closed()) and match earlier.status {
+    :settled => item.status is :settled
+    :given_up(:key_too_old) | :due(_) | :in_flight => true
+    :given_up(_) => item.status == earlier.status or item.status is :settled | :given_up(:closed)
+  }
+}
 
 // What has to be true of an item after a failed attempt.
 pub spec fn is_rescheduled(item: Item, policy: Policy, now: Moment, jitter: Jitter) -> Bool {
@@ -283,10 +295,20 @@ pub fn Item.end_attempt(
   }
 }
 
-pub fn Item.is_closed(self) -> Bool { @status == :given_up(:closed) or @remark == :also_closed }
+pub fn Item.is_closed(self) -> Bool {
+  claim if result { @status is :settled | :given_up(_) }
+
+  @status == :given_up(:closed) or @remark == :also_closed
+}
+
+spec fn Item.has_open_key(self, key: Str) -> Bool {
+  @open_attempt is some(number) and key == "{@id}:{number}"
+}
 
 // Whether the finding is of a charge that this item's record can't account for.
 pub fn Item.contradicts(self, finding: Finding) -> Bool {
+  claim result == (finding is :charged(key) and @status is not :settled and not @has_open_key(key))
+
   finding is :charged(key) and @status is not :settled and @unanswered_key() != key
 }
 
@@ -298,6 +320,42 @@ pub fn Item.has_outdated(self, finding: Finding) -> Bool {
 // An attempt that a crash cut off stays in flight if its key is cleared, since what comes next
 // depends on the cap that the item is resumed with.
 pub fn Item.apply(edit self, finding: Finding, policy: Policy, now: Moment, jitter: Jitter) {
+  claim (@id, @attempts, @cap, @retry_after) == (old @id, old @attempts, old @cap, old @retry_after)
+
+  claim if finding is :charged(key) {
+    if old @status is not :settled and (old self).has_open_key(key) {
+      @status is :settled
+        and @open_attempt is none
+        and @remark
+          == if old @status is :given_up(:closed) { :also_closed } else { :confirmed_by_hand }
+    } else {
+      self == old self
+    }
+  }
+
+  claim if finding is :not_charged(key, attempts) {
+    if (old self).has_open_key(key) and attempts == old @attempts {
+      @open_attempt is none
+        and @remark == old @remark
+        and if old @status is :given_up(:key_too_old) {
+          is_rescheduled(self, policy, now, jitter)
+        } else {
+          @status == old @status
+        }
+    } else {
+      self == old self
+    }
+  }
+
+  claim if finding is :closed {
+    self
+      == if old @status is :settled {
+        Item { ..old self, remark: :also_closed }
+      } else {
+        Item { ..old self, status: :given_up(:closed) }
+      }
+  }
+
   match finding {
     :charged(key) => if @status is not :settled and @unanswered_key() == key {
       remark: Remark = if @is_closed() { :also_closed } else { :confirmed_by_hand }

@@ -146,6 +146,24 @@ fn load(rows: [Declined], entries: [Entry], file: JournalFile, policy: Policy) -
 
   claim if succeeds { JournalFile.rewrite returned _ }
 
+  // An item that's closed, by these findings or by earlier ones, is saved and loaded as closed.
+  claim before JournalFile.rewrite(_, kept) {
+    findings.closes_all(entries, kept)
+      and last JournalFile.read(_) returned recorded
+      and every id, earlier in recorded {
+        if earlier.is_closed() { kept.get(id) is some(item) and item.is_closed() }
+      }
+  }
+
+  claim if succeeds {
+    last JournalFile.read(_) returned recorded and every item in result.items {
+      if (recorded.get(item.id) is some(earlier) and earlier.is_closed())
+          or any entry in entries { entry.id == item.id and entry.finding is :closed } {
+        item.is_closed()
+      }
+    }
+  }
+
   // Every recorded Retry-After counts, even if its item is finished or isn't in the file.
   claim if succeeds {
     last JournalFile.read(_) returned recorded and every _, item in recorded {
@@ -220,6 +238,14 @@ fn run(options: Options) {
       and inputs.parse_blackouts(_) returned (policy.blackouts)
       and policy.backoff == Backoff { first: options.backoff, longest: options.max_backoff }
       and policy.key_life == options.key_life
+  }
+
+  claim before load(_, entries, _, _) {
+    if options.findings is none {
+      entries.is_empty()
+    } else {
+      inputs.parse_findings(_) returned entries
+    }
   }
 
   claim before workers.run(count, policy, _) {
