@@ -2,10 +2,10 @@
 // use it. It drives the real Item, and its claims are proved after each method, so they hold for
 // any events in any order.
 //
-// It assumes that the journal keeps what it said was saved, that the clock isn't set back, and that
-// the processor honors a key for a minute longer than `key_life`, which no run's --key-life
-// exceeds.
-import ./items { Declined, Item, Outcome }
+// It assumes that the journal keeps what it said was saved, that the clock isn't set back, that
+// findings are true, and that the processor honors a key for a minute longer than `key_life`, which
+// no run's --key-life exceeds.
+import ./items { Declined, Finding, Item, Outcome }
 import ./schedule { Delay, Jitter, Policy }
 
 // What the card would say if it were tried now.
@@ -33,16 +33,27 @@ pub type History {
   pub readonly charges: Size = 0,
   sent: Map<Size, Moment> = Map(),  // when each of those calls' keys was last sent, by its number
   actions: Map<Size, Action> = Map(),
+  findings: List<Finding> = [],  // all that the operator has ever written down
+  cleared: Set<Size> = Set(),    // the keys that a `not_charged` has applied to
 }
   // Nobody is charged twice.
   claim @charges <= 1
 
   // An item is settled only if it was paid, and one that was paid is settled or marked as in doubt.
-  claim if @item.status is :settled { @charges == 1 }
+  claim if @item.status is :settled { @charges == 1 and @item.open_attempt is none }
   claim if @charges == 1 { @item.status is :settled or @item.open_attempt is not none }
 
   // No try is ever left out of the item's count.
   claim @tries <= @item.attempts
+
+  // A count is never lowered, and a closed item's card is never tried again.
+  claim every method { @item.attempts >= old @item.attempts }
+  claim every method {
+    if (old @item).is_closed() { @item.is_closed() and @tries == old @tries }
+  }
+
+  // A key that was cleared is never open again, so is never sent.
+  claim every key in @cleared { key <= @item.attempts and @item.open_attempt != key }
 
   // The rest say why. Only the open key can still charge the card, and one that has stays open.
   claim if @item.open_attempt is some(key) { key <= @item.attempts }
@@ -66,6 +77,19 @@ pub type History {
     @item.open_since is some(since)
       and since <= @now
       and if @actions.get(key) is some(action) { since <= action.at }
+  }
+
+  // `charged` stays true, and `not_charged` does for as long as the count stays the same.
+  claim every finding in @findings {
+    match finding {
+      :charged(_) => @charges == 1
+      :not_charged(_, attempts) => attempts is some(count)
+        and count <= @item.attempts
+        and if count == @item.attempts and @item.open_attempt is some(key) {
+          @charges == 0 and (@actions.has(key) or not @sent.has(key))
+        }
+      :closed => true
+    }
   }
 
 pub fn History.new(
@@ -163,4 +187,30 @@ pub fn History.postpone(edit self, policy: Policy) { _ = @item.postpone(policy, 
 pub fn History.rerun(edit self, row: Declined, policy: Policy, jitter: Jitter) {
   @item.resume(row, policy, @now, jitter)
   _ = @item.expire(policy, @now)
+}
+
+// The operator asks the processor about the unanswered key, and writes down the answer with the
+// count. `not_charged` is only true if no call that has been sent will charge the card later.
+pub fn History.look_up(edit self) {
+  number = @item.open_attempt else return
+  key = @item.idempotency_key()
+  if @actions.get(number)?.verdict == :approved {
+    @findings.push(:charged(key))
+    return
+  }
+
+  if not @actions.has(number) { @sent.swap_remove(number) }
+  @findings.push(:not_charged(key, @item.attempts))
+}
+
+pub fn History.write_off(edit self) { @findings.push(:closed) }
+
+// A run is given any one of the findings, however old it is and however often it has been given.
+pub fn History.give_finding(edit self, which: Size, policy: Policy, jitter: Jitter) {
+  finding = @findings.get(which) else return
+  if finding is :not_charged(_, _) and not @item.has_outdated(finding) {
+    @cleared.add(@item.open_attempt else panic("the finding has its key"))
+  }
+
+  @item.apply(finding, policy, @now, jitter)
 }
