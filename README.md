@@ -32,9 +32,45 @@ The report looks like this. Run the last line again to carry on with what's stil
 | `--for TIME` | Start no attempt after this long. The default is `8h`. `0s` loads and reports, and makes no calls, so it needs neither `PROCESSOR_URL` nor `PROCESSOR_TOKEN`. |
 | `--backoff TIME`, `--max-backoff TIME` | After attempt n, the shortest wait is `--backoff` × 2ⁿ⁻¹, up to `--max-backoff`. Jitter adds up to half as much again. The defaults are `15m` and `24h`. |
 | `--key-life TIME` | How long an idempotency key that got no answer may be repeated, from `1ms` to a year. The default is `23h`. **Set it safely below the processor's own limit for keeping keys**, by a minute at the very least, or a card can be charged twice. |
+| `--findings FILE` | A CSV file with the columns `id`, `finding`, `key` and `attempts`, as below. It's optional. |
 | `--report FORMAT` | `text`, which is the default, or `csv`. That has the columns `id,status,attempts,cap,next_at,note,key`, and a row for each item, sorted by id. `status` is `settled`, `due` or `given_up`, and `key` is the item's unanswered key, if it has one. |
 
 Ctrl-C or SIGTERM lets the calls in flight finish, and prints the report. Otherwise the exit code is 0 for a normal run, even if items are given up or still due; 1 if the last call to the processor got no result; 2 if the run couldn't start; and 3 if the journal or the report couldn't be written.
+
+## Recording what you find out
+
+1. Export the report.
+
+       tmp/main items.csv --blackouts blackouts.csv --state state --for 0s --report csv > report.csv
+
+2. Then ask the processor about each `key`. Add a `finding` column, and save the file as findings.csv. Leave `key` and `attempts` as they were exported. Other columns are ignored, and so are rows with no finding.
+
+       id,status,attempts,cap,next_at,note,key,finding
+       ch_1,given_up,3,5,,key too old,ch_1:2,charged
+       ch_2,given_up,2,5,,key too old,ch_2:2,not_charged
+       ch_3,due,2,5,2027-01-08T10:00:00.000Z,,,closed
+       ch_4,settled,2,5,,,,
+
+3. Hand it back, in any run.
+
+       tmp/main items.csv --blackouts blackouts.csv --state state --findings findings.csv
+
+**Findings are believed.** Nothing checks them with the processor, and they can't be taken back. A wrong `not_charged` can charge a card twice, and a wrong `charged` or `closed` leaves it unpaid. Write `not_charged` only once no call with that key can still go through.
+
+| Finding | What happens to the item |
+|-|-|
+| `charged`: that key charged the card | It's settled as `confirmed by hand`, even if it was given up. If it's already settled, nothing changes. |
+| `not_charged`: that key didn't | The key is no longer shown, and is never sent again. A due item keeps its time. One given up as `key too old` is due again after a whole new backoff, and goes by ITEMS' count and cap. Other given-up items stay so. But unless `key` is its unanswered key and `attempts` is its recorded count, this is logged as `out of date` and changes nothing, since a later repeat may have charged the card. |
+| `closed`: it was paid another way, or written off | Unless it's settled, it's given up for good as `closed`, even if it's new in ITEMS. An unanswered key is still shown, and can still get a finding. |
+
+An item that's both settled and closed, in either order, is listed as settled with the note `MAY HAVE PAID TWICE`.
+
+Findings apply at the start, to the state as the last run left it, even for items that ITEMS leaves out. Each one that changes something is logged, and saved before any call, so later runs don't need the file. Giving one again changes nothing, so you can keep one growing file. An id may have several rows, in any order, and `charged` and `closed` each win over `not_charged`.
+
+The run exits with 2, naming the id, with no call and no finding saved, if a row has:
+- any other finding, or an id that's in neither ITEMS nor the state;
+- `not_charged` without a key or a whole-number `attempts`;
+- `charged`, for an item that isn't settled, with anything but its unanswered key. That includes a key that an earlier run's `not_charged` has cleared.
 
 ## The processor's API
 
@@ -47,11 +83,11 @@ An attempt is `POST $PROCESSOR_URL/retries`, with the body `{"id":"ch_1001"}`, `
 | 2xx, `{"result":"hard_decline"}` | It's given up. |
 | 404, `{"result":"unknown_charge"}` | It's given up as `unknown charge`, and the attempt isn't counted. An earlier unanswered key is still shown. |
 | 401, 403, any other 404, 429, or no connection | The card wasn't tried, so the attempt isn't counted. It's scheduled again. |
-| Anything else, or nothing in 25 s | The attempt counts, and the next one repeats its key. Until that's answered, the report says `MAY HAVE BEEN CHARGED`. Check such an item with the processor before you bill it another way. |
+| Anything else, or nothing in 25 s | The attempt counts, and the next one repeats its key. Until that's answered, the report says `MAY HAVE BEEN CHARGED`. Check such an item with the processor before you bill it another way, and record the finding. |
 
 After either of the last two, all workers pause, for at least as long as any `Retry-After` asks, up to a day. A `Retry-After` is saved with its answer, so later runs on the same `--state` wait for it too, even after a kill. Such a run logs until when it's waiting, and if that's past `--for`, it reports at once and exits with 0. Items' `next at` times don't move.
 
-An unanswered key's age counts from the start of the first attempt that may have tried the card under it, through any repeats, reruns and crashes. Once that reaches this run's `--key-life`, the key isn't sent again. When the item is loaded or comes up for its attempt, it's given up for good as `key too old, MAY HAVE BEEN CHARGED`, with no call and no attempt counted. If it's at its cap, the reason stays `reached its cap`. An unanswered key in state from before `--key-life` existed has no known age, so is too old.
+An unanswered key's age counts from the start of the first attempt that may have tried the card under it, through any repeats, reruns and crashes. Once that reaches this run's `--key-life`, the key isn't sent again. When the item is loaded or comes up for its attempt, it's given up as `key too old, MAY HAVE BEEN CHARGED`, with no call and no attempt counted, and only a finding can change that. If it's at its cap, the reason stays `reached its cap`. An unanswered key in state from before `--key-life` existed has no known age, so is too old.
 
 ## Limits
 
@@ -59,8 +95,9 @@ An unanswered key's age counts from the start of the first attempt that may have
 - **A call with no answer counts against the cap, and one that's turned away doesn't.** So a long outage of 5xx answers can use up every attempt of a small batch, and an item that's always turned away is called in every run.
 - **Any call without a result pauses all the workers,** for at least 1 s, even if just one item is at fault.
 - **A call need only start before a window.** Over a slow connection it can arrive up to 25 s into one. If that matters, widen your windows.
-- **Both files are read once, at the start.** To add a window or an item, stop the run and start another.
-- **A journal that has lost records is believed.** If it's deleted, cut short or put back from a backup, attempts can go over the cap, keys can be used again however old they are, and a `Retry-After` can be forgotten.
+- **The files are read once, at the start.** To add a window, an item or a finding, stop the run and start another.
+- **A journal that has lost records is believed.** If it's deleted, cut short or put back from a backup, attempts can go over the cap, keys can be used again however old they are, and a `Retry-After` or a finding can be forgotten.
+- **The CSV report has ids exactly as they are.** A spreadsheet may run one that starts with `=` as a formula, or change one that looks like a number, so import `id` and `key` as text.
 - **A run lasts for `--for`,** even if items are still due. A later run carries on with them.
 - **Times go by the machine's date.** Setting it back makes a key look younger than it is, and a saved `Retry-After` last longer.
 
@@ -70,21 +107,23 @@ Proved:
 - **Picking a time.** The next attempt's time is never inside a blackout window, or earlier than the backoff's lower bound. It's the first moment outside the windows once the backoff and its jitter have passed, and the jitter adds at most half as much again. The backoff is the one that the options give, and the windows are all those that were read.
 - **Backing off.** After a call, the backoff counts from a reading of the clock that was taken once the call had ended, with a new draw of jitter.
 - **Starting an attempt.** A worker begins one only if its latest reading of the clock is at or after the item's time and the end of any pause, outside every window, and within `--for`. Just before it calls the processor, it reads the clock again and finds it outside every window and past any pause.
-- **The cap.** No attempt takes an item's count over its cap, and an item at its cap is never due. A call that's turned away isn't counted, so the cap doesn't limit those. An item that's settled or given up never changes again.
+- **The cap.** No attempt takes an item's count over its cap, and an item at its cap is never due. A call that's turned away isn't counted, so the cap doesn't limit those. Only a finding can change an item that's settled or given up.
 - **The call.** Only an attempt calls the processor. It hands at most one request to the HTTP client, marked as not to be repeated, and only after the journal has said that the attempt is saved. The request has the key of the earliest attempt that's still unanswered, or else its own. Only a 2xx can settle or decline an item, only a 404 can give it up as unknown, and none of those results starts a pause. An attempt is given back only if no call was made or the HTTP client says that it wasn't carried out. If no call was made, the item goes back as it was.
 - **A key's age.** Just before a call that would repeat an unanswered key, the worker reads the clock and finds the key younger than `--key-life`. An item whose key is too old isn't left due by loading, and is given up with no attempt counted when a worker takes it.
 - **A `Retry-After`.** Its end is saved in the same record as its answer, and no change to the item brings it forward. Loading finds a time that's no earlier than any in the journal, whichever items the file lists, and nothing cuts a pause short.
 - **The board** that workers take items from hands out the earliest first, except that it can be asked to put those whose last call got no result after the others. It never hands out one that's held. It never loses, duplicates or alters one. After an attempt, the item goes back on it only once the result is saved.
-- **A later run.** Each row gives one item. No count that was read from the journal is lowered, no unanswered key or its age is forgotten, no finished item comes back, and no backoff is cut short unless the count has gone up. The function that resumes an item gives it the first moment outside this run's windows once its backoff has passed, unless it's now at its cap. If its attempt was cut off, or the file's count is higher, it gives it a whole new backoff.
-- **Nobody is charged twice, in a model** (src/history.stet) that puts the real item through any series of lost answers, late calls, slow saves, crashes and reruns, however far apart. There, no call takes a card's tries over its cap, a settled item was paid, and a paid one is settled or marked as in doubt. Its processor forgets a key a minute after `--key-life`. The model assumes that a call isn't held up on its way for over a minute and then finds its key forgotten, that the clock isn't set back, and that the journal keeps what it said was saved.
+- **Findings.** One finding does to an item what the table above says. None changes a count or a cap, undoes a settlement, reopens a closed item, or brings back one that was given up for any reason but `key too old`. Applying them loses no record, and changes none that they don't name. An item that's closed, in the journal or by a finding that was read, is saved and loaded as closed, so it's never due.
+- **A later run.** Each row gives one item. No count that was read from the journal is lowered. From the state as the findings left it, no unanswered key or its age is forgotten, no finished item comes back, and no backoff is cut short unless the count has gone up. The function that resumes an item gives it the first moment outside this run's windows once its backoff has passed, unless it's now at its cap. If its attempt was cut off, or the file's count is higher, it gives it a whole new backoff.
+- **Nobody is charged twice, in a model** (src/history.stet) that puts the real item through any series of lost answers, late calls, slow saves, crashes, reruns and findings, however far apart, and however late or often each finding is given. There, no call takes a card's tries over its cap, a settled item was paid, a paid one is settled or marked as in doubt, a closed item's card isn't tried, and a key that `not_charged` has cleared isn't sent again. Its processor forgets a key a minute after `--key-life`. The model assumes that a call isn't held up on its way for over a minute and then finds its key forgotten, that each finding was true at the count that it gives, that the clock isn't set back, and that the journal keeps what it said was saved.
 
 Where the proofs stop: they say what may happen, and not that a due item is ever reached. They take the clock, the random numbers and Stet's own libraries on trust, and say nothing of when a request arrives: one that starts just before a window can arrive inside it.
 
 Only tested:
-- That those parts add up in the running program: no card is tried more often than its cap allows, no call starts in a window or before its backoff, no item has two workers, no run calls during a recorded `Retry-After`, and no card is charged twice. Simulations check these, between them, while tasks are reordered, replies are lost, the disk fills, the program is killed and the power fails.
+- That those parts add up in the running program: no card is tried more often than its cap allows, no call starts in a window or before its backoff, no item has two workers, no run calls during a recorded `Retry-After`, no closed item is called, and no card is charged twice. Simulations check these, between them, while tasks are reordered, replies are lost, the disk fills, the program is killed and the power fails.
+- That a whole findings file does what its rows say, in any order, that giving it again changes nothing, and that a bad one is refused with nothing saved.
 - That items which keep failing don't stop the others from being reached.
 - Parsing the command line, the CSV files and the processor's answers, that a request names the right item, which statuses give an attempt back, and which 404s are unknown charges.
 - That the journal reads back what was written, is recovered after a crash and stays locked.
-- How long a pause lasts, signals, the log, and that the report's text lists each item once.
+- How long a pause lasts, signals, the log, the report's notes, and that it lists each item once, in either format.
 
-Checked at run time: each journal line's checksum, that the loaded items have different ids, that the board hands over an item that it has just said is due, and that a worker begins an attempt only on a due item and releases only one that's held.
+Checked at run time: each journal line's checksum, that each finding that was checked has an item, that the loaded items have different ids, that the board hands over an item that it has just said is due, and that a worker begins an attempt only on a due item and releases only one that's held.
