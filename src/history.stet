@@ -52,7 +52,7 @@ pub type History {
     if (old @item).is_closed() { @item.is_closed() and @tries == old @tries }
   }
 
-  // A key that was cleared is never open again, so is never sent.
+  // A key that was cleared is never open again.
   claim every key in @cleared { key <= @item.attempts and @item.open_attempt != key }
 
   // The rest say why. Only the open key can still charge the card, and one that has stays open.
@@ -139,6 +139,9 @@ pub fn History.attempt(
 ) {
   // No call takes the card's tries over its cap.
   claim @tries == old @tries or @tries <= @item.cap
+
+  // No call has a key that was cleared.
+  claim every key in @cleared { @sent.get(key) == (old @sent).get(key) }
 
   if policy.key_life > @key_life or @item.status is not :due(_) { return }
   if @item.expire(policy, @now) { return }
