@@ -44,4 +44,5 @@ None.
 - The backoff of an item that `not_charged` brings back counts from that run's start, even if the file leaves the item out.
 - If `not_charged` clears the key of an attempt that a crash cut off, the attempt still counts, and the item is loaded like any other that was cut off.
 - A `not_charged` that has been applied is logged as `out of date` each time that it's given again.
+- A `not_charged` that's out of date isn't remembered. So one whose `attempts` was mistyped too high applies if it's given again once the item has that count.
 - `--backoff` and `--max-backoff` are from 1 ms to a year.
