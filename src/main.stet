@@ -13,10 +13,11 @@ import ./inputs
 import ./items { Declined, Id, Item }
 import ./journal { JournalFile }
 import ./processor { HttpProcessor }
+import ./quota { Quota, Rate }
 import ./report
 import ./schedule { Backoff, Delay, Jitter, Policy }
 import ./throttle { Throttle }
-import ./workers { Journal, Pace, Processor, SharedBoard, Work }
+import ./workers { Journal, Pace, Processor, RateLimit, SharedBoard, Work }
 
 // Retries declined card charges at PROCESSOR_URL, with PROCESSOR_TOKEN, and reports on them.
 data Options {
@@ -24,6 +25,7 @@ data Options {
   blackouts: cli.File,            // a CSV file with the columns start and end
   state: cli.File,                // the folder that keeps attempt counts between runs
   workers: WorkerCount = 4,       // how many items to work on at once
+  rate: Rate?,                    // start at most this many calls in any one second
   run_time: RunTime = 8h,         // start no attempt after this long
   backoff: Delay = 15m,           // the shortest wait after a first attempt, which then doubles
   max_backoff: Delay = 24h,       // where the doubling stops
@@ -36,6 +38,7 @@ Options is cli.Cli {
   items as "ITEMS"
   blackouts as "--blackouts FILE"
   state as "--state DIR"
+  rate as "--rate N"
   run_time as "--for"
   findings as "--findings FILE"
   report as "--report"
@@ -296,7 +299,7 @@ fn run(options: Options) {
   with Work = take board, Pace = Throttle.new(paused_until), Journal = file {
     if processor is some(http) {
       until = Clock.now() + options.run_time
-      with Processor = http {
+      with Processor = http, RateLimit = Quota.new(options.rate) {
         workers.run(min(options.workers, rows.size), policy, until) catch e {
           fail Failure.cannot_write("stopped, as the journal can't be written: {e.reason}")
         }

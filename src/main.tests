@@ -234,6 +234,8 @@ test "bad input stops the run before any call" with scenarios {
     ("blackouts.csv", "", "", "blackouts.csv: the header row has no column start"),
     ("state/journal", "nonsense\n", "", "line 1 of the journal in --state is damaged"),
     ("other", "", " --workers 0", "--workers"),
+    ("other", "", " --rate -1", "--rate"),
+    ("other", "", " --rate many", "--rate"),
     ("other", "", " --backoff 0s", "must be from 1ms to a year"),
     ("other", "", " --key-life 0s", "--key-life"),
     ("other", "", " --key-life 8761h", "--key-life"),
@@ -1173,5 +1175,90 @@ test "however late or often true findings are given, no card is charged twice"
     } else {
       expect Peers.charges == 0 or ended.stdout.contains("MAY HAVE BEEN CHARGED")
     }
+  })
+}
+
+test "--rate changes nothing in the report, and has to be from 1 to 100,000" with scenarios {
+  without_processor(() => {
+    write_file("items.csv", "id,attempts,cap\nch_1,1,4\nch_2,2,4\nch_3,0,4\nch_4,4,4\n")
+    for rate in ["0", "2.5", "100001"] {
+      refused = run_command("{command} --for 0s --rate {rate}")
+      expect refused.exit_code == 2 and refused.stdout == "" and refused.stderr.contains("--rate")
+    }
+
+    lowest = run_command("{command} --for 0s --rate 1")
+    expect lowest.exit_code == 0
+    expect lowest.stdout == """
+      Settled: 0
+      Still due: 3
+        ch_1  1 of 4 attempts  next at 2072-01-01T00:00:00.000Z, after a blackout
+        ch_2  2 of 4 attempts  next at 2072-01-01T00:00:00.000Z, after a blackout
+        ch_3  0 of 4 attempts  next at 2072-01-01T00:00:00.000Z, after a blackout
+      Given up: 1
+        ch_4  4 of 4 attempts  reached its cap
+
+      """
+
+    highest = run_command("{command} --for 0s --rate 100000 --workers 64 --report csv")
+    expect highest.exit_code == 0
+    expect highest.stdout == """
+      id,status,attempts,cap,next_at,note,key
+      ch_1,due,1,4,2072-01-01T00:00:00.000Z,after a blackout,
+      ch_2,due,2,4,2072-01-01T00:00:00.000Z,after a blackout,
+      ch_3,due,0,4,2072-01-01T00:00:00.000Z,after a blackout,
+      ch_4,given_up,4,4,,reached its cap,
+
+      """
+  })
+}
+
+test "--rate changes nothing that findings do" with scenarios {
+  without_processor(() => {
+    write_file("items.csv", "id,attempts,cap\nch_1,1,20\nch_2,1,20\nch_3,1,20\n")
+    write_journal([
+      `6eca6e7f {"id":"ch_1","attempts":12,"cap":20,"status":{"given_up":"key_too_old"},"open_attempt":11,"open_since":"2027-01-01T10:00:00Z","is_suspect":true}`,
+      `d7613daa {"id":"ch_2","attempts":16,"cap":20,"status":{"given_up":"key_too_old"},"open_attempt":10,"open_since":"2027-01-01T10:00:00Z","is_suspect":true}`,
+      `54c294f0 {"id":"ch_3","attempts":2,"cap":20,"status":{"given_up":"key_too_old"},"open_attempt":2,"open_since":"2027-01-01T10:00:00Z","is_suspect":true}`,
+    ])
+
+    write_findings([
+      "ch_1,not_charged,ch_1:11,12",
+      "ch_2,not_charged,ch_2:10,10",
+      "ch_3,charged,ch_3:2,2",
+    ])
+
+    ended = run_command("{with_findings} --for 0s --rate 1 --report csv")
+    expect ended.exit_code == 0 and ended.stderr.contains("out of date")
+    expect ended.stdout == """
+      id,status,attempts,cap,next_at,note,key
+      ch_1,due,12,20,2072-01-01T00:00:00.000Z,after a blackout,
+      ch_2,given_up,16,20,,key too old,ch_2:10
+      ch_3,settled,2,20,,confirmed by hand,
+
+      """
+  })
+}
+
+// It approves every charge.
+shared type TimedCards { delay_ms: Size = 0, calls: List<Moment> = [] }
+
+TimedCards is Peers {
+  fn respond(edit self, request: PeerRequest) -> FakeResponse {
+    @calls.push(request.at)
+    FakeResponse { body: `{"result":"approved"}`, delay_ms: @delay_ms }
+  }
+}
+
+fn most_in_a_second(calls: [Moment]) -> Int {
+  calls.map(first => calls.count(at => first <= at <= first + 1s)).max() else 0
+}
+
+test "200 calls at --rate 50 take from 3 to 5 seconds" with Peers = TimedCards {}, scenarios {
+  with_tool(() => {
+    write_last_attempts("ch_", 200)
+    ended = run_command("{command} --backoff 1ms --workers 64 --rate 50")
+    expect ended.exit_code == 0 and ended.stdout.starts_with("Settled: 200\n")
+    expect Peers.calls.size == 200 and most_in_a_second(Peers.calls) <= 50
+    expect 3s <= Peers.calls[199] - Peers.calls[0] <= 5s
   })
 }

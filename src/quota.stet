@@ -18,18 +18,22 @@ pub fn Quota.new(rate: Rate?) -> Quota { Quota { rate } }
 
 fn Quota.is_full(self) -> Bool { @rate is some(rate) and @recent.size + @reserved >= rate }
 
+fn Quota.has_room(self, now: MonotonicTime) -> Bool {
+  not @is_full() or (@recent.first() is some(oldest) and now - oldest >= span)
+}
+
 // How long it is at the least until there's room for another call, unless one is canceled.
 pub fn Quota.time_until_room(self, now: MonotonicTime) -> Duration {
-  if not @is_full() { return 0s }
+  if @has_room(now) { return 0s }
 
   // A call that's only reserved will start no sooner than now.
   oldest = @recent.first() else now
-  max(span - (now - oldest), 0s)
+  span - (now - oldest)
 }
 
 // Keeps room for one call, which the caller has to `start` or `cancel`.
 pub fn Quota.reserve(edit self, now: MonotonicTime) {
-  require @time_until_room(now) == 0s
+  require @has_room(now)
 
   if @is_full() { @recent.pop_front() }
   @reserved += 1

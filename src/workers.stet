@@ -3,6 +3,7 @@ import logging
 import tasks
 import ./board { Board }
 import ./items { Item, Outcome }
+import ./quota { Quota }
 import ./schedule { Jitter, Policy, jitter_steps }
 import ./throttle { Throttle }
 
@@ -40,6 +41,7 @@ pub SharedBoard is Work {
 }
 
 pub shared port Pace = Throttle { resumes_at, is_failing, note_result, note_failure }
+pub shared port RateLimit = Quota { time_until_room, reserve, start, cancel }
 
 pub data NotRecorded { reason: Text }
 
@@ -76,15 +78,16 @@ pub fn log_status(item: Item) {
   }
 }
 
-// An attempt has the item as it is in flight, and as it was on the board. An item that has expired
-// is still held.
+// An attempt has the item as it is in flight, and as it was on the board, and room is reserved for
+// its call. An item that has expired is still held.
 type Turn = attempt(Item, Item) | expired(Item) | postponed(Item) | wait(Duration) | stop
 
-// Whether this is when the board's earliest item is due and any pause is over.
-spec fn is_next_start(start: Moment) -> Bool {
+// Whether this is when the board's earliest item is due, any pause is over and the rate has room.
+spec fn is_next_start(start: Moment, now: Moment) -> Bool {
   last Work.next_due() returned some(due_at)
     and last Pace.resumes_at() returned resumes_at
-    and start == max(due_at, resumes_at)
+    and last RateLimit.time_until_room(_) returned delay
+    and start == max(max(due_at, resumes_at), now + delay)
 }
 
 // Claims an item if one is due, and counts its attempt, postpones it or gives it up, in one step.
@@ -119,14 +122,14 @@ fn take_turn(policy: Policy, now: Moment, until: Moment) -> Turn {
   }
 
   claim before Work.hold_due(_, _) {
-    any start: Moment { is_next_start(start) and start <= now }
+    any start: Moment { is_next_start(start, now) and start <= now }
   }
 
   // A worker waits just until the next start, and stops only if there's none in the run's time.
   claim match result {
-    :wait(time) => time > 0s and is_next_start(now + time)
+    :wait(time) => time > 0s and is_next_start(now + time, now)
     :stop => Work.next_due() returned none
-      or any start: Moment { is_next_start(start) and max(start, now) >= until }
+      or any start: Moment { is_next_start(start, now) and start >= until }
     :attempt(_, _) | :expired(_) | :postponed(_) => true
   }
 
@@ -147,8 +150,9 @@ fn take_turn(policy: Policy, now: Moment, until: Moment) -> Turn {
   atomic Work {
     // A worker that still holds an item will see to its next attempt, so this one can stop.
     due_at = Work.next_due() else return :stop
-    start = max(due_at, Pace.resumes_at())
-    if max(start, now) >= until { return :stop }
+    steady_now = Clock.monotonic()  // Setting the date mustn't make room for more calls.
+    start = max(max(due_at, Pace.resumes_at()), now + RateLimit.time_until_room(steady_now))
+    if start >= until { return :stop }
     if start > now { return :wait(start - now) }
 
     // An item that isn't a suspect shows whether it's the processor that's failing. Otherwise a row
@@ -162,6 +166,7 @@ fn take_turn(policy: Policy, now: Moment, until: Moment) -> Turn {
       return :postponed(item)
     }
 
+    RateLimit.reserve(steady_now)
     item.begin_attempt(now)
     :attempt(item, held)
   }
@@ -236,8 +241,12 @@ fn send(item: Item, held: Item, policy: Policy) -> (Outcome, Moment?)? {
     Pace.note_result called and Pace.note_failure never called
   }
 
-  if not may_call_now(held, policy) { return none }
+  if not may_call_now(held, policy) {
+    RateLimit.cancel()
+    return none
+  }
 
+  RateLimit.start(Clock.monotonic())
   (outcome, stay_away): (Outcome, Duration?) = match Processor.retry(
     item.id,
     item.idempotency_key(),

@@ -82,6 +82,7 @@ fn loaded_board() -> Board {
 
 with Seen = Observations {}, Processor = FakeProcessor {}, Journal = FakeJournal {}
 with Work = SharedBoard { board: loaded_board() }, Pace = Throttle.new(), Log = FakeLog.new()
+with RateLimit = Quota.new(none)
 
 fn statuses() -> List<Text> {
   Work.unheld().map(item => "{item.id} {item.attempts} {item.status}").sorted()
