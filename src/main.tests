@@ -1262,3 +1262,60 @@ test "200 calls at --rate 50 take from 3 to 5 seconds" with Peers = TimedCards {
     expect 3s <= Peers.calls[199] - Peers.calls[0] <= 5s
   })
 }
+
+test "slow answers don't lower the rate" with Peers = TimedCards { delay_ms: 10_000 }, scenarios {
+  with_tool(() => {
+    write_last_attempts("ch_", 20)
+    expect run_command("{command} --backoff 1ms --workers 20 --rate 5").exit_code == 0
+    expect most_in_a_second(Peers.calls) == 5 and Peers.calls[19] - Peers.calls[0] < 4s
+  })
+}
+
+test "items that the rate keeps out of --for stay due, and a later run counts only its own calls"
+    with Peers = TimedCards {}, scenarios {
+  with_tool(() => {
+    write_last_attempts("ch_", 20)
+    start = Clock.now()
+    first = run_command("{command} --backoff 1ms --workers 8 --rate 2 --for 2s")
+    expect first.exit_code == 0 and Peers.calls.size == 4 and Clock.now() - start < 2s
+    expect first.stdout.count("1 of 2 attempts  next at 2027-03-01T09:00:00.") == 16
+
+    expect run_command("{command} --rate 2 --for 500ms").exit_code == 0 and Peers.calls.size == 6
+    expect run_command("{command} --for 500ms").stdout.starts_with("Settled: 20\n")
+    expect most_in_a_second(Peers.calls) == 18
+  })
+}
+
+test "Ctrl-C doesn't wait for items that are waiting their turn, and not even a kill counts them"
+    with Peers = TimedCards {}, scenarios {
+  (signal, exit_code) = each((unix.SignalKind.int, 130), (unix.SignalKind.kill, 137))
+  with_tool(() => {
+    write_last_attempts("ch_", 20)
+    process = start_command("{command} --backoff 1ms --workers 8 --rate 1")
+    wait(1500ms)
+    process.signal(signal)
+    expect process.wait_for_exit(100ms) == exit_code and Peers.calls.size == 2
+
+    report = run_command("{command} --for 0s").stdout
+    expect report.count("1 of 2 attempts  next at") == 18 and not report.contains("MAY HAVE")
+    expect process.stdout() == if signal is :int { report } else { "" }
+  })
+}
+
+test "setting the date neither makes room under --rate nor takes it away"
+    with Peers = TimedCards {}, scenarios {
+  with_tool(() => {
+    write_last_attempts("ch_", 20)
+    expect run_command("{command} --backoff 1ms --for 0s").exit_code == 0
+    wait(2h)
+
+    // A worker looks for room as each slow call ends.
+    set_peer("cards", :slow(500ms))
+    process = start_command("{command} --rate 2")
+    wait(200ms)
+    move_clock(each(-1h, 1h))
+    wait(1800ms)
+    expect Peers.calls.size == 4
+    expect process.wait_for_exit(1m) == 0
+  })
+}

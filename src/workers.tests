@@ -289,3 +289,86 @@ test "a cancel lets the attempts in flight finish" {
   expect Seen.now().calls.size == 2
   expect Work.unheld().size == batch.size and Work.unheld().all(item => item.open_attempt is none)
 }
+
+// Items that have two attempts left, and all come due in 10 minutes.
+fn board_of(prefix: Str, count: Size) -> Board {
+  Board.new(List.filled_by(count, n => new_item("{prefix}-{n}", 1, 3, Clock.now())))
+}
+
+fn eager_policy() -> Policy {
+  Policy { ..policy_with([]), backoff: Backoff { first: 1ms, longest: 1ms } }
+}
+
+fn most_calls_in_a_second() -> Int {
+  times = Seen.now().calls.map(call => call.1)
+  times.map(first => times.count(at => first <= at <= first + 1s)).max() else 0
+}
+
+// Each save takes its own time, so that calls which got room seconds apart can start together.
+type UnevenJournal { longest_ms: Size }
+
+UnevenJournal is Journal {
+  fn record(self, item: Item) -> Journal.record {
+    stay_busy(item.id, Random.below(@longest_ms + 1) * 1ms)
+    :saved
+  }
+}
+
+type LowRate = Int where 1 <= it <= 4
+type FewWorkers = Int where 1 <= it <= 12
+type Millis = Int where 0 <= it <= 3000
+
+test "however long saves and calls take, and whatever the answers, the rate holds" (
+  rate: LowRate,
+  workers: FewWorkers,
+  save_ms: Millis,
+  call_ms: Millis,
+  is_answered: Bool,
+)
+    with RateLimit = Quota.new(rate),
+      Work = SharedBoard { board: board_of(if is_answered { "decline" } else { "unanswered" }, 8) },
+      Journal = UnevenJournal { longest_ms: save_ms },
+      Processor = FakeProcessor { call_time: call_ms * 1ms } {
+  sim.set_max_delay(0ms)
+  run(workers, eager_policy(), Clock.now() + 24h)
+  expect Seen.now().calls.size == 16 and most_calls_in_a_second() <= rate
+}
+
+test "calls that are turned away count against the rate"
+    with RateLimit = Quota.new(2),
+      Work = SharedBoard { board: board_of("not_tried", 8) },
+      Journal = UnevenJournal { longest_ms: 0 },
+      Processor = FakeProcessor { call_time: 1ms } {
+  sim.set_max_delay(0ms)
+  run(8, eager_policy(), Clock.now() + 11m)
+  expect Seen.now().calls.size > 4 and most_calls_in_a_second() == 2
+}
+
+test "whatever fails, the rate holds, with the cap and the single holder"
+    with RateLimit = Quota.new(2), Processor = FakeProcessor { call_time: 1ms } {
+  always(no_item_is_over_its_cap, () => always(no_item_has_two_holders, () => {
+    simulate(() => run(4, eager_policy(), Clock.now() + 24h) catch NotRecorded(_) {})
+  }))
+
+  // A fault can hold a call up on its way to the fake, so these are the times that it set out.
+  starts = RateLimit.start.calls.map(call => call.args.now)
+  expect starts.size == Processor.retry.calls.size
+  expect starts.all(first => starts.count(at => first <= at <= first + 1s) <= 2)
+}
+
+test "a call that a window stops gives its room back, and items in line wait for the window's end"
+    with RateLimit = Quota.new(1) {
+  sim.set_max_delay(0ms)
+  start = Clock.now()
+  run(4, policy_with([(10, 11)], start + 500ms), start + 12m)
+  expect RateLimit.cancel.calls.size == 1 and Seen.now().calls.size == 4
+  expect Seen.now().calls.all(call => call.1 > start + 11m)
+}
+
+test "items that are waiting their turn heed a Retry-After that comes meanwhile"
+    with RateLimit = Quota.new(1) {
+  start = Clock.now()
+  Processor.retry.answer_next(:busy(:not_tried, 2h))
+  run(4, policy_with([]), start + 24h)
+  expect Seen.now().calls.size == 6 and Seen.now().calls[0].1 >= start + 10m + 2h
+}
