@@ -275,6 +275,10 @@ fn run(options: Options) {
     any load(_, _, _, _) returned loaded { loaded.paused_until == until }
   }
 
+  // All the workers share one quota, which has the operator's rate.
+  claim Quota.new.calls.size <= 1
+  claim before Quota.new(rate) { rate == options.rate }
+
   // The journal isn't read until other runs are locked out.
   claim before load(_, _, _, _) { lock_state(_) returned _ }
 

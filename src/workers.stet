@@ -147,6 +147,12 @@ fn take_turn(policy: Policy, now: Moment, until: Moment) -> Turn {
     Work.release never called
   }
 
+  // Each attempt has room under the rate, and nothing else takes any.
+  claim RateLimit.reserve.calls.size == Int(result is :attempt(_, _))
+  claim before RateLimit.reserve(at) {
+    last Clock.monotonic() returned at and last RateLimit.time_until_room(at) returned 0s
+  }
+
   atomic Work {
     // A worker that still holds an item will see to its next attempt, so this one can stop.
     due_at = Work.next_due() else return :stop
@@ -211,6 +217,16 @@ fn may_call_now(held: Item, policy: Policy) -> Bool {
 // Returns the outcome and the end of any Retry-After, or none if the call wasn't made.
 fn send(item: Item, held: Item, policy: Policy) -> (Outcome, Moment?)? {
   claim before Processor.retry(_, _) { last may_call_now(held, policy) returned true }
+
+  // Each call is counted once against the rate, as it starts. Otherwise its room is given back.
+  claim before Processor.retry(_, _) {
+    after may_call_now(_, _) returned _ {
+      any RateLimit.start(now) returned _ { Clock.monotonic() returned now }
+    }
+  }
+
+  claim RateLimit.start.calls.size == Processor.retry.calls.size
+  claim RateLimit.cancel.calls.size == Int(result is none)
 
   // The outcome is the processor's answer, and a call that got none is taken to have been made.
   claim (result is none) == (Processor.retry never called)
