@@ -59,7 +59,6 @@ pub fn Quota.time_until_room(self, now: MonotonicTime) -> Wait {
   // A call that's only reserved will start no sooner than now.
   oldest = @recent.first() else now
   wait = span - (now - oldest)
-  prove every at in @recent.items() { now - at + wait <= span }
   prove @recent.items().count(at => now - at + wait <= span) == @recent.size
   wait
 }
