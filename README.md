@@ -29,13 +29,14 @@ The report looks like this. Run the last line again to carry on with what's stil
 | `--blackouts FILE` | A CSV file with the columns `start` and `end`, as in `2027-01-08T02:00:00Z`. If there are no windows, give just the header. |
 | `--state DIR` | Where counts and results are kept. **Use the same folder for every run**, or earlier attempts are forgotten. |
 | `--workers N` | How many items to work on at once. The default is 4. |
+| `--rate N` | Start at most N calls in any span of one second, across all the workers. N is a whole number from 1 to 100,000, and without it there's no limit. Every call counts, whatever its answer. Items wait their turn, which `next at` doesn't allow for, and any that aren't reached within `--for` stay due with no attempt counted. **Each run counts only its own calls, and the rate isn't saved**, so give it every time. |
 | `--for TIME` | Start no attempt after this long. The default is `8h`. `0s` loads and reports, and makes no calls, so it needs neither `PROCESSOR_URL` nor `PROCESSOR_TOKEN`. |
 | `--backoff TIME`, `--max-backoff TIME` | After attempt n, the shortest wait is `--backoff` × 2ⁿ⁻¹, up to `--max-backoff`. Jitter adds up to half as much again. The defaults are `15m` and `24h`. |
 | `--key-life TIME` | How long an idempotency key that got no answer may be repeated, from `1ms` to a year. The default is `23h`. **Set it safely below the processor's own limit for keeping keys**, by a minute at the very least, or a card can be charged twice. |
 | `--findings FILE` | A CSV file with the columns `id`, `finding`, `key` and `attempts`, as below. It's optional. |
 | `--report FORMAT` | `text`, which is the default, or `csv`. That has the columns `id,status,attempts,cap,next_at,note,key`, and a row for each item, sorted by id. `status` is `settled`, `due` or `given_up`, and `key` is the item's unanswered key, if it has one. |
 
-Ctrl-C or SIGTERM lets the calls in flight finish, and prints the report. Otherwise the exit code is 0 for a normal run, even if items are given up or still due; 1 if the last call to the processor got no result; 2 if the run couldn't start; and 3 if the journal or the report couldn't be written.
+Ctrl-C or SIGTERM lets the calls in flight finish, and prints the report. It doesn't wait for items that are waiting their turn. Otherwise the exit code is 0 for a normal run, even if items are given up or still due; 1 if the last call to the processor got no result; 2 if the run couldn't start; and 3 if the journal or the report couldn't be written.
 
 ## Recording what you find out
 
@@ -95,6 +96,7 @@ An unanswered key's age counts from the start of the first attempt that may have
 - **A call with no answer counts against the cap, and one that's turned away doesn't.** So a long outage of 5xx answers can use up every attempt of a small batch, and an item that's always turned away is called in every run.
 - **Any call without a result pauses all the workers,** for at least 1 s, even if just one item is at fault.
 - **A call need only start before a window.** Over a slow connection it can arrive up to 25 s into one. If that matters, widen your windows.
+- **`--rate` limits when calls start, and N of them can start together.** Each counts for 1.05 s, so a run is about 5% under the rate. If some requests take over 50 ms longer to arrive than others, the processor can still see more than N in a second. The same goes if one run follows another within a second, or two run at once on different `--state` folders.
 - **The files are read once, at the start.** To add a window, an item or a finding, stop the run and start another.
 - **A journal that has lost records is believed.** If it's deleted, cut short or put back from a backup, attempts can go over the cap, keys can be used again however old they are, and a `Retry-After` or a finding can be forgotten.
 - **The CSV report has ids exactly as they are.** A spreadsheet may run one that starts with `=` as a formula, or change one that looks like a number, so import `id` and `key` as text.
@@ -111,6 +113,7 @@ Proved:
 - **The call.** Only an attempt calls the processor. It hands at most one request to the HTTP client, marked as not to be repeated, and only after the journal has said that the attempt is saved. The request has the key of the earliest attempt that's still unanswered, or else its own. Only a 2xx can settle or decline an item, only a 404 can give it up as unknown, and none of those results starts a pause. An attempt is given back only if no call was made or the HTTP client says that it wasn't carried out. If no call was made, the item goes back as it was.
 - **A key's age.** Just before a call that would repeat an unanswered key, the worker reads the clock and finds the key younger than `--key-life`. An item whose key is too old isn't left due by loading, and is given up with no attempt counted when a worker takes it.
 - **A `Retry-After`.** Its end is saved in the same record as its answer, and no change to the item brings it forward. Loading finds a time that's no earlier than any in the journal, whichever items the file lists, and nothing cuts a pause short.
+- **The rate.** The quota has the rate that `--rate` gives, and never counts more calls than that in any span of one second. Every attempt has room in it before it's saved, and every call is counted once, at a reading of the steady clock that's taken after the save and just before the call. Room that isn't used is given back. The quota asks for a wait only while that many calls are about to start or started in the last 1.05 s, and never without `--rate`.
 - **The board** that workers take items from hands out the earliest first, except that it can be asked to put those whose last call got no result after the others. It never hands out one that's held. It never loses, duplicates or alters one. After an attempt, the item goes back on it only once the result is saved.
 - **Findings.** One finding does to an item what the table above says. None changes a count or a cap, undoes a settlement, reopens a closed item, or brings back one that was given up for any reason but `key too old`. Applying them loses no record, and changes none that they don't name. An item that's closed, in the journal or by a finding that was read, is saved and loaded as closed, so it's never due.
 - **A later run.** Each row gives one item. No count that was read from the journal is lowered. From the state as the findings left it, no unanswered key or its age is forgotten, no finished item comes back, and no backoff is cut short unless the count has gone up. The function that resumes an item gives it the first moment outside this run's windows once its backoff has passed, unless it's now at its cap. If its attempt was cut off, or the file's count is higher, it gives it a whole new backoff.
@@ -119,11 +122,12 @@ Proved:
 Where the proofs stop: they say what may happen, and not that a due item is ever reached. They take the clock, the random numbers and Stet's own libraries on trust, and say nothing of when a request arrives: one that starts just before a window can arrive inside it.
 
 Only tested:
-- That those parts add up in the running program: no card is tried more often than its cap allows, no call starts in a window or before its backoff, no item has two workers, no run calls during a recorded `Retry-After`, no closed item is called, and no card is charged twice. Simulations check these, between them, while tasks are reordered, replies are lost, the disk fills, the program is killed and the power fails.
+- That those parts add up in the running program: no card is tried more often than its cap allows, no call starts in a window or before its backoff, no item has two workers, no run calls during a recorded `Retry-After`, no closed item is called, no second holds more calls than `--rate`, and no card is charged twice. Simulations check these, between them, while tasks are reordered, replies are lost, the disk fills, the program is killed and the power fails.
 - That a whole findings file does what its rows say, in any order, that giving it again changes nothing, and that a bad one is refused with nothing saved.
+- That a run isn't much slower than `--rate` requires, and that `--for` and Ctrl-C leave items that are waiting their turn as they were.
 - That items which keep failing don't stop the others from being reached.
 - Parsing the command line, the CSV files and the processor's answers, that a request names the right item, which statuses give an attempt back, and which 404s are unknown charges.
 - That the journal reads back what was written, is recovered after a crash and stays locked.
 - How long a pause lasts, signals, the log, the report's notes, and that it lists each item once, in either format.
 
-Checked at run time: each journal line's checksum, that each finding that was checked has an item, that the loaded items have different ids, that the board hands over an item that it has just said is due, and that a worker begins an attempt only on a due item and releases only one that's held.
+Checked at run time: each journal line's checksum, that each finding that was checked has an item, that the loaded items have different ids, that the board hands over an item that it has just said is due, that a worker begins an attempt only on a due item and releases only one that's held, that room under `--rate` is free when it's reserved and reserved when it's used, and that the steady clock doesn't go back.
