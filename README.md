@@ -106,28 +106,37 @@ An unanswered key's age counts from the start of the first attempt that may have
 ## What's proved, and what's tested
 
 Proved:
-- **Picking a time.** The next attempt's time is never inside a blackout window, or earlier than the backoff's lower bound. It's the first moment outside the windows once the backoff and its jitter have passed, and the jitter adds at most half as much again. The backoff is the one that the options give, and the windows are all those that were read.
-- **Backing off.** After a call, the backoff counts from a reading of the clock that was taken once the call had ended, with a new draw of jitter.
-- **Starting an attempt.** A worker begins one only if its latest reading of the clock is at or after the item's time and the end of any pause, outside every window, and within `--for`. Just before it calls the processor, it reads the clock again and finds it outside every window and past any pause.
+- **Picking a time.** An item's next attempt is never set inside a blackout window, or before its shortest wait is over. It's set for the first moment outside the windows once that wait and its jitter have passed. Jitter adds at most half as much again. The waits are those that the options give, and every window that was read counts.
+- **Backing off.** After a call, the wait counts from when the call ended, and has new jitter.
+- **Starting an attempt.** A worker starts one only if the item is due, no window is open, no pause is in force and `--for` hasn't run out. It checks the windows and the pause again before it calls.
 - **The cap.** No attempt takes an item's count over its cap, and an item at its cap is never due. A call that's turned away isn't counted, so the cap doesn't limit those. Only a finding can change an item that's settled or given up.
-- **The call.** Only an attempt calls the processor. It hands at most one request to the HTTP client, marked as not to be repeated, and only after the journal has said that the attempt is saved. The request has the key of the earliest attempt that's still unanswered, or else its own. Only a 2xx can settle or decline an item, only a 404 can give it up as unknown, and none of those results starts a pause. An attempt is given back only if no call was made or the HTTP client says that it wasn't carried out. If no call was made, the item goes back as it was.
-- **A key's age.** Just before a call that would repeat an unanswered key, the worker reads the clock and finds the key younger than `--key-life`. An item whose key is too old isn't left due by loading, and is given up with no attempt counted when a worker takes it.
-- **A `Retry-After`.** Its end is saved in the same record as its answer, and no change to the item brings it forward. Loading finds a time that's no earlier than any in the journal, whichever items the file lists, and nothing cuts a pause short.
-- **The rate.** The quota has the rate that `--rate` gives, and never counts more calls than that in any span of one second. Every attempt has room in it before it's saved, and every call is counted once, at a reading of the steady clock that's taken after the save and just before the call. Room that isn't used is given back. The quota asks for a wait only while that many calls are about to start or started in the last 1.05 s, and never without `--rate`.
-- **The board** that workers take items from hands out the earliest first, except that it can be asked to put those whose last call got no result after the others. It never hands out one that's held. It never loses, duplicates or alters one. After an attempt, the item goes back on it only once the result is saved.
-- **Findings.** One finding does to an item what the table above says. None changes a count or a cap, undoes a settlement, reopens a closed item, or brings back one that was given up for any reason but `key too old`. Applying them loses no record, and changes none that they don't name. An item that's closed, in the journal or by a finding that was read, is saved and loaded as closed, so it's never due.
-- **A later run.** Each row gives one item. No count that was read from the journal is lowered. From the state as the findings left it, no unanswered key or its age is forgotten, no finished item comes back, and no backoff is cut short unless the count has gone up. The function that resumes an item gives it the first moment outside this run's windows once its backoff has passed, unless it's now at its cap. If its attempt was cut off, or the file's count is higher, it gives it a whole new backoff.
-- **Nobody is charged twice, in a model** (src/history.stet) that puts the real item through any series of lost answers, late calls, slow saves, crashes, reruns and findings, however far apart, and however late or often each finding is given. There, no call takes a card's tries over its cap, a settled item was paid, a paid one is settled or marked as in doubt, a closed item's card isn't tried, and a key that `not_charged` has cleared isn't sent again. Its processor forgets a key a minute after `--key-life`. The model assumes that a call isn't held up on its way for over a minute and then finds its key forgotten, that each finding was true at the count that it gives, that the clock isn't set back, and that the journal keeps what it said was saved.
+- **The call.** Each call belongs to an attempt that has already been saved, and an attempt sends at most one request. That repeats the item's unanswered key, or has the attempt's own key if there's none. If no call is made, the item goes back as it was.
+- **The answer.** Only an answer with a 2xx status can approve or decline a charge, and only a 404 can mark it as unknown. None of those results starts a pause. A call is left out of the item's count only if Stet's HTTP client says that it wasn't carried out. Reading the result from the answer's body is only tested.
+- **A key's age.** Before it repeats an unanswered key, a worker checks that the key is younger than `--key-life`. An item whose key is too old is given up when it's loaded or a worker takes it, with no attempt counted.
+- **A `Retry-After`.** When a call gets no result, the time that any `Retry-After` ends is saved with that answer, and is never brought forward. A later run starts paused until at least the latest one that it reads from the journal, whichever items ITEMS lists. Nothing in a run cuts a pause short.
+- **The rate.** Each call is counted once, before it's sent, and no span of one second has more than `--rate` counted in it. A worker waits for the rate only while that many calls are about to start, or were counted in the last 1.05 s, and never without `--rate`.
+- **Sharing out the items.** An item that one worker holds is never handed to another. Items are handed out earliest first, except that those whose last call got no result may go after the others. None is lost, duplicated or altered while it waits. After an attempt, an item is free again only once the result is saved.
+- **Findings.** A finding that's applied to an item does what the table of findings says. None changes a count or a cap, undoes a settlement or reopens a closed item, and only an item given up as `key too old` can become due again. Findings lose no item's record, and change none that they don't name. Every `closed` that was read is applied and saved, and holds in later runs. That each `charged` and `not_charged` is applied is only tested.
+- **A later run.** Each row of ITEMS gives one item, and no count that was read from the journal is lowered. Unless a finding says so, no unanswered key or its age is forgotten, and no finished item comes back. No backoff is cut short, unless the count has gone up. The rule for carrying an item over moves its time past this run's windows, and gives it a whole new backoff if a crash cut its attempt off or ITEMS has a higher count. That every item goes through that rule is only tested.
+- **Nobody is charged twice, in a model.** src/history.stet puts one item through any series of lost answers, late calls, slow saves, crashes, reruns and findings. It uses the program's own rules for an item, with a stand-in for the workers, the journal and the processor. There, the card is charged at most once and never tried beyond its cap. A settled item was paid, and a paid one is settled or shows an unanswered key. A closed item's card isn't tried, and a key that `not_charged` has cleared isn't sent again. The model assumes that:
+  - nothing but this program charges the card;
+  - the processor gives a repeated key the same answer for a minute longer than any run's `--key-life`, and never tries the card for a call that it turns away;
+  - a call that takes over a minute to arrive still finds its key remembered;
+  - each finding was true when it was written down;
+  - the clock isn't set back, and the journal keeps what it said was saved.
 
-Where the proofs stop: they say what may happen, and not that a due item is ever reached. They take the clock, the random numbers and Stet's own libraries on trust, and say nothing of when a request arrives: one that starts just before a window can arrive inside it.
+Where the proofs stop:
+- **They cover the checks before a call, and not when the call leaves or arrives.** That it leaves straight after the windows, the pause and the key's age are checked, and the rate is counted, is only tested. One that leaves just before a window can arrive inside it.
+- **They don't say that a due item is ever reached, or that every answer is saved.** If a run is killed or exits with 3, its unsaved answers are lost, even approvals. Those attempts count as unanswered, as does one that was saved and not yet sent.
+- They take the clock, the random numbers and Stet's own libraries on trust.
 
 Only tested:
 - That those parts add up in the running program: no card is tried more often than its cap allows, no call starts in a window or before its backoff, no item has two workers, no run calls during a recorded `Retry-After`, no closed item is called, no second holds more calls than `--rate`, and no card is charged twice. Simulations check these, between them, while tasks are reordered, replies are lost, the disk fills, the program is killed and the power fails.
 - That a whole findings file does what its rows say, in any order, that giving it again changes nothing, and that a bad one is refused with nothing saved.
 - That a run isn't much slower than `--rate` requires, and that `--for` and Ctrl-C leave items that are waiting their turn as they were.
 - That items which keep failing don't stop the others from being reached.
-- Parsing the command line, the CSV files and the processor's answers, that a request names the right item, which statuses give an attempt back, and which 404s are unknown charges.
+- Parsing the command line, the CSV files and the processor's answers, that a request names the right item, which statuses leave an attempt uncounted, and which 404s are unknown charges.
 - That the journal reads back what was written, is recovered after a crash and stays locked.
 - How long a pause lasts, signals, the log, the report's notes, and that it lists each item once, in either format.
 
-Checked at run time: each journal line's checksum, that each finding that was checked has an item, that the loaded items have different ids, that the board hands over an item that it has just said is due, that a worker begins an attempt only on a due item and releases only one that's held, that room under `--rate` is free when it's reserved and reserved when it's used, and that the steady clock doesn't go back.
+Checked at run time: each journal line's checksum, and a few things that only a bug could break, which would stop the run. Those are that a finding that was accepted has an item, that ids are distinct, that a worker is given a due item and gives back only one that's held, that room under `--rate` is free when it's reserved and reserved when it's used, and that the clock which times the rate doesn't go back.
