@@ -1319,3 +1319,108 @@ test "setting the date neither makes room under --rate nor takes it away"
     expect process.wait_for_exit(1m) == 0
   })
 }
+
+const two_items = "id,attempts,cap\nch_1,1,4\nch_2,2,4\n"
+
+test "the windows of two files both count, and each file has its own header" with scenarios {
+  without_processor(() => {
+    write_file("items.csv", two_items)
+    write_file("maintenance.csv", "end,start\n2072-02-01T00:00:00Z,2072-01-01T00:00:00Z\n")
+    ended = run_command("--blackouts maintenance.csv {command} --for 0s")
+    expect ended.exit_code == 0
+    expect ended.stdout == """
+      Settled: 0
+      Still due: 2
+        ch_1  1 of 4 attempts  next at 2072-02-01T00:00:00.000Z, after a blackout
+        ch_2  2 of 4 attempts  next at 2072-02-01T00:00:00.000Z, after a blackout
+      Given up: 0
+
+      """
+  })
+}
+
+const two_items_held_back = """
+  id,status,attempts,cap,next_at,note,key
+  ch_1,due,1,4,2072-01-01T00:00:00.000Z,after a blackout,
+  ch_2,due,2,4,2072-01-01T00:00:00.000Z,after a blackout,
+
+  """
+
+test "a file of windows may be repeated or empty, and any other option's last value counts"
+    with scenarios {
+  without_processor(() => {
+    write_file("items.csv", two_items)
+    write_file("none.csv", "start,end\n")
+    files = "--blackouts blackouts.csv --blackouts none.csv"
+    ended = run_command("--state other {command} {files} --report text --report csv --for 0s")
+    expect ended.exit_code == 0 and ended.stdout == two_items_held_back
+    expect read_file("state/journal") is not none and read_file("other/journal") is none
+  })
+}
+
+test "the findings of two files both count" with scenarios {
+  without_processor(() => {
+    write_file("items.csv", "id,attempts,cap\nch_1,1,5\nch_2,1,5\nch_3,1,5\nch_4,1,5\nch_5,1,5\n")
+    write_journal([
+      `33819460 {"id":"ch_2","attempts":3,"cap":5,"status":{"given_up":"key_too_old"},"open_attempt":2,"open_since":"2027-01-01T10:00:00Z","is_suspect":true}`,
+      `516535ef {"id":"ch_3","attempts":3,"cap":5,"status":{"given_up":"key_too_old"},"open_attempt":2,"open_since":"2027-01-01T10:00:00Z","is_suspect":true}`,
+      `a6ab5703 {"id":"ch_4","attempts":3,"cap":5,"status":{"given_up":"key_too_old"},"open_attempt":2,"open_since":"2027-01-01T10:00:00Z","is_suspect":true}`,
+      `c44ff68c {"id":"ch_5","attempts":3,"cap":5,"status":{"given_up":"key_too_old"},"open_attempt":2,"open_since":"2027-01-01T10:00:00Z","is_suspect":true}`,
+    ])
+
+    write_findings([
+      "ch_1,closed,,",
+      "ch_2,not_charged,ch_2:2,3",
+      "ch_4,closed,,",
+      "ch_5,charged,ch_5:2,3",
+    ])
+
+    write_file(
+      "processor.csv",
+      """
+        key,attempts,id,finding
+        ch_2:2,3,ch_2,charged
+        ch_3:2,3,ch_3,not_charged
+        ch_4:2,3,ch_4,charged
+        ch_5:2,3,ch_5,not_charged
+
+        """,
+    )
+
+    ended = run_command("{with_findings} --findings processor.csv --report csv --for 0s")
+    expect ended.exit_code == 0
+    expect ended.stdout == """
+      id,status,attempts,cap,next_at,note,key
+      ch_1,given_up,1,5,,closed,
+      ch_2,settled,3,5,,confirmed by hand,
+      ch_3,due,3,5,2072-01-01T00:00:00.000Z,after a blackout,
+      ch_4,settled,3,5,,MAY HAVE PAID TWICE,
+      ch_5,settled,3,5,,confirmed by hand,
+
+      """
+  })
+}
+
+test "a bad finding in the second of three files leaves the others unsaved" with scenarios {
+  without_processor(() => {
+    write_file("items.csv", two_items)
+    write_findings(["ch_1,closed,,"])
+    write_file("second.csv", "id,finding,key,attempts\nch_9,closed,,\n")
+    write_file("third.csv", "id,finding,key,attempts\nch_2,closed,,\n")
+    refused = run_command("{with_findings} --findings second.csv --findings third.csv --for 0s")
+    expect refused.exit_code == 2 and refused.stdout == "" and refused.stderr.contains("ch_9")
+
+    later = run_command("{command} --report csv --for 0s")
+    expect later.exit_code == 0 and later.stdout == two_items_held_back
+  })
+}
+
+test "a run needs a file of windows, and every one that it's given" with scenarios {
+  (options, message) =
+    each(("", "--blackouts"), ("--blackouts missing.csv --blackouts blackouts.csv", "missing.csv"))
+  without_processor(() => {
+    write_file("items.csv", two_items)
+    refused = run_command("items.csv {options} --state state --for 0s")
+    expect refused.exit_code == 2 and refused.stdout == "" and refused.stderr.contains(message)
+  })
+}
