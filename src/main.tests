@@ -1424,3 +1424,56 @@ test "a run needs a file of windows, and every one that it's given" with scenari
     expect refused.exit_code == 2 and refused.stdout == "" and refused.stderr.contains(message)
   })
 }
+
+type FileNumber = Int where 0 <= it <= 2
+
+// Writes each row to the one of three files that `homes` picks, and returns the options for them.
+fn deal_rows(option: Str, header: Str, rows: [Text], homes: [FileNumber]) -> Text {
+  var options = ""
+  for number in 0..3 {
+    var text = "{header}\n"
+    for at, row in rows {
+      if homes[at] == number { text.add("{row}\n") }
+    }
+
+    write_file("{option}{number}.csv", text)
+    options.add(" --{option} {option}{number}.csv")
+  }
+
+  options
+}
+
+// Each window starts as another ends, so the last item is due early if any of them is dropped.
+test "however the rows are dealt among files, every window and finding counts" (
+  window_homes: [FileNumber; 4],
+  finding_homes: [FileNumber; 4],
+) with scenarios {
+  windows = List.filled_by(4, n => "{2027 + n}-01-01T00:00:00Z,{2028 + n}-01-01T00:00:00Z")
+  closings = List.filled_by(4, n => "ch_{n},closed,,")
+  without_processor(() => {
+    write_last_attempts("ch_", 5)
+    options = deal_rows("blackouts", "start,end", windows, window_homes)
+      + deal_rows("findings", "id,finding,key,attempts", closings, finding_homes)
+    ended = run_command("items.csv --state state --for 0s{options}")
+    expect ended.exit_code == 0 and ended.stdout.count("attempts  closed") == 4
+    expect ended.stdout.contains("ch_4  1 of 2 attempts  next at 2031-01-01T00:00:00.000Z")
+  })
+}
+
+test "a bad or missing file in any position stops the run, with no call and nothing saved"
+    with scenarios {
+  bad_file = "{each("blackouts", "findings")}{each(0..3)}.csv"
+  with_tool(() => {
+    options = deal_rows("blackouts", "start,end", [], [])
+      + deal_rows("findings", "id,finding,key,attempts", ["broke,closed,,"], [1])
+    if each(false, true) {
+      scenarios.remove_file(bad_file)
+    } else {
+      write_file(bad_file, "start,end,id,finding,key,attempts\nsoon,later,paid,refunded,,\n")
+    }
+
+    ended = run_command("items.csv --state state{options}")
+    expect ended.exit_code == 2 and ended.stdout == "" and ended.stderr.contains(bad_file)
+    expect Peers.calls.is_empty() and read_file("state/journal") is none
+  })
+}
