@@ -17,6 +17,7 @@ None.
 11. Only a finding can change a finished item, and a settled one stays settled.
 12. Giving a finding again changes nothing.
 13. No span of one second holds the starts of more than `--rate` of a run's calls, however many workers there are.
+14. Every window and finding in every file given counts.
 
 ## Other rules
 - A window includes its start and not its end. Windows may overlap, and come in any order.

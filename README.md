@@ -26,7 +26,7 @@ The report looks like this. Run the last line again to carry on with what's stil
 | Argument | Meaning |
 |-|-|
 | `ITEMS` | A CSV file with the columns `id`, `attempts` (made so far) and `cap`. An id names one charge for good. |
-| `--blackouts FILE` | A CSV file with the columns `start` and `end`, as in `2027-01-08T02:00:00Z`. If there are no windows, give just the header. |
+| `--blackouts FILE` | A CSV file with the columns `start` and `end`, as in `2027-01-08T02:00:00Z`. At least one is required, so if there are no windows, give just the header. |
 | `--state DIR` | Where counts and results are kept. **Use the same folder for every run**, or earlier attempts are forgotten. |
 | `--workers N` | How many items to work on at once. The default is 4. |
 | `--rate N` | Start at most N calls in any span of one second, across all the workers. N is a whole number from 1 to 100,000, and without it there's no limit. Every call counts, whatever its answer. Items wait their turn, which `next at` doesn't allow for, and any that aren't reached within `--for` stay due with no attempt counted. **Each run counts only its own calls, and the rate isn't saved**, so give it every time. |
@@ -35,6 +35,8 @@ The report looks like this. Run the last line again to carry on with what's stil
 | `--key-life TIME` | How long an idempotency key that got no answer may be repeated, from `1ms` to a year. The default is `23h`. **Set it safely below the processor's own limit for keeping keys**, by a minute at the very least, or a card can be charged twice. |
 | `--findings FILE` | A CSV file with the columns `id`, `finding`, `key` and `attempts`, as below. It's optional. |
 | `--report FORMAT` | `text`, which is the default, or `csv`. That has the columns `id,status,attempts,cap,next_at,note,key`, and a row for each item, sorted by id. `status` is `settled`, `due` or `given_up`, and `key` is the item's unanswered key, if it has one. |
+
+`--blackouts` and `--findings` may each be given any number of times, and the answer is as if their files' rows were in one file. Each file has its own header. A bad row or an unreadable file in any position stops the run, with no call and no finding saved. If any other option is repeated, its last value counts.
 
 Ctrl-C or SIGTERM lets the calls in flight finish, and prints the report. It doesn't wait for items that are waiting their turn. Otherwise the exit code is 0 for a normal run, even if items are given up or still due; 1 if the last call to the processor got no result; 2 if the run couldn't start; and 3 if the journal or the report couldn't be written.
 
@@ -106,7 +108,7 @@ An unanswered key's age counts from the start of the first attempt that may have
 ## What's proved, and what's tested
 
 Proved:
-- **Picking a time.** An item's next attempt is never set inside a blackout window, or before its shortest wait is over. It's set for the first moment outside the windows once that wait and its jitter have passed. Jitter adds at most half as much again. The waits are those that the options give, and every window that was read counts.
+- **Picking a time.** An item's next attempt is never set inside a blackout window, or before its shortest wait is over. It's set for the first moment outside the windows once that wait and its jitter have passed. Jitter adds at most half as much again. The waits are those that the options give, and every window that was read, from any of the files, counts.
 - **Backing off.** After a call, the wait counts from when the call ended, and has new jitter.
 - **Starting an attempt.** A worker starts one only if the item is due, no window is open, no pause is in force and `--for` hasn't run out. It checks the windows and the pause again before it calls.
 - **The cap.** No attempt takes an item's count over its cap, and an item at its cap is never due. A call that's turned away isn't counted, so the cap doesn't limit those. Only a finding can change an item that's settled or given up.
@@ -116,7 +118,7 @@ Proved:
 - **A `Retry-After`.** When a call gets no result, the time that any `Retry-After` ends is saved with that answer, and is never brought forward. A later run starts paused until at least the latest one that it reads from the journal, whichever items ITEMS lists. Nothing in a run cuts a pause short.
 - **The rate.** Each call is counted once, before it's sent, and no span of one second has more than `--rate` counted in it. A worker waits for the rate only while that many calls are about to start, or were counted in the last 1.05 s, and never without `--rate`.
 - **Sharing out the items.** An item that one worker holds is never handed to another. Items are handed out earliest first, except that those whose last call got no result may go after the others. None is lost, duplicated or altered while it waits. After an attempt, an item is free again only once the result is saved.
-- **Findings.** A finding that's applied to an item does what the table of findings says. None changes a count or a cap, undoes a settlement or reopens a closed item, and only an item given up as `key too old` can become due again. Findings lose no item's record, and change none that they don't name. Every `closed` that was read is applied and saved, and holds in later runs. That each `charged` and `not_charged` is applied is only tested.
+- **Findings.** A finding that's applied to an item does what the table of findings says. None changes a count or a cap, undoes a settlement or reopens a closed item, and only an item given up as `key too old` can become due again. Findings lose no item's record, and change none that they don't name. Every `closed` that was read, from any of the files, is applied and saved, and holds in later runs. That each `charged` and `not_charged` is applied is only tested.
 - **A later run.** Each row of ITEMS gives one item, and no count that was read from the journal is lowered. Unless a finding says so, no unanswered key or its age is forgotten, and no finished item comes back. No backoff is cut short, unless the count has gone up. The rule for carrying an item over moves its time past this run's windows, and gives it a whole new backoff if a crash cut its attempt off or ITEMS has a higher count. That every item goes through that rule is only tested.
 - **Nobody is charged twice, in a model.** src/history.stet puts one item through any series of lost answers, late calls, slow saves, crashes, reruns and findings. It uses the program's own rules for an item, with a stand-in for the workers, the journal and the processor. There, the card is charged at most once and never tried beyond its cap. A settled item was paid, and a paid one is settled or shows an unanswered key. A closed item's card isn't tried, and a key that `not_charged` has cleared isn't sent again. The model assumes that:
   - nothing but this program charges the card;

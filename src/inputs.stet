@@ -2,7 +2,7 @@
 import csv
 import ./findings { Entry }
 import ./items { Declined, Finding, Id }
-import ./schedule { Blackouts, Window }
+import ./schedule { Window }
 
 pub type BadTable =
   | missing_column(Text)
@@ -50,12 +50,10 @@ pub fn parse_items(text: Str) -> List<Declined> {
   rows
 }
 
-pub fn parse_blackouts(text: Str) -> Blackouts {
-  claim if succeeds {
-    any parse_table<Window>(_) returned rows { is_permutation(result.windows, rows) }
-  }
+pub fn parse_blackouts(text: Str) -> List<Window> {
+  claim if succeeds { parse_table<Window>(text) returned result }
 
-  Blackouts.new(parse_table<Window>(text))
+  parse_table<Window>(text)
 }
 
 // The cells are text, because a row's finding decides which of the others are read.

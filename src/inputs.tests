@@ -15,9 +15,9 @@ test "an id can't be loaded twice" {
 }
 
 test "windows are read with their offsets" {
-  expect parse_blackouts("start,end\n1970-01-01T01:10:00+01:00,1970-01-01T00:30:00Z\n").windows
+  expect parse_blackouts("start,end\n1970-01-01T01:10:00+01:00,1970-01-01T00:30:00Z\n")
     == [Window { start: minute(10), end: minute(30) }]
-  expect parse_blackouts("start,end\n").windows.is_empty()
+  expect parse_blackouts("start,end\n").is_empty()
 }
 
 test "a window that's empty, backward or has no offset is refused" {

@@ -15,14 +15,14 @@ import ./journal { JournalFile }
 import ./processor { HttpProcessor }
 import ./quota { Quota, Rate }
 import ./report
-import ./schedule { Backoff, Delay, Jitter, Policy }
+import ./schedule { Backoff, Blackouts, Delay, Jitter, Policy, Window }
 import ./throttle { Throttle }
 import ./workers { Journal, Pace, Processor, RateLimit, SharedBoard, Work }
 
 // Retries declined card charges at PROCESSOR_URL, with PROCESSOR_TOKEN, and reports on them.
 data Options {
   items: cli.File,                // a CSV file with the columns id, attempts and cap
-  blackouts: cli.File,            // a CSV file with the columns start and end
+  blackouts: Files,               // CSV files with the columns start and end
   state: cli.File,                // the folder that keeps attempt counts between runs
   workers: WorkerCount = 4,       // how many items to work on at once
   rate: Rate?,                    // start at most this many calls in any one second
@@ -30,7 +30,7 @@ data Options {
   backoff: Delay = 15m,           // the shortest wait after a first attempt, which then doubles
   max_backoff: Delay = 24h,       // where the doubling stops
   key_life: Delay = 23h,          // repeat no unanswered idempotency key that's this old
-  findings: cli.File?,            // a CSV file with the columns id, finding, key and attempts
+  findings: List<cli.File>,       // CSV files with the columns id, finding, key and attempts
   report: report.Format = :text,  // how to print the report
 } where backoff <= max_backoff, "--backoff is longer than --max-backoff"
 
@@ -44,6 +44,7 @@ Options is cli.Cli {
   report as "--report"
 }
 
+type Files = List<cli.File> where it.size > 0
 type WorkerCount = Int where it >= 1
 type RunTime = Duration where it >= 0s, "can't be negative"
 
@@ -58,6 +59,32 @@ type Failure = processor_failing | cannot_start(Text) | cannot_write(Text)
 fn read_table<T: Owned, E: Shown>(file: cli.File, parse: fn(Str) -> T fails E) -> T {
   text = io.read_text(file.path()) catch e { fail Failure.cannot_start("{e}") }
   parse(text) catch e { fail Failure.cannot_start("{file.text()}: {e}") }
+}
+
+fn read_blackouts(files: [cli.File]) -> Blackouts {
+  // It has the windows of every file, and no others.
+  claim if succeeds {
+    inputs.parse_blackouts.calls.size == files.size and every window: Window {
+      result.windows.has(window) == any inputs.parse_blackouts(_) returned rows { rows.has(window) }
+    }
+  }
+
+  var windows = List<Window>()
+  for file in files { windows.append(read_table(file, inputs.parse_blackouts)) }
+  Blackouts.new(windows)
+}
+
+fn read_findings(files: [cli.File]) -> List<Entry> {
+  // It has the findings of every file, and no others.
+  claim if succeeds {
+    inputs.parse_findings.calls.size == files.size and every entry: Entry {
+      result.has(entry) == any inputs.parse_findings(_) returned rows { rows.has(entry) }
+    }
+  }
+
+  var entries = List<Entry>()
+  for file in files { entries.append(read_table(file, inputs.parse_findings)) }
+  entries
 }
 
 // Keeps a second run out, whose workers could take the same items as this one's.
@@ -238,18 +265,12 @@ fn run(options: Options) {
   // Items are loaded and worked with the operator's backoff, windows, key life and running time.
   claim before load(rows, _, _, policy) {
     inputs.parse_items(_) returned rows
-      and inputs.parse_blackouts(_) returned (policy.blackouts)
+      and read_blackouts(options.blackouts) returned (policy.blackouts)
       and policy.backoff == Backoff { first: options.backoff, longest: options.max_backoff }
       and policy.key_life == options.key_life
   }
 
-  claim before load(_, entries, _, _) {
-    if options.findings is none {
-      entries.is_empty()
-    } else {
-      inputs.parse_findings(_) returned entries
-    }
-  }
+  claim before load(_, entries, _, _) { read_findings(options.findings) returned entries }
 
   claim before workers.run(count, policy, _) {
     any load(rows, _, _, used) returned _ {
@@ -286,16 +307,11 @@ fn run(options: Options) {
   rows = read_table(options.items, inputs.parse_items)
   policy = Policy {
     backoff: Backoff { first: options.backoff, longest: options.max_backoff },
-    blackouts: read_table(options.blackouts, inputs.parse_blackouts),
+    blackouts: read_blackouts(options.blackouts),
     key_life: options.key_life,
   }
 
-  entries: List<Entry> = if options.findings is some(given) {
-    read_table(given, inputs.parse_findings)
-  } else {
-    []
-  }
-
+  entries = read_findings(options.findings)
   _lock = lock_state(options.state.path())
   file = JournalFile { path: "{options.state.path()}/journal" }
   Loaded { items, paused_until } = load(rows, entries, file, policy)

@@ -41,5 +41,13 @@ expect_exit 0 env -u PROCESSOR_URL -u PROCESSOR_TOKEN \
   "$PROGRAM" items.csv --blackouts blackouts.csv --state state --for 0s
 diff expected out
 
+# The program's limits let it read each of the files, and not just the last.
+printf 'start,end\n' > none.csv
+printf 'id,finding,key,attempts\na,closed,,\n' > first.csv
+printf 'id,finding,key,attempts\n' > second.csv
+expect_exit 0 "$PROGRAM" items.csv --blackouts blackouts.csv --blackouts none.csv \
+  --findings first.csv --findings=second.csv --state state --for 0s
+expect_text out 'a  1 of 4 attempts  closed'
+
 expect_exit 0 "$PROGRAM" --help
 expect_text out usage
