@@ -1477,3 +1477,15 @@ test "a bad or missing file in any position stops the run, with no call and noth
     expect Peers.calls.is_empty() and read_file("state/journal") is none
   })
 }
+
+test "a save that takes over a minute doesn't stop the run"
+    with Peers = TimedCards { delay_ms: 200 }, scenarios {
+  with_tool(() => {
+    write_last_attempts("ch_", 4)
+    process = start_command("{command} --backoff 1s")
+    wait(500ms)
+    set_disk_fault(:slow(61s))
+    expect process.wait_for_exit(1h) == 0
+    expect process.stdout().starts_with("Settled: 4\n") and Peers.calls.size == 4
+  })
+}
