@@ -1489,3 +1489,26 @@ test "a save that takes over a minute doesn't stop the run"
     expect process.stdout().starts_with("Settled: 4\n") and Peers.calls.size == 4
   })
 }
+
+type SyncSeconds = Int where 1 <= it <= 200
+
+test "however slow the disk is, and even after a signal, every approval is saved and reported" (
+  sync_seconds: SyncSeconds,
+  workers: FewItems,
+  is_interrupted: Bool,
+) with Peers = TimedCards { delay_ms: 5000 }, scenarios {
+  with_tool(() => {
+    write_last_attempts("ch_", 6)
+    process = start_command("{command} --backoff 1ms --workers {workers}")
+    wait(2s)
+    set_disk_fault(:slow(sync_seconds * 1s))
+    if is_interrupted { process.signal(:term) }
+    expect process.wait_for_exit(8h) == if is_interrupted { 143 } else { 0 }
+    expect Peers.calls.size == if is_interrupted { workers } else { 6 }
+    expect process.stdout().starts_with("Settled: {Peers.calls.size}\n")
+    expect not process.stderr().contains("waiting for the lock")
+
+    set_disk_fault(:ok)
+    expect run_command("{command} --for 0s").stdout == process.stdout()
+  })
+}

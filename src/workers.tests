@@ -372,3 +372,18 @@ test "items that are waiting their turn heed a Retry-After that comes meanwhile"
   run(4, policy_with([]), start + 24h)
   expect Seen.now().calls.size == 6 and Seen.now().calls[0].1 >= start + 10m + 2h
 }
+
+type Minutes = Int where 0 <= it <= 600
+
+test "however long saves and answers take, the run goes on and keeps every answer" (
+  workers: FewWorkers,
+  save_minutes: Minutes,
+  call_minutes: Minutes,
+)
+    with Work = SharedBoard { board: board_of("decline", 8) },
+      Journal = UnevenJournal { longest_ms: save_minutes * 60_000 },
+      Processor = FakeProcessor { call_time: call_minutes * 1m } {
+  run(workers, eager_policy(), Clock.now() + 8760h)
+  expect Seen.now().calls.size == 16 and Work.unheld().size == 8
+  expect Work.unheld().all(item => item.attempts == 3 and item.open_attempt is none)
+}
