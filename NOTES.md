@@ -18,6 +18,7 @@ None.
 12. Giving a finding again changes nothing.
 13. No span of one second holds the starts of more than `--rate` of a run's calls, however many workers there are.
 14. Every window and finding in every file given counts.
+15. Waiting, however long, never makes a run with a writable journal stop or lose an answer that it has read.
 
 ## Other rules
 - A window includes its start and not its end. Windows may overlap, and come in any order.

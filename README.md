@@ -38,7 +38,7 @@ The report looks like this. Run the last line again to carry on with what's stil
 
 `--blackouts` and `--findings` may each be given any number of times, and the answer is as if their files' rows were in one file. Each file has its own header. A bad row or an unreadable file in any position stops the run, with no call and no finding saved. If any other option is repeated, its last value counts.
 
-Ctrl-C or SIGTERM lets the calls in flight finish, and prints the report. It doesn't wait for items that are waiting their turn. Otherwise the exit code is 0 for a normal run, even if items are given up or still due; 1 if the last call to the processor got no result; 2 if the run couldn't start; and 3 if the journal or the report couldn't be written.
+Ctrl-C or SIGTERM lets the calls in flight finish, saves their answers and prints the report, however long that takes. It doesn't wait for items that are waiting their turn. A second Ctrl-C ends the run at once, as a kill does. Without a signal, the exit code is 0 for a normal run, even if items are given up or still due; 1 if the last call to the processor got no result; 2 if the run couldn't start; and 3 if the journal or the report couldn't be written.
 
 ## Recording what you find out
 
@@ -99,6 +99,7 @@ An unanswered key's age counts from the start of the first attempt that may have
 - **Any call without a result pauses all the workers,** for at least 1 s, even if just one item is at fault.
 - **A call need only start before a window.** Over a slow connection it can arrive up to 25 s into one. If that matters, widen your windows.
 - **`--rate` limits when calls start, and N of them can start together.** Each counts for 1.05 s, so a run is about 5% under the rate. If some requests take over 50 ms longer to arrive than others, the processor can still see more than N in a second. The same goes if one run follows another within a second, or two run at once on different `--state` folders.
+- **Saves go one at a time, and each attempt needs two.** So the disk limits a run's speed, however many workers it has. If a sync takes 10 ms, that's about 24 calls a second.
 - **The files are read once, at the start.** To add a window, an item or a finding, stop the run and start another.
 - **A journal that has lost records is believed.** If it's deleted, cut short or put back from a backup, attempts can go over the cap, keys can be used again however old they are, and a `Retry-After` or a finding can be forgotten.
 - **The CSV report has ids exactly as they are.** A spreadsheet may run one that starts with `=` as a formula, or change one that looks like a number, so import `id` and `key` as text.
@@ -136,6 +137,7 @@ Only tested:
 - That those parts add up in the running program: no card is tried more often than its cap allows, no call starts in a window or before its backoff, no item has two workers, no run calls during a recorded `Retry-After`, no closed item is called, no second holds more calls than `--rate`, and no card is charged twice. Simulations check these, between them, while tasks are reordered, replies are lost, the disk fills, the program is killed and the power fails.
 - That a whole findings file does what its rows say, in any order, that giving it again changes nothing, and that a bad one is refused with nothing saved.
 - That a run isn't much slower than `--rate` requires, and that `--for` and Ctrl-C leave items that are waiting their turn as they were.
+- That no wait for the disk, however long, stops a run or loses an answer, even after a signal.
 - That items which keep failing don't stop the others from being reached.
 - Parsing the command line, the CSV files and the processor's answers, that a request names the right item, which statuses leave an attempt uncounted, and which 404s are unknown charges.
 - That the journal reads back what was written, is recovered after a crash and stays locked.

@@ -1,6 +1,6 @@
 #!/usr/bin/env python3
-"""Works 40,000 items with 1,000 workers, who all wait for the one journal. It takes a minute or two,
-so the gate doesn't run it. Run it in an empty folder, with PROGRAM set to the built program."""
+"""Works 40,000 items with 1,000 workers, who all wait for the one journal. Its syncs can take
+minutes, so the gate doesn't run it. Run it in an empty folder, with the built program in PROGRAM."""
 import os
 import subprocess
 import sys

@@ -3,6 +3,8 @@
 import crc
 import io
 import json
+import semaphore { Semaphore }
+import tasks
 import ./items { Id, Item }
 import ./workers { Journal }
 
@@ -68,6 +70,9 @@ pub fn JournalFile.rewrite(self, items: Map<Id, Item>) {
   io.save_with(@path, add => for _, item in items { add(line_for(item)) })
 }
 
+// Saves wait here in order. Otherwise they'd race for the file's lock, and some would keep losing.
+pub shared port SaveTurns = Semaphore
+
 pub JournalFile is Journal {
   fn record(self, item: Item) -> Journal.record {
     // `append_lines` returns once the line would survive a power cut.
@@ -75,7 +80,13 @@ pub JournalFile is Journal {
       any io.append_lines(_, lines, _, _) returned _ { lines == line_for(item).bytes }
     }
 
-    io.append_lines(@path, line_for(item)) catch e { return :failed("{e}") }
+    semaphore.with_permit(SaveTurns, () => io.append_lines(@path, line_for(item))) catch e {
+      return match e {
+        io.Error(reason) => :failed("{reason}")
+        tasks.CancelReason(_) => :canceled
+      }
+    }
+
     :saved
   }
 }

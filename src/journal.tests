@@ -16,7 +16,10 @@ test "an item's last record is the one that's read back"
   file = JournalFile { path: "journal" }
   expect file.read().is_empty()
   file.rewrite(Map.of_pairs([("a", new_item("a", 1, 4)), ("b", new_item("b", 2, 2))]))
-  with Journal = copy file { expect Journal.record(in_flight("a")) == :saved }
+  with SaveTurns = Semaphore.new(1), Journal = copy file {
+    expect Journal.record(in_flight("a")) == :saved
+  }
+
   expect file.read().values() == [in_flight("a"), new_item("b", 2, 2)]
 }
 

@@ -4,6 +4,7 @@
 import cli
 import io
 import logging
+import semaphore { Semaphore }
 import sockets
 import system
 import tasks
@@ -11,7 +12,7 @@ import ./board { Board }
 import ./findings { Entry }
 import ./inputs
 import ./items { Declined, Id, Item }
-import ./journal { JournalFile }
+import ./journal { JournalFile, SaveTurns }
 import ./processor { HttpProcessor }
 import ./quota { Quota, Rate }
 import ./report
@@ -316,7 +317,10 @@ fn run(options: Options) {
   file = JournalFile { path: "{options.state.path()}/journal" }
   Loaded { items, paused_until } = load(rows, entries, file, policy)
   board = SharedBoard { board: Board.new(items) }
-  with Work = take board, Pace = Throttle.new(paused_until), Journal = file {
+  with Work = take board,
+      Pace = Throttle.new(paused_until),
+      SaveTurns = Semaphore.new(1),
+      Journal = file {
     if processor is some(http) {
       until = Clock.now() + options.run_time
       with Processor = http, RateLimit = Quota.new(options.rate) {
@@ -355,8 +359,9 @@ fn exit_code_of(options: Options) -> u8 {
 fn main() -> u8 {
   options = cli.read<Options>("payment-retry") catch e { return cli.report(e) }
 
-  // The grace period leaves time for the calls in flight to end and be recorded.
-  (exit_code, received) = sockets.until_signal([:int, :term, :hup], 1m, () => exit_code_of(options))
+  // After a signal, the calls in flight end and are recorded, however long that takes.
+  (exit_code, received) =
+    sockets.until_signal([:int, :term, :hup], forever, () => exit_code_of(options))
   if received is some(signal) { Signals.exit_with_signal(signal) }
   exit_code
 }

@@ -7,13 +7,15 @@ import ./quota { Quota }
 import ./schedule { Jitter, Policy, jitter_steps }
 import ./throttle { Throttle }
 
+// Neither of these has a time limit, since one that ran out would throw an answer away. It's for
+// the provider to give up on a call that gets none.
 pub port Processor {
   // `:busy` is a call that got no result, and was told how long to stay away.
-  retry(id: Str, idempotency_key: Str) within 30s -> answer(Outcome) | busy(Outcome, Duration)
+  retry(id: Str, idempotency_key: Str) within forever -> answer(Outcome) | busy(Outcome, Duration)
 }
 
 pub port Journal {
-  record(item: Item) keeps within 60s -> saved | failed(Text)
+  record(item: Item) keeps within forever -> saved | failed(Text)
 }
 
 // This port is written out so that it can have a claim, which one that's made from Board wouldn't.
@@ -182,9 +184,7 @@ fn record(item: Item) {
   match Journal.record(item) {
     :saved => {}
     :failed(reason) => fail NotRecorded { reason }
-    :timed_out | :canceled | :malformed | :cut_short(_) => fail NotRecorded {
-      reason: "the write was interrupted",
-    }
+    :timed_out | :canceled | :malformed => fail NotRecorded { reason: "the write was interrupted" }
   }
 }
 
@@ -269,7 +269,7 @@ fn send(item: Item, held: Item, policy: Policy) -> (Outcome, Moment?)? {
   ) {
     :answer(answer) => (answer, none)
     :busy(answer, time) => (answer, time)
-    :timed_out | :canceled | :malformed | :cut_short(_) => (:unanswered, none)
+    :timed_out | :canceled | :malformed => (:unanswered, none)
   }
 
   now = Clock.now()
