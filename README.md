@@ -100,6 +100,8 @@ An unanswered key's age counts from the start of the first attempt that may have
 - **A call need only start before a window.** Over a slow connection it can arrive up to 25 s into one. If that matters, widen your windows.
 - **`--rate` limits when calls start, and N of them can start together.** Each counts for 1.05 s, so a run is about 5% under the rate. If some requests take over 50 ms longer to arrive than others, the processor can still see more than N in a second. The same goes if one run follows another within a second, or two run at once on different `--state` folders.
 - **Saves go one at a time, and each attempt needs two.** So the disk limits a run's speed, however many workers it has. If a sync takes 10 ms, that's about 24 calls a second.
+- **A log that isn't being read holds new attempts back,** and `--for` keeps counting. Calls in flight still end and are saved. If a signal comes meanwhile, the lines that are waiting are dropped after 5 s.
+- **A run that's frozen, as by Ctrl-Z, still times its calls.** One that it hadn't finished sending can count as unanswered.
 - **The files are read once, at the start.** To add a window, an item or a finding, stop the run and start another.
 - **A journal that has lost records is believed.** If it's deleted, cut short or put back from a backup, attempts can go over the cap, keys can be used again however old they are, and a `Retry-After` or a finding can be forgotten.
 - **The CSV report has ids exactly as they are.** A spreadsheet may run one that starts with `=` as a formula, or change one that looks like a number, so import `id` and `key` as text.
@@ -137,7 +139,7 @@ Only tested:
 - That those parts add up in the running program: no card is tried more often than its cap allows, no call starts in a window or before its backoff, no item has two workers, no run calls during a recorded `Retry-After`, no closed item is called, no second holds more calls than `--rate`, and no card is charged twice. Simulations check these, between them, while tasks are reordered, replies are lost, the disk fills, the program is killed and the power fails.
 - That a whole findings file does what its rows say, in any order, that giving it again changes nothing, and that a bad one is refused with nothing saved.
 - That a run isn't much slower than `--rate` requires, and that `--for` and Ctrl-C leave items that are waiting their turn as they were.
-- That no wait for the disk, however long, stops a run or loses an answer, even after a signal.
+- That no wait for the disk or the log's reader, however long, stops a run or loses an answer, even after a signal.
 - That items which keep failing don't stop the others from being reached.
 - Parsing the command line, the CSV files and the processor's answers, that a request names the right item, which statuses leave an attempt uncounted, and which 404s are unknown charges.
 - That the journal reads back what was written, is recovered after a crash and stays locked.

@@ -2,12 +2,15 @@
 //
 // Loads the failed items and what earlier runs recorded, runs the workers, and prints the report.
 import cli
+import client
 import io
 import logging
 import semaphore { Semaphore }
 import sockets
 import system
 import tasks
+import web { Http }
+import ./backlog { Backlog, BackloggedLog, Lines }
 import ./board { Board }
 import ./findings { Entry }
 import ./inputs
@@ -317,16 +320,20 @@ fn run(options: Options) {
   file = JournalFile { path: "{options.state.path()}/journal" }
   Loaded { items, paused_until } = load(rows, entries, file, policy)
   board = SharedBoard { board: Board.new(items) }
-  with Work = take board,
-      Pace = Throttle.new(paused_until),
-      SaveTurns = Semaphore.new(1),
-      Journal = file {
+  with Work = take board, Pace = Throttle.new(paused_until), Backlog = Lines {} {
     if processor is some(http) {
       until = Clock.now() + options.run_time
-      with Processor = http, RateLimit = Quota.new(options.rate) {
-        workers.run(min(options.workers, rows.size), policy, until) catch e {
-          fail Failure.cannot_write("stopped, as the journal can't be written: {e.reason}")
+      backlog.write_during(() => {
+        with Log = BackloggedLog {},
+            SaveTurns = Semaphore.new(1),
+            Journal = file,
+            Http = client.new_pool(),
+            Processor = http,
+            RateLimit = Quota.new(options.rate) {
+          workers.run(min(options.workers, rows.size), policy, until)
         }
+      }) catch e {
+        fail Failure.cannot_write("stopped, as the journal can't be written: {e.reason}")
       }
     }
 

@@ -1,6 +1,7 @@
 // The workers, which take items off the board as they come due and retry them.
 import logging
 import tasks
+import ./backlog
 import ./board { Board }
 import ./items { Item, Outcome }
 import ./quota { Quota }
@@ -356,7 +357,7 @@ fn work(policy: Policy, until: Moment) {
       and (begun, taken) == (item, held)
   }
 
-  while not tasks.is_canceled() {
+  while backlog.wait_for_room() {
     match take_turn(policy, Clock.now(), until) {
       // Canceling a call would use up an attempt and lose its answer.
       :attempt(item, held) => tasks.uncanceled(forever, () => attempt(item, held, policy))

@@ -1,5 +1,6 @@
 import sim
 import system { FakeLog }
+import ./backlog { Backlog, Lines }
 import ./examples { new_item, policy_with }
 import ./items { Declined }
 import ./schedule { Backoff }
@@ -82,7 +83,7 @@ fn loaded_board() -> Board {
 
 with Seen = Observations {}, Processor = FakeProcessor {}, Journal = FakeJournal {}
 with Work = SharedBoard { board: loaded_board() }, Pace = Throttle.new(), Log = FakeLog.new()
-with RateLimit = Quota.new(none)
+with RateLimit = Quota.new(none), Backlog = Lines {}
 
 fn statuses() -> List<Text> {
   Work.unheld().map(item => "{item.id} {item.attempts} {item.status}").sorted()

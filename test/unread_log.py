@@ -46,7 +46,7 @@ Path("blackouts.csv").write_text("start,end\n")
 for ending, workers, exit_code in [
     ("read", 8, 0),
     ("read", 200, 0),
-    ("close", 64, -signal.SIGPIPE),
+    ("close", 64, 0),
     ("terminate", 64, -signal.SIGTERM),
 ]:
     state = f"{ending}{workers}"
