@@ -1,5 +1,6 @@
 // These tests run the real main on a simulated machine, against a fake processor. The machine's
 // clock starts just after 09:00 UTC on 2027-03-01.
+import file_details
 import unix
 import server/scenarios {
   CommandResult, FakeResponse, PeerRequest, Peers, move_clock, peer_address, power_loss, read_file,
@@ -1510,5 +1511,62 @@ test "however slow the disk is, and even after a signal, every approval is saved
 
     set_disk_fault(:ok)
     expect run_command("{command} --for 0s").stdout == process.stdout()
+  })
+}
+
+// It declines the key a:2, and approves any other.
+shared type SecondChanceCards { keys: List<Text> = [] }
+
+SecondChanceCards is Peers {
+  fn respond(edit self, request: PeerRequest) -> FakeResponse {
+    key = request.header("idempotency-key") else panic("no key")
+    @keys.push(key)
+    result = if key == "a:2" { "soft_decline" } else { "approved" }
+    FakeResponse { body: "\{\"result\":\"{result}\"}" }
+  }
+}
+
+// The ways to put a whole copy in the place of --state. The run's own folder is then "old", unless
+// it's deleted, as it is by a move to another disk.
+type Move = renamed | relinked | deleted
+
+fn Move.prepare(self) {
+  if self is :relinked {
+    io.make_folders("old")
+    file_details.make_symlink("old", "state")
+  }
+}
+
+fn Move.make(self) {
+  write_file("new/journal", read_file("state/journal") else panic("the run has loaded"))
+  match self {
+    :renamed => io.rename("state", "old")
+    :relinked => io.remove("state")
+    :deleted => io.remove_tree("state")
+  }
+
+  if self is :relinked {
+    file_details.make_symlink("new", "state")
+  } else {
+    io.rename("new", "state")
+  }
+}
+
+test "an item that's closed in a copy of --state isn't called by a run that had the original"
+    with Peers = SecondChanceCards {}, scenarios {
+  move = each(Move.renamed, Move.relinked)
+  with_tool(() => {
+    write_file("items.csv", "id,attempts,cap\na,1,5\n")
+    move.prepare()
+    first = start_command("{command} --backoff 3s --for 5s")
+    wait(1s)
+    move.make()
+    write_findings(["a,closed,,"])
+    closed = run_command("{with_findings} --for 0s").stdout
+    expect closed.ends_with("Given up: 1\n  a  1 of 5 attempts  closed\n")
+
+    expect first.wait_for_exit(1m) == 3 and first.stderr().contains("--state")
+    expect run_command(command) == CommandResult { stdout: closed }
+    expect Peers.keys.is_empty()
   })
 }
