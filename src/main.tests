@@ -1570,3 +1570,36 @@ test "an item that's closed in a copy of --state isn't called by a run that had 
     expect Peers.keys.is_empty()
   })
 }
+
+type MoveMillis = Int where 300 <= it <= 2000
+
+// A run takes over 2 s, so the move finds workers that are saving, calling or waiting for the rate.
+test "whenever and however --state is moved, the run leaves the copy alone and stops calling" (
+  move: Move,
+  move_ms: MoveMillis,
+  workers: FewItems,
+  has_rate: Bool,
+) with Peers = TimedCards { delay_ms: 1000 }, scenarios {
+  with_tool(() => {
+    write_last_attempts("ch_", 6)
+    move.prepare()
+    set_disk_fault(:slow(20ms))
+    rate = if has_rate { " --rate 2" } else { "" }
+    process = start_command("{command} --backoff 1ms --workers {workers}{rate}")
+    wait(move_ms * 1ms)
+    move.make()
+    moved_at = Clock.now()
+    copied = read_file("state/journal")
+
+    expect process.wait_for_exit(1m) == 3 and process.stderr().contains("--state")
+    expect read_file("state/journal") == copied
+    expect Peers.calls.all(at => at < moved_at + 10ms)  // A call takes a moment to arrive.
+
+    // The run's own folder has every answer, and no attempt that wasn't made.
+    if move is not :deleted {
+      report = run_command("{command} --state old --for 0s").stdout
+      expect report.starts_with("Settled: {Peers.calls.size}\n")
+      expect report.ends_with("Given up: 0\n")
+    }
+  })
+}
