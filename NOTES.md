@@ -19,6 +19,7 @@ None.
 13. No span of one second holds the starts of more than `--rate` of a run's calls, however many workers there are.
 14. Every window and finding in every file given counts.
 15. Waiting, however long, never makes a run with a writable journal stop or lose an answer that it has read.
+16. Once `--state` is moved or replaced, a run starts no further call, and saves nothing in the folder that took its place.
 
 ## Other rules
 - A window includes its start and not its end. Windows may overlap, and come in any order.
@@ -41,7 +42,8 @@ None.
 - After a call that gets no result, all workers pause: for 1 s, doubling to 5 minutes while that goes on, or for the answer's `Retry-After` (up to a day) if that's longer, whatever its status. The doubling starts again in each run.
 - A recorded `Retry-After` holds a later run back even if the item that got it is finished, or is left out of the file.
 - Items are taken in the order that they came due. But while calls are getting no result, an item whose own last call got none goes after the others that are due, so that bad items don't hold up good ones for hours.
-- Only one run can use a state folder at a time. A second is refused.
+- Only one run can use a state folder at a time. A second is refused, unless it has a copy.
+- A run that can't look `--state` up stops as if it had been moved. One that finds it moved as it ends also exits with 3, even with `--for 0s`. An attempt that was being saved at the move isn't made, and isn't counted in the run's own folder.
 - A bad row, a repeated id or a damaged journal stops the run before any call. Only a journal's last line is dropped, if a crash tore it.
 - An id is ASCII with no spaces, and its case matters. Columns that aren't used are ignored.
 - A findings file needs all four columns, even if it only closes items. A `finding` and a `key` have to match exactly, and `attempts` is digits alone, so `Closed`, `2.0` and `-1` are refused.

@@ -38,7 +38,7 @@ The report looks like this. Run the last line again to carry on with what's stil
 
 `--blackouts` and `--findings` may each be given any number of times, and the answer is as if their files' rows were in one file. Each file has its own header. A bad row or an unreadable file in any position stops the run, with no call and no finding saved. If any other option is repeated, its last value counts.
 
-Ctrl-C or SIGTERM lets the calls in flight finish, saves their answers and prints the report, however long that takes. It doesn't wait for items that are waiting their turn. A second Ctrl-C ends the run at once, as a kill does. Without a signal, the exit code is 0 for a normal run, even if items are given up or still due; 1 if the last call to the processor got no result; 2 if the run couldn't start; and 3 if the journal or the report couldn't be written.
+Ctrl-C or SIGTERM lets the calls in flight finish, saves their answers and prints the report, however long that takes. It doesn't wait for items that are waiting their turn. A second Ctrl-C ends the run at once, as a kill does. Without a signal, the exit code is 0 for a normal run, even if items are given up or still due; 1 if the last call to the processor got no result; 2 if the run couldn't start; and 3 if the journal or the report couldn't be written, or `--state` was moved.
 
 ## Recording what you find out
 
@@ -103,6 +103,7 @@ An unanswered key's age counts from the start of the first attempt that may have
 - **A log that isn't being read holds new attempts back,** and `--for` keeps counting. Calls in flight still end and are saved. If a signal comes meanwhile, the lines that are waiting are dropped after 5 s.
 - **A run that's frozen, as by Ctrl-Z, still times its calls.** One that it hadn't finished sending can count as unanswered.
 - **The files are read once, at the start.** To add a window, an item or a finding, stop the run and start another.
+- **Stop the run before you move `--state`.** If the folder, or one above it, is moved or replaced, or a link to it is pointed elsewhere, the run starts no further call and exits with 3, with no report. One that's asleep notices within a minute. Calls that are in flight at the move still go through, even for an item that another run closes meanwhile. Their answers are saved only in the run's own folder, or lost if that was deleted, so a copy has them as unanswered. A copy that was made before the move lacks all that was saved since, as a backup does.
 - **A journal that has lost records is believed.** If it's deleted, cut short or put back from a backup, attempts can go over the cap, keys can be used again however old they are, and a `Retry-After` or a finding can be forgotten.
 - **The CSV report has ids exactly as they are.** A spreadsheet may run one that starts with `=` as a formula, or change one that looks like a number, so import `id` and `key` as text.
 - **A run lasts for `--for`,** even if items are still due. A later run carries on with them.
@@ -113,7 +114,7 @@ An unanswered key's age counts from the start of the first attempt that may have
 Proved:
 - **Picking a time.** An item's next attempt is never set inside a blackout window, or before its shortest wait is over. It's set for the first moment outside the windows once that wait and its jitter have passed. Jitter adds at most half as much again. The waits are those that the options give, and every window that was read, from any of the files, counts.
 - **Backing off.** After a call, the wait counts from when the call ended, and has new jitter.
-- **Starting an attempt.** A worker starts one only if the item is due, no window is open, no pause is in force and `--for` hasn't run out. It checks the windows and the pause again before it calls.
+- **Starting an attempt.** A worker starts one only if the item is due, no window is open, no pause is in force and `--for` hasn't run out. It checks the windows and the pause again before it calls, and asks whether `--state` is still in place.
 - **The cap.** No attempt takes an item's count over its cap, and an item at its cap is never due. A call that's turned away isn't counted, so the cap doesn't limit those. Only a finding can change an item that's settled or given up.
 - **The call.** Each call belongs to an attempt that has already been saved, and an attempt sends at most one request. That repeats the item's unanswered key, or has the attempt's own key if there's none. If no call is made, the item goes back as it was.
 - **The answer.** Only an answer with a 2xx status can approve or decline a charge, and only a 404 can mark it as unknown. None of those results starts a pause. A call is left out of the item's count only if Stet's HTTP client says that it wasn't carried out. Reading the result from the answer's body is only tested.
@@ -142,7 +143,7 @@ Only tested:
 - That no wait for the disk or the log's reader, however long, stops a run or loses an answer, even after a signal.
 - That items which keep failing don't stop the others from being reached.
 - Parsing the command line, the CSV files and the processor's answers, that a request names the right item, which statuses leave an attempt uncounted, and which 404s are unknown charges.
-- That the journal reads back what was written, is recovered after a crash and stays locked.
+- That the journal reads back what was written, is recovered after a crash and stays locked, that a move of `--state` is noticed, and that nothing is then saved in a copy.
 - How long a pause lasts, signals, the log, the report's notes, and that it lists each item once, in either format.
 
 Checked at run time: each journal line's checksum, and a few things that only a bug could break, which would stop the run. Those are that a finding that was accepted has an item, that ids are distinct, that a worker is given a due item and gives back only one that's held, that room under `--rate` is free when it's reserved and reserved when it's used, and that the clock which times the rate doesn't go back.

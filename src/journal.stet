@@ -47,7 +47,24 @@ fn parse(contents: [u8]) -> Map<Id, Item> {
   latest
 }
 
-pub data JournalFile { path: Path }
+// It's read and written through the folder that it has locked, even if `path` comes to lead to
+// another one, which some other run may be using.
+pub type JournalFile { folder: io.Folder, lock: io.Lock, name: Text, path: Path, real_path: Text }
+
+// Keeps a second run out, whose workers could take the same items as this one's. Fails with `busy`
+// if another run has the folder.
+pub fn JournalFile.open(path: Path) -> JournalFile {
+  claim if succeeds { io.Folder.lock(shared: false) returned _ }
+
+  folder = io.Folder.open_or_create(path)
+  lock = folder.lock(wait: 0s)
+  real_path = io.real_path(path)
+
+  // The journal may be a link to another file in the folder, and a Folder follows no links.
+  target = io.real_path("{path}/journal") catch io.Error { reason: :missing, .. } { "" }
+  name = target.strip_prefix("{real_path}/") else "journal"
+  JournalFile { folder, lock, name, path, real_path }
+}
 
 pub fn JournalFile.read(self) -> Map<Id, Item> {
   claim if succeeds {
@@ -56,18 +73,18 @@ pub fn JournalFile.read(self) -> Map<Id, Item> {
 
   // A journal that can't be read isn't taken to be empty, which would forget every attempt.
   claim if succeeds {
-    every io.read(_, _) failed problem { problem.reason is :missing }
+    every io.Folder.read(_, _, _) failed problem { problem.reason is :missing }
   }
 
-  parse(io.read(@path) catch io.Error { reason: :missing, .. } { [] })
+  parse(@folder.read(@name) catch io.Error { reason: :missing, .. } { [] })
 }
 
 // Replaces the journal with one line for each item. Do this before recording anything, so that no
 // line follows a torn one.
 pub fn JournalFile.rewrite(self, items: Map<Id, Item>) {
-  claim before io.save_with(durable: is_durable) { is_durable }
+  claim before io.Folder.save_with(durable: is_durable) { is_durable }
 
-  io.save_with(@path, add => for _, item in items { add(line_for(item)) })
+  @folder.save_with(@name, add => for _, item in items { add(line_for(item)) })
 }
 
 // Saves wait here in order. Otherwise they'd race for the file's lock, and some would keep losing.
@@ -77,10 +94,10 @@ pub JournalFile is Journal {
   fn record(self, item: Item) -> Journal.record {
     // `append_lines` returns once the line would survive a power cut.
     claim if result is :saved {
-      any io.append_lines(_, lines, _, _) returned _ { lines == line_for(item).bytes }
+      any io.Folder.append_lines(_, _, lines, _) returned _ { lines == line_for(item).bytes }
     }
 
-    semaphore.with_permit(SaveTurns, () => io.append_lines(@path, line_for(item))) catch e {
+    semaphore.with_permit(SaveTurns, () => @folder.append_lines(@name, line_for(item))) catch e {
       return match e {
         io.Error(reason) => :failed("{reason}")
         tasks.CancelReason(_) => :canceled
@@ -88,5 +105,18 @@ pub JournalFile is Journal {
     }
 
     :saved
+  }
+
+  // Whether the folder is still where it was opened, as far as can be told. The real path shows a
+  // move of the working folder too, which a relative path would follow.
+  pub fn is_in_place(self) -> Bool {
+    {
+      io.stat(@path) is some(found)
+        and @folder.stat() is some(own)
+        and found.is_same_file(own)
+        and io.real_path(@path) == @real_path
+    } catch _ {
+      false
+    }
   }
 }

@@ -1,3 +1,4 @@
+import file_details
 import system { FakeDisk }
 import ./examples { minute, new_item }
 
@@ -13,14 +14,21 @@ fn three_lines() -> Text {
 
 test "an item's last record is the one that's read back"
     with Fs, Disk, FileInfo, FileControl = FakeDisk.new() {
-  file = JournalFile { path: "journal" }
+  file = JournalFile.open("state")
   expect file.read().is_empty()
   file.rewrite(Map.of_pairs([("a", new_item("a", 1, 4)), ("b", new_item("b", 2, 2))]))
-  with SaveTurns = Semaphore.new(1), Journal = copy file {
+  with SaveTurns = Semaphore.new(1), Journal = file {
     expect Journal.record(in_flight("a")) == :saved
   }
 
   expect file.read().values() == [in_flight("a"), new_item("b", 2, 2)]
+}
+
+test "a journal that's a link to another file in its folder is read"
+    with Fs, Disk, FileInfo, FileControl = FakeDisk.new() {
+  Fs.files["state/january"] = copy three_lines().bytes
+  file_details.make_symlink("january", "state/journal")
+  expect JournalFile.open("state").read().size == 2
 }
 
 test "a last line that was cut anywhere is dropped" {

@@ -57,6 +57,14 @@ claim never uses network except [Processor.retry]
 claim never uses Processor except [workers.attempt]
 claim never uses workers.attempt except [workers.work]
 
+// Nothing is saved by its path, which may have come to lead to a folder that another run has.
+claim never uses files except [
+  files.read,
+  JournalFile.open,
+  io.Folder.save_with,
+  io.Folder.append_lines,
+]
+
 // The ways that a run can fail. Each one holds the message for the user.
 type Failure = processor_failing | cannot_start(Text) | cannot_write(Text)
 
@@ -91,13 +99,17 @@ fn read_findings(files: [cli.File]) -> List<Entry> {
   entries
 }
 
-// Keeps a second run out, whose workers could take the same items as this one's.
-fn lock_state(folder: Path) -> io.Lock {
-  io.make_folders(folder) catch e { fail Failure.cannot_start("{e}") }
-  io.lock("{folder}/", wait: 0s) catch e {
+fn lock_state(folder: Path) -> JournalFile {
+  JournalFile.open(folder) catch e {
     fail Failure.cannot_start(
       if e.reason is :busy { "another run is using --state" } else { "{e}" }
     )
+  }
+}
+
+fn fail_if_moved(file: JournalFile) {
+  if not file.is_in_place() {
+    fail Failure.cannot_write("stopped, as --state has been moved or replaced, or can't be reached")
   }
 }
 
@@ -316,8 +328,7 @@ fn run(options: Options) {
   }
 
   entries = read_findings(options.findings)
-  _lock = lock_state(options.state.path())
-  file = JournalFile { path: "{options.state.path()}/journal" }
+  file = lock_state(options.state.path())
   Loaded { items, paused_until } = load(rows, entries, file, policy)
   board = SharedBoard { board: Board.new(items) }
   with Work = take board, Pace = Throttle.new(paused_until), Backlog = Lines {} {
@@ -333,9 +344,13 @@ fn run(options: Options) {
           workers.run(min(options.workers, rows.size), policy, until)
         }
       }) catch e {
+        fail_if_moved(file)
         fail Failure.cannot_write("stopped, as the journal can't be written: {e.reason}")
       }
     }
+
+    // What was saved last, even a finding, may be missing from a copy.
+    fail_if_moved(file)
 
     // The report is printed even after a signal.
     text = report.render(Work.unheld(), options.report)

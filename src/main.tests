@@ -1538,7 +1538,7 @@ fn Move.prepare(self) {
 }
 
 fn Move.make(self) {
-  write_file("new/journal", read_file("state/journal") else panic("the run has loaded"))
+  write_file("new/journal", io.read("state/journal"))
   match self {
     :renamed => io.rename("state", "old")
     :relinked => io.remove("state")
@@ -1589,10 +1589,10 @@ test "whenever and however --state is moved, the run leaves the copy alone and s
     wait(move_ms * 1ms)
     move.make()
     moved_at = Clock.now()
-    copied = read_file("state/journal")
+    copied = io.read("state/journal")
 
     expect process.wait_for_exit(1m) == 3 and process.stderr().contains("--state")
-    expect read_file("state/journal") == copied
+    expect io.read("state/journal") == copied
     expect Peers.calls.all(at => at < moved_at + 10ms)  // A call takes a moment to arrive.
 
     // The run's own folder has every answer, and no attempt that wasn't made.

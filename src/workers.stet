@@ -17,6 +17,9 @@ pub port Processor {
 
 pub port Journal {
   record(item: Item) keeps within forever -> saved | failed(Text)
+
+  // Once this is false, another run may be working the same items from a copy.
+  is_in_place() readonly -> Bool
 }
 
 // This port is written out so that it can have a claim, which one that's made from Board wouldn't.
@@ -199,18 +202,22 @@ fn save_and_release(take item: Item) {
   Work.release(item)
 }
 
-// A pause may have started, a window opened or a key grown too old while an attempt was being
-// saved.
+// The journal may have been moved, a pause started, a window opened or a key grown too old while an
+// attempt was being saved.
 fn may_call_now(held: Item, policy: Policy) -> Bool {
   claim last Clock.now() returned now
     and last Pace.resumes_at() returned resumes_at
+    and last Journal.is_in_place() returned is_in_place
     and result
-      == (now >= resumes_at
+      == (is_in_place
+        and now >= resumes_at
         and not policy.blackouts.covers(now)
         and not held.is_key_too_old(policy, now))
 
+  is_in_place = Journal.is_in_place()
   now = Clock.now()
   now >= Pace.resumes_at()
+    and is_in_place
     and policy.blackouts.first_clear(now) == now
     and not held.is_key_too_old(policy, now)
 }
@@ -358,6 +365,7 @@ fn work(policy: Policy, until: Moment) {
   }
 
   while backlog.wait_for_room() {
+    if not Journal.is_in_place() { fail NotRecorded { reason: "--state was moved" } }
     match take_turn(policy, Clock.now(), until) {
       // Canceling a call would use up an attempt and lose its answer.
       :attempt(item, held) => tasks.uncanceled(forever, () => attempt(item, held, policy))

@@ -75,6 +75,8 @@ FakeJournal is Journal {
     stay_busy(item.id, 1s)
     :saved
   }
+
+  fn is_in_place(self) -> Bool { true }
 }
 
 fn loaded_board() -> Board {
@@ -313,6 +315,8 @@ UnevenJournal is Journal {
     stay_busy(item.id, Random.below(@longest_ms + 1) * 1ms)
     :saved
   }
+
+  fn is_in_place(self) -> Bool { true }
 }
 
 type LowRate = Int where 1 <= it <= 4
