@@ -392,3 +392,29 @@ test "however long saves and answers take, the run goes on and keeps every answe
   expect Seen.now().calls.size == 16 and Work.unheld().size == 8
   expect Work.unheld().all(item => item.attempts == 3 and item.open_attempt is none)
 }
+
+// Each call takes its own time to reach the processor, and its answer to come back.
+type DistantProcessor { longest_ms: Size }
+
+DistantProcessor is Processor {
+  fn retry(self, id: Str, _idempotency_key: Str) -> Processor.retry {
+    _ = tasks.sleep(Random.below(@longest_ms + 1) * 1ms)
+    Seen.add_call(id, Clock.now())
+    _ = tasks.sleep(Random.below(@longest_ms + 1) * 1ms)
+    :answer(:soft_decline)
+  }
+}
+
+test "however long each call takes to arrive, the processor reads no more than the rate" (
+  rate: LowRate,
+  workers: FewWorkers,
+  save_ms: Millis,
+  travel_ms: Millis,
+)
+    with RateLimit = Quota.new(rate),
+      Work = SharedBoard { board: board_of("decline", 8) },
+      Journal = UnevenJournal { longest_ms: save_ms },
+      Processor = DistantProcessor { longest_ms: travel_ms } {
+  run(workers, eager_policy(), Clock.now() + 24h)
+  expect Seen.now().calls.size == 16 and most_calls_in_a_second() <= rate
+}
