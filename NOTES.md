@@ -16,7 +16,7 @@ None.
 10. No finding lowers a count, or brings back an item that reached its cap.
 11. Only a finding can change a finished item, and a settled one stays settled.
 12. Giving a finding again changes nothing.
-13. No span of one second holds the starts of more than `--rate` of a run's calls, however many workers there are.
+13. No span of one second holds the starts of more than `--rate` of a run's calls, and the processor reads no more of its answered calls in one, however many workers there are and however long connecting takes.
 14. Every window and finding in every file given counts.
 15. Waiting, however long, never makes a run with a writable journal stop or lose an answer that it has read.
 16. Once `--state` is moved or replaced, a run starts no further call, and saves nothing in the folder that took its place.
@@ -32,7 +32,7 @@ None.
 - An item that's loaded at or over its cap is given up with no attempt.
 - A run ends early if nothing more is due within `--for`, or if `--rate` leaves no room for another call in that time.
 - A worker waits its turn under `--rate` before it takes an item. So an item that's waiting has no attempt saved, even if the run is killed, and windows, pauses and its key's age are checked when its turn comes.
-- An attempt keeps its room under `--rate` while it's being saved, so a slow disk lowers the rate. If its call isn't made, that room is free again at once.
+- If an attempt's call isn't made, its room under `--rate` is free again at once.
 - Setting the date doesn't affect `--rate`.
 - On a later run, an item's count is the higher of the file's and the journal's, and its cap is the file's. A higher cap doesn't bring back an item that was given up.
 - New backoff options don't move a time that was already picked. But if the file's count is higher than the journal's, a new backoff counts from when it's loaded.

@@ -29,7 +29,7 @@ The report looks like this. Run the last line again to carry on with what's stil
 | `--blackouts FILE` | A CSV file with the columns `start` and `end`, as in `2027-01-08T02:00:00Z`. At least one is required, so if there are no windows, give just the header. |
 | `--state DIR` | Where counts and results are kept. **Use the same folder for every run**, or earlier attempts are forgotten. |
 | `--workers N` | How many items to work on at once. The default is 4. |
-| `--rate N` | Start at most N calls in any span of one second, across all the workers. N is a whole number from 1 to 100,000, and without it there's no limit. Every call counts, whatever its answer. Items wait their turn, which `next at` doesn't allow for, and any that aren't reached within `--for` stay due with no attempt counted. **Each run counts only its own calls, and the rate isn't saved**, so give it every time. |
+| `--rate N` | Send the processor at most N calls in any span of one second, across all the workers, however long connecting takes. Slow calls lower the rate, as Limits says. N is a whole number from 1 to 100,000, and without it there's no limit. Every call counts, whatever its answer. Items wait their turn, which `next at` doesn't allow for, and any that aren't reached within `--for` stay due with no attempt counted. **Each run counts only its own calls, and the rate isn't saved**, so give it every time. |
 | `--for TIME` | Start no attempt after this long. The default is `8h`. `0s` loads and reports, and makes no calls, so it needs neither `PROCESSOR_URL` nor `PROCESSOR_TOKEN`. |
 | `--backoff TIME`, `--max-backoff TIME` | After attempt n, the shortest wait is `--backoff` × 2ⁿ⁻¹, up to `--max-backoff`. Jitter adds up to half as much again. The defaults are `15m` and `24h`. |
 | `--key-life TIME` | How long an idempotency key that got no answer may be repeated, from `1ms` to a year. The default is `23h`. **Set it safely below the processor's own limit for keeping keys**, by a minute at the very least, or a card can be charged twice. |
@@ -98,7 +98,8 @@ An unanswered key's age counts from the start of the first attempt that may have
 - **A call with no answer counts against the cap, and one that's turned away doesn't.** So a long outage of 5xx answers can use up every attempt of a small batch, and an item that's always turned away is called in every run.
 - **Any call without a result pauses all the workers,** for at least 1 s, even if just one item is at fault.
 - **A call need only start before a window.** Over a slow connection it can arrive up to 25 s into one. If that matters, widen your windows.
-- **`--rate` limits when calls start, and N of them can start together.** Each counts for 1.05 s, so a run is about 5% under the rate. If some requests take over 50 ms longer to arrive than others, the processor can still see more than N in a second. The same goes if one run follows another within a second, or two run at once on different `--state` folders.
+- **Slow connections, answers and saves lower `--rate`.** A call counts from before it's saved until 1.05 s after it ends, since the processor may read it at any time until it answers. So if saving, connecting and answering take T seconds, a run makes at most N calls every 1.05 + T seconds. That's 95% of the rate with instant answers, 80% if T is 0.2, about half if it's 1, and 9% if it's 10. N calls can start together.
+- **The processor can still see more than `--rate`** if it reads a call after the run has given up on its answer, if one run follows another within a second, or if two run at once on different `--state` folders.
 - **Saves go one at a time, and each attempt needs two.** So the disk limits a run's speed, however many workers it has. If a sync takes 10 ms, that's about 24 calls a second.
 - **A log that isn't being read holds new attempts back,** and `--for` keeps counting. Calls in flight still end and are saved. If a signal comes meanwhile, the lines that are waiting are dropped after 5 s.
 - **A run that's frozen, as by Ctrl-Z, still times its calls.** One that it hadn't finished sending can count as unanswered.
@@ -120,7 +121,7 @@ Proved:
 - **The answer.** Only an answer with a 2xx status can approve or decline a charge, and only a 404 can mark it as unknown. None of those results starts a pause. A call is left out of the item's count only if Stet's HTTP client says that it wasn't carried out. Reading the result from the answer's body is only tested.
 - **A key's age.** Before it repeats an unanswered key, a worker checks that the key is younger than `--key-life`. An item whose key is too old is given up when it's loaded or a worker takes it, with no attempt counted.
 - **A `Retry-After`.** When a call gets no result, the time that any `Retry-After` ends is saved with that answer, and is never brought forward. A later run starts paused until at least the latest one that it reads from the journal, whichever items ITEMS lists. Nothing in a run cuts a pause short.
-- **The rate.** Each call is counted once, before it's sent, and no span of one second has more than `--rate` counted in it. A worker waits for the rate only while that many calls are about to start, or were counted in the last 1.05 s, and never without `--rate`.
+- **The rate.** Each call is counted once, from before it's sent until after it has ended. No more than `--rate` calls start in any span of one second, or are in flight during any part of it. A worker waits for the rate only while that many calls are about to start, are in flight or ended in the last 1.05 s, and never without `--rate`.
 - **Sharing out the items.** An item that one worker holds is never handed to another. Items are handed out earliest first, except that those whose last call got no result may go after the others. None is lost, duplicated or altered while it waits. After an attempt, an item is free again only once the result is saved.
 - **Findings.** A finding that's applied to an item does what the table of findings says. None changes a count or a cap, undoes a settlement or reopens a closed item, and only an item given up as `key too old` can become due again. Findings lose no item's record, and change none that they don't name. Every `closed` that was read, from any of the files, is applied and saved, and holds in later runs. That each `charged` and `not_charged` is applied is only tested.
 - **A later run.** Each row of ITEMS gives one item, and no count that was read from the journal is lowered. Unless a finding says so, no unanswered key or its age is forgotten, and no finished item comes back. No backoff is cut short, unless the count has gone up. The rule for carrying an item over moves its time past this run's windows, and gives it a whole new backoff if a crash cut its attempt off or ITEMS has a higher count. That every item goes through that rule is only tested.
@@ -132,12 +133,12 @@ Proved:
   - the clock isn't set back, and the journal keeps what it said was saved.
 
 Where the proofs stop:
-- **They cover the checks before a call, and not when the call leaves or arrives.** That it leaves straight after the windows, the pause and the key's age are checked, and the rate is counted, is only tested. One that leaves just before a window can arrive inside it.
+- **They cover the checks before a call, and not when the call leaves or arrives.** That it leaves straight after the windows, the pause and the key's age are checked is only tested. One that leaves just before a window can arrive inside it.
 - **They don't say that a due item is ever reached, or that every answer is saved.** If a run is killed or exits with 3, its unsaved answers are lost, even approvals. Those attempts count as unanswered, as does one that was saved and not yet sent.
 - They take the clock, the random numbers and Stet's own libraries on trust.
 
 Only tested:
-- That those parts add up in the running program: no card is tried more often than its cap allows, no call starts in a window or before its backoff, no item has two workers, no run calls during a recorded `Retry-After`, no closed item is called, no second holds more calls than `--rate`, and no card is charged twice. Simulations check these, between them, while tasks are reordered, replies are lost, the disk fills, the program is killed and the power fails.
+- That those parts add up in the running program: no card is tried more often than its cap allows, no call starts in a window or before its backoff, no item has two workers, no run calls during a recorded `Retry-After`, no closed item is called, the processor reads no more than `--rate` calls in a second, and no card is charged twice. Simulations check these, between them, while tasks are reordered, replies are lost, the disk fills, the program is killed and the power fails.
 - That a whole findings file does what its rows say, in any order, that giving it again changes nothing, and that a bad one is refused with nothing saved.
 - That a run isn't much slower than `--rate` requires, and that `--for` and Ctrl-C leave items that are waiting their turn as they were.
 - That no wait for the disk or the log's reader, however long, stops a run or loses an answer, even after a signal.
@@ -146,4 +147,4 @@ Only tested:
 - That the journal reads back what was written, is recovered after a crash and stays locked, that a move of `--state` is noticed, and that nothing is then saved in a copy.
 - How long a pause lasts, signals, the log, the report's notes, and that it lists each item once, in either format.
 
-Checked at run time: each journal line's checksum, and a few things that only a bug could break, which would stop the run. Those are that a finding that was accepted has an item, that ids are distinct, that a worker is given a due item and gives back only one that's held, that room under `--rate` is free when it's reserved and reserved when it's used, and that the clock which times the rate doesn't go back.
+Checked at run time: each journal line's checksum, and a few things that only a bug could break, which would stop the run. Those are that a finding that was accepted has an item, that ids are distinct, that a worker is given a due item and gives back only one that's held, that room under `--rate` is free when it's reserved, reserved when it's used and in use when a call ends, and that the clock which times the rate doesn't go back.

@@ -29,7 +29,7 @@ data Options {
   blackouts: Files,               // CSV files with the columns start and end
   state: cli.File,                // the folder that keeps attempt counts between runs
   workers: WorkerCount = 4,       // how many items to work on at once
-  rate: Rate?,                    // start at most this many calls in any one second
+  rate: Rate?,                    // send the processor at most this many calls in any one second
   run_time: RunTime = 8h,         // start no attempt after this long
   backoff: Delay = 15m,           // the shortest wait after a first attempt, which then doubles
   max_backoff: Delay = 24h,       // where the doubling stops

@@ -1264,11 +1264,13 @@ test "200 calls at --rate 50 take from 3 to 5 seconds" with Peers = TimedCards {
   })
 }
 
-test "slow answers don't lower the rate" with Peers = TimedCards { delay_ms: 10_000 }, scenarios {
+test "slow answers lower the rate to N calls in each answer's time and 1.05 s"
+    with Peers = TimedCards { delay_ms: 10_000 }, scenarios {
   with_tool(() => {
     write_last_attempts("ch_", 20)
     expect run_command("{command} --backoff 1ms --workers 20 --rate 5").exit_code == 0
-    expect most_in_a_second(Peers.calls) == 5 and Peers.calls[19] - Peers.calls[0] < 4s
+    expect most_in_a_second(Peers.calls) == 5
+    expect 3 * 11s < Peers.calls[19] - Peers.calls[0] < 3 * 11_100ms
   })
 }
 
@@ -1310,12 +1312,13 @@ test "setting the date neither makes room under --rate nor takes it away"
     expect run_command("{command} --backoff 1ms --for 0s").exit_code == 0
     wait(2h)
 
-    // A worker looks for room as each slow call ends.
+    // The date is set after the first calls have ended, and before two waiting workers look for
+    // room.
     set_peer("cards", :slow(500ms))
     process = start_command("{command} --rate 2")
-    wait(200ms)
+    wait(700ms)
     move_clock(each(-1h, 1h))
-    wait(1800ms)
+    wait(2300ms)
     expect Peers.calls.size == 4
     expect process.wait_for_exit(1m) == 0
   })

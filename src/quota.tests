@@ -3,6 +3,7 @@ fn at(time: Duration) -> MonotonicTime { MonotonicTime.distant_past() + time }
 fn Quota.call(edit self, now: MonotonicTime) {
   @reserve(now)
   @start(now)
+  @end(now)
 }
 
 test "each call makes room for another as it stops counting" {
@@ -25,13 +26,16 @@ test "quiet time earns no extra calls" {
   }
 }
 
-test "room is kept however long a save takes, and the call counts from its start" {
+test "room is kept however long a save and a call take, and counts on from the call's end" {
   var quota = Quota.new(1)
   quota.reserve(at(0s))
   expect quota.time_until_room(at(1m)) == span
 
   quota.start(at(1m))
-  expect quota.time_until_room(at(1m + 1s)) == 50ms
+  expect quota.time_until_room(at(2m)) == span
+
+  quota.end(at(2m))
+  expect quota.time_until_room(at(2m + 1s)) == 50ms
 }
 
 test "a call that's canceled doesn't count" {
@@ -49,15 +53,16 @@ test "with no rate there's always room, and no call is remembered" {
 
 type LowRate = Int where 1 <= it <= 4
 type Ticks = Int where 0 <= it <= 25
-type Step = reserve | start | cancel | pass(Ticks)
+type Step = reserve | start | end | cancel | pass(Ticks)
 
 test "there's room just when a plain count of the calls says so" (
   rate: LowRate,
   steps: List<Step>,
 ) {
-  var quota = Quota.new(rate), now = at(0s), reserved = 0, starts = List<MonotonicTime>()
+  var quota = Quota.new(rate), now = at(0s), reserved = 0
+  var starts = List<MonotonicTime>(), ends = List<MonotonicTime>()
   for step in steps {
-    has_room = reserved + starts.count(start => now - start < 1050ms) < rate
+    has_room = reserved + starts.size - ends.count(end => now - end >= 1050ms) < rate
     expect (quota.time_until_room(now) == 0s) == has_room
     match step {
       :reserve => if has_room {
@@ -68,6 +73,10 @@ test "there's room just when a plain count of the calls says so" (
         quota.start(now)
         reserved -= 1
         starts.push(now)
+      }
+      :end => if ends.size < starts.size {
+        quota.end(now)
+        ends.push(now)
       }
       :cancel => if reserved > 0 {
         quota.cancel()

@@ -47,7 +47,7 @@ pub SharedBoard is Work {
 }
 
 pub shared port Pace = Throttle { resumes_at, is_failing, note_result, note_failure }
-pub shared port RateLimit = Quota { time_until_room, reserve, start, cancel }
+pub shared port RateLimit = Quota { time_until_room, reserve, start, end, cancel }
 
 pub data NotRecorded { reason: Text }
 
@@ -226,14 +226,21 @@ fn may_call_now(held: Item, policy: Policy) -> Bool {
 fn send(item: Item, held: Item, policy: Policy) -> (Outcome, Moment?)? {
   claim before Processor.retry(_, _) { last may_call_now(held, policy) returned true }
 
-  // Each call is counted once against the rate, as it starts. Otherwise its room is given back.
+  // Each call is counted once against the rate, from before it starts until after it ends. If
+  // there's no call, its room is given back.
   claim before Processor.retry(_, _) {
     after may_call_now(_, _) returned _ {
       any RateLimit.start(now) returned _ { Clock.monotonic() returned now }
     }
   }
 
+  claim before RateLimit.end(now) {
+    Processor.retry returned _
+      and after Processor.retry(_, _) returned _ { Clock.monotonic() returned now }
+  } except [Processor.retry]
+
   claim RateLimit.start.calls.size == Processor.retry.calls.size
+  claim RateLimit.end.calls.size == Processor.retry.calls.size
   claim RateLimit.cancel.calls.size == Int(result is none)
 
   // The outcome is the processor's answer, and a call that got none is taken to have been made.
@@ -280,6 +287,7 @@ fn send(item: Item, held: Item, policy: Policy) -> (Outcome, Moment?)? {
     :timed_out | :canceled | :malformed => (:unanswered, none)
   }
 
+  RateLimit.end(Clock.monotonic())
   now = Clock.now()
   match outcome {
     :approved | :soft_decline | :hard_decline | :unknown_charge => Pace.note_result()
