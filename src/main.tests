@@ -1545,7 +1545,10 @@ fn Move.make(self) {
   match self {
     :renamed => io.rename("state", "old")
     :relinked => io.remove("state")
-    :deleted => io.remove_tree("state")
+    // A save can put the journal back before its folder is gone.
+    :deleted => while io.exists("state") {
+      io.remove_tree("state") catch io.Error { reason: :not_empty, .. } {}
+    }
   }
 
   if self is :relinked {
@@ -1604,5 +1607,20 @@ test "whenever and however --state is moved, the run leaves the copy alone and s
       expect report.starts_with("Settled: {Peers.calls.size}\n")
       expect report.ends_with("Given up: 0\n")
     }
+  })
+}
+
+test "a run that only saves findings fails if --state is moved meanwhile" with scenarios {
+  without_processor(() => {
+    write_file("items.csv", two_items)
+    expect run_command("{command} --for 0s").exit_code == 0
+    write_findings(["ch_1,closed,,"])
+    set_disk_fault(:slow(10s))
+    process = start_command("{with_findings} --for 0s")
+    expect scenarios.becomes_true(5m, () => process.stderr().contains(`found="closed"`))
+    set_disk_fault(:ok)
+    Move.renamed.make()
+    expect process.wait_for_exit(1m) == 3 and process.stdout() == ""
+    expect process.stderr().contains("--state has been moved")
   })
 }
