@@ -14,7 +14,8 @@ sys.dont_write_bytecode = True
 sys.path.insert(0, str(Path(__file__).resolve().parent.parent / "demo"))
 from processor import Processor
 
-SIZE = 3000
+SIZE = 600
+PADDING = "x" * 500  # Long ids fill the pipe sooner.
 called = []
 
 
@@ -40,7 +41,8 @@ def is_at_rest(state):
 
 Approver(int(os.environ["PORT"])).start()
 settings = {**os.environ, "PROCESSOR_URL": os.environ["URL"], "PROCESSOR_TOKEN": "secret"}
-Path("items.csv").write_text("id,attempts,cap\n" + "".join(f"ch_{n},1,2\n" for n in range(SIZE)))
+rows = "".join(f"{PADDING}{n},1,2\n" for n in range(SIZE))
+Path("items.csv").write_text("id,attempts,cap\n" + rows)
 Path("blackouts.csv").write_text("start,end\n")
 
 for ending, workers, exit_code in [
