@@ -98,7 +98,7 @@ An unanswered key's age counts from the start of the first attempt that may have
 - **A call with no answer counts against the cap, and one that's turned away doesn't.** So a long outage of 5xx answers can use up every attempt of a small batch, and an item that's always turned away is called in every run.
 - **Any call without a result pauses all the workers,** for at least 1 s, even if just one item is at fault.
 - **A call need only start before a window.** Over a slow connection it can arrive up to 25 s into one. If that matters, widen your windows.
-- **Slow connections, answers and saves lower `--rate`.** A call counts from before it's saved until 1.05 s after it ends, since the processor may read it at any time until it answers. So if saving, connecting and answering take T seconds, a run makes at most N calls every 1.05 + T seconds. That's 95% of the rate with instant answers, 80% if T is 0.2, about half if it's 1, and 9% if it's 10. N calls can start together.
+- **Slow connections, answers and saves lower `--rate`.** A call counts from before it's saved until 1.05 s after it ends, since the processor may read it at any time until it answers. So if saving, connecting and answering take T seconds, a run makes at most N calls every 1.05 + T seconds. That's 95% of the rate with instant answers, 84% if T is 0.2, about half if it's 1, and 9% if it's 10. N calls can start together.
 - **The processor can still see more than `--rate`** if it reads a call after the run has given up on its answer, if one run follows another within a second, or if two run at once on different `--state` folders.
 - **Saves go one at a time, and each attempt needs two.** So the disk limits a run's speed, however many workers it has. If a sync takes 10 ms, that's about 24 calls a second.
 - **A log that isn't being read holds new attempts back,** and `--for` keeps counting. Calls in flight still end and are saved. If a signal comes meanwhile, the lines that are waiting are dropped after 5 s.
@@ -141,7 +141,7 @@ Only tested:
 - That those parts add up in the running program: no card is tried more often than its cap allows, no call starts in a window or before its backoff, no item has two workers, no run calls during a recorded `Retry-After`, no closed item is called, the processor reads no more than `--rate` calls in a second, and no card is charged twice. Simulations check these, between them, while tasks are reordered, replies are lost, the disk fills, the program is killed and the power fails.
 - That a whole findings file does what its rows say, in any order, that giving it again changes nothing, and that a bad one is refused with nothing saved.
 - That a run isn't much slower than `--rate` requires, and that `--for` and Ctrl-C leave items that are waiting their turn as they were.
-- That no wait for the disk or the log's reader, however long, stops a run or loses an answer, even after a signal.
+- That no wait for the disk or the log's reader, however long, stops a run or loses an answer, even after a signal. The longest of these tests are in slow/, and are run by hand.
 - That items which keep failing don't stop the others from being reached.
 - Parsing the command line, the CSV files and the processor's answers, that a request names the right item, which statuses leave an attempt uncounted, and which 404s are unknown charges.
 - That the journal reads back what was written, is recovered after a crash and stays locked, that a move of `--state` is noticed, and that nothing is then saved in a copy.
