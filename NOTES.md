@@ -4,22 +4,18 @@
 None.
 
 ## Rules that must always hold
-1. No attempt is scheduled for, or started in, a blackout window.
+1. No attempt is scheduled for, or started in, a blackout window from any of the files given.
 2. No retry is scheduled earlier than its backoff allows, or started before its time.
-3. No item is attempted more times than its cap, even across crashes and reruns.
+3. No item is attempted more times than its cap, even across crashes and reruns. One that reaches its cap without settling is given up, and is never scheduled again.
 4. Two workers never hold the same item at the same time.
-5. An item that hits its cap without settling is marked given up, and is never scheduled again.
-6. Nobody is charged twice by a processor that keeps its keys a minute longer than `--key-life`, however far apart the runs are, and however late or often true findings are given.
-7. Every item that was loaded is in the report once, as settled, still due or given up.
-8. No call starts while a recorded `Retry-After` is in force, in any run.
-9. A closed item is never called again, in any run, whatever the files say.
-10. No finding lowers a count, or brings back an item that reached its cap.
-11. Only a finding can change a finished item, and a settled one stays settled.
-12. Giving a finding again changes nothing.
-13. No span of one second holds the starts of more than `--rate` of a run's calls, and the processor reads no more of its answered calls in one, however many workers there are and however long connecting takes.
-14. Every window and finding in every file given counts.
-15. Waiting, however long, never makes a run with a writable journal stop or lose an answer that it has read.
-16. Once `--state` is moved or replaced, a run starts no further call, and saves nothing in the folder that took its place.
+5. Nobody is charged twice by a processor that keeps its keys a minute longer than `--key-life`, however far apart the runs are, and however late or often true findings are given.
+6. Every item that was loaded is in the report once, as settled, still due or given up.
+7. No call starts while a recorded `Retry-After` is in force, in any run.
+8. Only a finding can change a finished item. No finding lowers a count, undoes a settlement, or brings back an item that's closed or reached its cap. So a closed item is never called again, whatever the files say.
+9. Every finding in every file given counts, and giving one again changes nothing.
+10. No span of one second holds the starts of more than `--rate` of a run's calls, and the processor reads no more of its answered calls in one, however many workers there are and however long connecting takes.
+11. Waiting, however long, never makes a run with a writable journal stop or lose an answer that it has read.
+12. Once `--state` is moved or replaced, a run starts no further call, and saves nothing in the folder that took its place.
 
 ## Other rules
 - A window includes its start and not its end. Windows may overlap, and come in any order.
@@ -39,7 +35,7 @@ None.
 - Each run goes by its own windows. If one has been shortened or removed, the items that it held back come forward, though never to before their backoff has passed.
 - An item that's left out of the file isn't attempted or reported, but its record is kept, and findings apply to it.
 - An attempt that a crash cut off counts as one that got no answer.
-- After a call that gets no result, all workers pause: for 1 s, doubling to 5 minutes while that goes on, or for the answer's `Retry-After` (up to a day) if that's longer, whatever its status. The doubling starts again in each run.
+- After a call that gets no result, all workers pause: for 1 s, doubling to 5 minutes while that goes on, or for the answer's `Retry-After` (up to a day) if that's longer. One on a 2xx or 3xx answer whose body breaks off is ignored. The doubling starts again in each run.
 - A recorded `Retry-After` holds a later run back even if the item that got it is finished, or is left out of the file.
 - Items are taken in the order that they came due. But while calls are getting no result, an item whose own last call got none goes after the others that are due, so that bad items don't hold up good ones for hours.
 - Only one run can use a state folder at a time. A second is refused, unless it has a copy.

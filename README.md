@@ -88,7 +88,7 @@ An attempt is `POST $PROCESSOR_URL/retries`, with the body `{"id":"ch_1001"}`, `
 | 401, 403, any other 404, 429, or no connection | The card wasn't tried, so the attempt isn't counted. It's scheduled again. |
 | Anything else, or nothing in 25 s | The attempt counts, and the next one repeats its key. Until that's answered, the report says `MAY HAVE BEEN CHARGED`. Check such an item with the processor before you bill it another way, and record the finding. |
 
-After either of the last two, all workers pause, for at least as long as any `Retry-After` asks, up to a day. A `Retry-After` is saved with its answer, so later runs on the same `--state` wait for it too, even after a kill. Such a run logs until when it's waiting, and if that's past `--for`, it reports at once and exits with 0. Items' `next at` times don't move.
+After either of the last two, all workers pause, for at least as long as any `Retry-After` asks, up to a day. One on a 2xx or 3xx answer whose body breaks off is ignored. A `Retry-After` is saved with its answer, so later runs on the same `--state` wait for it too, even after a kill. Such a run logs until when it's waiting, and if that's past `--for`, it reports at once and exits with 0. Items' `next at` times don't move.
 
 An unanswered key's age counts from the start of the first attempt that may have tried the card under it, through any repeats, reruns and crashes. Once that reaches this run's `--key-life`, the key isn't sent again. When the item is loaded or comes up for its attempt, it's given up as `key too old, MAY HAVE BEEN CHARGED`, with no call and no attempt counted, and only a finding can change that. If it's at its cap, the reason stays `reached its cap`. An unanswered key in state from before `--key-life` existed has no known age, so is too old.
 
@@ -120,7 +120,7 @@ Proved:
 - **The call.** Each call belongs to an attempt that has already been saved, and an attempt sends at most one request. That repeats the item's unanswered key, or has the attempt's own key if there's none. If no call is made, the item goes back as it was.
 - **The answer.** Only an answer with a 2xx status can approve or decline a charge, and only a 404 can mark it as unknown. None of those results starts a pause. A call is left out of the item's count only if Stet's HTTP client says that it wasn't carried out. Reading the result from the answer's body is only tested.
 - **A key's age.** Before it repeats an unanswered key, a worker checks that the key is younger than `--key-life`. An item whose key is too old is given up when it's loaded or a worker takes it, with no attempt counted.
-- **A `Retry-After`.** When a call gets no result, the time that any `Retry-After` ends is saved with that answer, and is never brought forward. A later run starts paused until at least the latest one that it reads from the journal, whichever items ITEMS lists. Nothing in a run cuts a pause short.
+- **A `Retry-After`.** When a call gets no result, and Stet's HTTP client hands over an answer with a `Retry-After`, the time that it ends is saved with that answer, and is never brought forward. A later run starts paused until at least the latest one that it reads from the journal, whichever items ITEMS lists. Nothing in a run cuts a pause short.
 - **The rate.** Each call is counted once, from before it's sent until after it has ended. No more than `--rate` calls start in any span of one second, or are in flight during any part of it. A worker waits for the rate only while that many calls are about to start, are in flight or ended in the last 1.05 s, and never without `--rate`.
 - **Sharing out the items.** An item that one worker holds is never handed to another. Items are handed out earliest first, except that those whose last call got no result may go after the others. None is lost, duplicated or altered while it waits. After an attempt, an item is free again only once the result is saved.
 - **Findings.** A finding that's applied to an item does what the table of findings says. None changes a count or a cap, undoes a settlement or reopens a closed item, and only an item given up as `key too old` can become due again. Findings lose no item's record, and change none that they don't name. Every `closed` that was read, from any of the files, is applied and saved, and holds in later runs. That each `charged` and `not_charged` is applied is only tested.

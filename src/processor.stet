@@ -71,8 +71,9 @@ pub HttpProcessor is Processor {
       else => true
     }
 
-    // A call that gets no result passes on any Retry-After, whatever its status, and even if the
-    // rest of the answer broke off.
+    // A call that gets no result passes on the Retry-After of any response that the client returns.
+    // With `truncate_body`, that includes a 4xx or 5xx whose body broke off. The client returns no
+    // response for a 2xx or 3xx that broke off, so its Retry-After is lost.
     claim before web.Client.send(_, _, request) { request.truncate_body }
     claim last web.Client.send returned sent
       and if sent is :response(response) {
