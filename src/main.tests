@@ -6,56 +6,14 @@ import server/scenarios {
   CommandResult, FakeResponse, PeerRequest, Peers, move_clock, peer_address, power_loss, read_file,
   run_command, set_disk_fault, set_peer, set_peer_deadline, start_command, wait, write_file,
 }
+import ./scenes/fake_cards {
+  Call, Loss, LossyCards, ScriptedCards, StrictCards, approving_cards, response_for,
+}
 
 const items_file = "id,attempts,cap\nbroke,1,3\npaid,1,4\nspent,2,2\nstolen,1,4\n"
 const command = "items.csv --blackouts blackouts.csv --state state"
 
-table attempts_left(id: Str) -> Int {
-  "broke"            => 2
-  "paid" or "stolen" => 3
-  "patient"          => 10
-  "fifth"            => 1
-  else               => 0
-}
-
-shared type Cards {
-  calls: List<(Text, Moment)> = [],
-  charged_keys: Set<Text> = Set(),
-  busy_answers: Size = 0,
-  busy_status: Int = 429,
-}
-
-Cards is Peers {
-  fn respond(edit self, request: PeerRequest) -> FakeResponse {
-    expect request.route == ["POST", "retries"]
-    expect request.header("authorization") == "Bearer secret"
-    if @busy_answers > 0 {
-      @busy_answers -= 1
-      return FakeResponse { status: @busy_status, headers: [("retry-after", "7200")] }
-    }
-
-    id = request.text_at("id")
-    @calls.push((id, request.at))
-    expect @calls.count(call => call.0 == id) <= attempts_left(id)
-
-    // Each new key would be a new charge.
-    if id == "paid" {
-      @charged_keys.add(request.header("idempotency-key") else panic("no key"))
-    }
-
-    expect @charged_keys.size <= 1
-
-    result = match id {
-      "paid" => "approved"
-      "stolen" => "hard_decline"
-      else => "soft_decline"
-    }
-
-    FakeResponse { body: "\{\"result\":\"{result}\"}" }
-  }
-}
-
-with Peers = Cards {}
+with Peers = StrictCards {}
 
 fn with_tool(scene: fn()) {
   scenarios.run(
@@ -111,7 +69,7 @@ test "items in a blackout are still due at its end, when a later run takes them"
     expect first.stderr.count("postponed") == 3 and Peers.calls.is_empty()
 
     expect run_command(command).stdout == final_report
-    expect "{Peers.calls[0].1}".starts_with("2027-03-01T12:00:0")
+    expect "{Peers.calls[0].at}".starts_with("2027-03-01T12:00:0")
   })
 }
 
@@ -123,7 +81,7 @@ test "a window that's corrected or called off no longer holds items back" with s
 
     write_file("blackouts.csv", "start,end\n{windows}")
     expect run_command(command).stdout == final_report
-    expect "{Peers.calls[0].1}" >= if windows == "" { "2027-03-01T09:15" } else { "2027-03-01T12" }
+    expect "{Peers.calls[0].at}" >= if windows == "" { "2027-03-01T09:15" } else { "2027-03-01T12" }
   })
 }
 
@@ -161,9 +119,9 @@ test "the waits double from --backoff, and stop at --max-backoff" with scenarios
     write_file("items.csv", "id,attempts,cap\npatient,1,11\n")
     var previous = Clock.now(), shortest = first
     expect start_command("{command} --for 200h{options}").wait_for_exit(200h) == 0
-    for (_, at) in Peers.calls {
-      expect shortest <= at - previous < shortest * 3 / 2 + 5s
-      previous = at
+    for call in Peers.calls {
+      expect shortest <= call.at - previous < shortest * 3 / 2 + 5s
+      previous = call.at
       shortest = min(shortest * 2, longest)
     }
 
@@ -179,7 +137,7 @@ test "a run starts no attempt after --for, and leaves none that's due before" wi
     backoff = run_time / 8
     ended = run_command("{command} --backoff {backoff} --max-backoff {backoff}{options}")
     expect ended.exit_code == 0
-    expect end - backoff * 3 / 2 < Peers.calls[Peers.calls.size - 1].1 < end + 5s
+    expect end - backoff * 3 / 2 < Peers.calls[Peers.calls.size - 1].at < end + 5s
   })
 }
 
@@ -281,8 +239,8 @@ test "whatever fails, no call comes in a window or before its backoff" with scen
     set_peer_deadline("cards", 0s)
     _ = simulate(() => run_command(command))
     expect run_command(command).stdout.contains("broke  3 of 3 attempts")
-    expect Peers.calls.all(call => "{call.1}" >= "2027-03-01T10:00:00")
-    if Peers.calls is [(_, first), (_, second)] { expect second - first >= 30m }
+    expect Peers.calls.all(call => "{call.at}" >= "2027-03-01T10:00:00")
+    if Peers.calls is [first, second] { expect second.at - first.at >= 30m }
   })
 }
 
@@ -356,18 +314,12 @@ test "a signal lets the calls in flight finish, and the report is still printed"
   })
 }
 
-// It doesn't know the ids that begin with "bad", and declines the others.
-type PickyCards { status: Int }
-
-PickyCards is Peers {
-  fn respond(self, request: PeerRequest) -> FakeResponse {
-    if request.text_at("id").starts_with("bad") { return FakeResponse { status: @status } }
-    FakeResponse { body: `{"result":"soft_decline"}` }
-  }
+fn refuse_bad_ids(call: Call, _earlier: [Call], status: Int) -> FakeResponse {
+  if call.id.starts_with("bad") { FakeResponse { status } } else { response_for("soft_decline") }
 }
 
 test "items that the processor refuses don't keep the others from being retried"
-    with Peers = PickyCards { status: each(404, 422) }, scenarios {
+    with Peers = ScriptedCards { script: refuse_bad_ids(_, _, each(404, 422)) }, scenarios {
   with_tool(() => {
     rows = List.filled_by(60, n => "bad{n},1,9\ngood{n},1,4\n")
     write_file("items.csv", "id,attempts,cap\n" + rows.join(""))
@@ -378,19 +330,19 @@ test "items that the processor refuses don't keep the others from being retried"
   })
 }
 
-test "every worker heeds a Retry-After" with Peers = Cards { busy_answers: 1 }, scenarios {
+test "every worker heeds a Retry-After" with Peers = StrictCards { busy_answers: 1 }, scenarios {
   with_tool(() => {
     ended = run_command(command)
     expect ended.exit_code == 0 and ended.stdout == final_report
-    expect "{Peers.calls[0].1}" >= "2027-03-01T11:15"
+    expect "{Peers.calls[0].at}" >= "2027-03-01T11:15"
   })
 }
 
 test "a processor that's down for maintenance isn't called again until its Retry-After"
-    with Peers = Cards { busy_answers: 1, busy_status: 503 }, scenarios {
+    with Peers = StrictCards { busy_answers: 1, busy_status: 503 }, scenarios {
   with_tool(() => {
     expect run_command(command).exit_code == 0
-    expect "{Peers.calls[0].1}" >= "2027-03-01T11:15"
+    expect "{Peers.calls[0].at}" >= "2027-03-01T11:15"
   })
 }
 
@@ -413,44 +365,18 @@ test "an attempt isn't made early if the date is set back" with scenarios {
     move_clock(-1h)
     wait(1h)
     expect Peers.calls.is_empty()
-    expect process.wait_for_exit(8h) == 0 and Peers.calls.all(call => call.1 >= due_from)
+    expect process.wait_for_exit(8h) == 0 and Peers.calls.all(call => call.at >= due_from)
   })
 }
 
-// It approves every charge, and hangs up on its first calls once it has acted on them.
-shared type ForgetfulCards {
-  keeps_keys_for: Duration,
-  lost_answers: Size,
-  acted_at: Map<Text, Moment> = Map(),
-  calls: Int = 0,
-  charges: Int = 0,
-}
-
-ForgetfulCards is Peers {
-  fn respond(edit self, request: PeerRequest) -> FakeResponse {
-    key = request.header("idempotency-key") else panic("no key")
-    is_known = @acted_at.get(key) is some(at) and request.at - at <= @keeps_keys_for
-    if not is_known {
-      @acted_at[key] = request.at
-      @charges += 1
-    }
-
-    @calls += 1
-    FakeResponse {
-      status: if @calls <= @lost_answers { 0 } else { 200 },
-      body: `{"result":"approved"}`,
-    }
-  }
-}
-
 test "a key whose answer was lost isn't repeated after a weekend"
-    with Peers = ForgetfulCards { keeps_keys_for: 24h, lost_answers: 1 }, scenarios {
+    with Peers = LossyCards { losses: [:hang_up_after_charging] }, scenarios {
   with_tool(() => {
     write_file("items.csv", "id,attempts,cap\nch_1,1,4\n")
     expect run_command("{command} --for 30m").exit_code == 1 and Peers.charges == 1
     wait(60h)
     ended = run_command(command)
-    expect Peers.charges == 1 and Peers.calls == 1
+    expect Peers.charges == 1 and Peers.calls.size == 1
     expect ended.exit_code == 0
     expect ended.stdout.ends_with(
       "  ch_1  2 of 4 attempts  key too old, MAY HAVE BEEN CHARGED: no answer for key ch_1:2\n"
@@ -467,7 +393,12 @@ data Shift { longest: Hours, gap: Hours }
 test "however far apart the runs are, a processor that forgets keys charges no card twice" (
   shifts: [Shift; 3],
   lost_answers: FewAnswers,
-) with Peers = ForgetfulCards { keeps_keys_for: 23h + 1m, lost_answers }, scenarios {
+)
+    with Peers = LossyCards {
+      losses: List.filled(lost_answers, Loss.hang_up_after_charging),
+      keeps_keys_for: 23h + 1m,
+    },
+      scenarios {
   with_tool(() => {
     write_file("items.csv", "id,attempts,cap\nch_1,1,12\n")
     for shift in shifts {
@@ -483,7 +414,7 @@ test "however far apart the runs are, a processor that forgets keys charges no c
 }
 
 test "a key's age goes by this run's --key-life, and no crash or rerun resets it"
-    with Peers = ForgetfulCards { keeps_keys_for: 24h, lost_answers: 9 }, scenarios {
+    with Peers = LossyCards { losses: List.filled(9, Loss.hang_up_after_charging) }, scenarios {
   (options, key_life) = each(("", 23h), (" --key-life 2h", 2h))
   with_tool(() => {
     write_file("items.csv", "id,attempts,cap\nch_1,1,9\n")
@@ -494,13 +425,13 @@ test "a key's age goes by this run's --key-life, and no crash or rerun resets it
     set_peer("cards", :ok)
     wait(key_life - 1m)
     expect run_command("{command} --backoff 1s --for 4s{options}").stdout.contains("Still due: 1")
-    expect Peers.calls == 2
+    expect Peers.calls.size == 2
 
     wait(1m)
     expect run_command("{command} --for 0s{options}").stdout
       .contains("3 of 9 attempts  key too old")
     expect run_command("{command} --key-life 8760h").stdout.contains("key too old")
-    expect Peers.calls == 2
+    expect Peers.calls.size == 2
   })
 }
 
@@ -566,15 +497,9 @@ test "an item at its cap is given up for that, even if its key is too old" with 
   })
 }
 
-// It answers every call after a second, with a Retry-After.
-shared type BusyCards { status: Int, retry_after: Duration, calls: List<Moment> = [] }
-
-BusyCards is Peers {
-  fn respond(edit self, request: PeerRequest) -> FakeResponse {
-    @calls.push(request.at)
-    headers: List<(Text, Text)> = [("retry-after", "{@retry_after.seconds()}")]
-    FakeResponse { status: @status, headers, delay_ms: 1000 }
-  }
+// The answer takes a second.
+fn ask_to_wait(_call: Call, _earlier: [Call], status: Int, retry_after: Duration) -> FakeResponse {
+  FakeResponse { status, headers: [("retry-after", "{retry_after.seconds()}")], delay_ms: 1000 }
 }
 
 fn write_last_attempts(prefix: Str, count: Size) {
@@ -585,7 +510,7 @@ fn write_last_attempts(prefix: Str, count: Size) {
 }
 
 test "of five runs within a Retry-After, only the first calls"
-    with Peers = BusyCards { status: 503, retry_after: 1h }, scenarios {
+    with Peers = ScriptedCards { script: ask_to_wait(_, _, 503, 1h) }, scenarios {
   with_tool(() => {
     write_last_attempts("ch_", 20)
     first = run_command("{command} --backoff 1ms --for 5m")
@@ -611,19 +536,16 @@ test "however runs end, and whichever items they load, none calls during a Retry
   visits: [Visit; 3],
   hours: Hours,
   is_counted: Bool,
-)
-    with Peers = BusyCards {
-      status: if is_counted { 503 } else { 429 },
-      retry_after: hours * 1h + 30m,
-    },
-      scenarios {
+) with Peers = approving_cards(), scenarios {
+  retry_after = hours * 1h + 30m
+  Peers.script = ask_to_wait(_, _, if is_counted { 503 } else { 429 }, retry_after)
   with_tool(() => {
     for number, visit in visits {
       write_last_attempts(if visit.has_own_items { "run{number}_" } else { "run0_" }, visit.count)
       process = start_command("{command} --backoff 1ms --for 48h")
       if process.wait_for_exit(visit.longest * 1h + 1m) is none {
         // An answer only binds a later run once it's recorded.
-        if Peers.calls.any(at => Clock.now() - at < 5s) { wait(5s) }
+        if Peers.calls.any(call => Clock.now() - call.at < 5s) { wait(5s) }
         match visit.end {
           :interrupted => process.signal(:int)
           :killed => process.signal(:kill)
@@ -635,15 +557,17 @@ test "however runs end, and whichever items they load, none calls during a Retry
     }
 
     // Calls that are under a second apart were in flight together.
-    stay_away = min(Peers.retry_after, 24h)
-    calls = Peers.calls
+    stay_away = min(retry_after, 24h)
+    calls = Peers.calls.map(call => call.at)
     expect not calls.is_empty()
     expect calls.all(first => calls.all(later => not (1s <= later - first < 1s + stay_away)))
   })
 }
 
 test "a later run calls as soon as a killed run's Retry-After has passed, or after a day"
-    with Peers = BusyCards { status: each(429, 503), retry_after: each(2h, 100h) }, scenarios {
+    with Peers = approving_cards(), scenarios {
+  retry_after = each(2h, 100h)
+  Peers.script = ask_to_wait(_, _, each(429, 503), retry_after)
   with_tool(() => {
     write_last_attempts("ch_", 2)
     first = start_command("{command} --backoff 1ms --workers 1 --for 48h")
@@ -654,13 +578,13 @@ test "a later run calls as soon as a killed run's Retry-After has passed, or aft
     // A run that only reports writes the journal anew.
     expect run_command("{command} --for 0s").exit_code == 0
     _ = start_command("{command} --workers 1 --for 48h")
-    stay_away = min(Peers.retry_after, 24h)
+    stay_away = min(retry_after, 24h)
 
     // A long wait moves the clock in jumps, which could time a call out.
     wait(stay_away - 5m)
     wait(5m)
     [earlier, later] = Peers.calls else panic("each run has made one call")
-    expect stay_away + 1s <= later - earlier < stay_away + 2s
+    expect stay_away + 1s <= later.at - earlier.at < stay_away + 2s
   })
 }
 
@@ -676,23 +600,14 @@ test "a pause that the processor didn't ask for ends with its run" with scenario
 
 // An id says how it's answered, as in "unknown_charge.7". If it ends in ".lost", its first call
 // gets a 500.
-shared type ScriptedCards { calls: List<Text> = [] }
-
-ScriptedCards is Peers {
-  fn respond(edit self, request: PeerRequest) -> FakeResponse {
-    id = request.text_at("id")
-    is_first = not @calls.has(id)
-    @calls.push(id)
-    if is_first and id.ends_with(".lost") { return FakeResponse { status: 500 } }
-    result = id.cut('.').0
-    FakeResponse {
-      status: if result == "unknown_charge" { 404 } else { 200 },
-      body: "\{\"result\":\"{result}\"}",
-    }
-  }
+fn answer_by_id(call: Call, earlier: [Call]) -> FakeResponse {
+  is_first = not earlier.any(made => made.id == call.id)
+  if is_first and call.id.ends_with(".lost") { return FakeResponse { status: 500 } }
+  response_for(call.id.cut('.').0)
 }
 
-test "an unknown charge is called once, and given up" with Peers = ScriptedCards {}, scenarios {
+test "an unknown charge is called once, and given up"
+    with Peers = ScriptedCards { script: answer_by_id }, scenarios {
   with_tool(() => {
     write_file("items.csv", "id,attempts,cap\nunknown_charge.1,1,2\n")
     runs = List.filled_by(3, _ => run_command("{command} --for 1h"))
@@ -717,7 +632,7 @@ table ApiResult  | calls: Int | ending: Str {
 
 test "any mix of results finishes every item, with no pause and no failure" (
   results: [ApiResult; 6],
-) with Peers = ScriptedCards {}, scenarios {
+) with Peers = ScriptedCards { script: answer_by_id }, scenarios {
   with_tool(() => {
     ids = List.filled_by(results.size, n => "{results[n].name}.{n}")
     write_file("items.csv", "id,attempts,cap\n" + ids.map(id => "{id},1,3\n").join(""))
@@ -727,7 +642,7 @@ test "any mix of results finishes every item, with no pause and no failure" (
     expect ended.exit_code == 0
     expect run_command(command) == CommandResult { stdout: ended.stdout }
     for n, id in ids {
-      expect Peers.calls.count(called => called == id) == results[n].calls
+      expect Peers.calls.count(call => call.id == id) == results[n].calls
       expect ended.stdout.lines()
         .any(line => line.starts_with("  {id} ") and line.ends_with(results[n].ending))
     }
@@ -735,7 +650,7 @@ test "any mix of results finishes every item, with no pause and no failure" (
 }
 
 test "an unknown charge still shows an earlier unanswered key"
-    with Peers = ScriptedCards {}, scenarios {
+    with Peers = ScriptedCards { script: answer_by_id }, scenarios {
   with_tool(() => {
     write_file("items.csv", "id,attempts,cap\nunknown_charge.lost,1,3\n")
     ended = run_command(command)
@@ -868,7 +783,7 @@ test "a closed item is never called, and one that was also settled is flagged" w
       """
     expect run_command(command) == CommandResult { stdout }
     expect run_command(with_findings) == CommandResult { stdout }
-    expect Peers.calls.map(call => call.0).sorted() == ["paid", "stolen"]
+    expect Peers.calls.map(call => call.id).sorted() == ["paid", "stolen"]
   })
 }
 
@@ -943,7 +858,7 @@ test "a refused findings file closes nothing" with scenarios {
 }
 
 test "an item that's found charged is settled, and its key isn't repeated"
-    with Peers = ForgetfulCards { keeps_keys_for: 24h, lost_answers: 1 }, scenarios {
+    with Peers = LossyCards { losses: [:hang_up_after_charging] }, scenarios {
   with_tool(() => {
     write_file("items.csv", "id,attempts,cap\nch_1,1,4\n")
     expect run_command("{command} --for 30m").stdout.contains("Still due: 1")
@@ -961,7 +876,7 @@ test "an item that's found charged is settled, and its key isn't repeated"
 
     expect run_command(with_findings) == CommandResult { stdout }
     expect run_command(command) == CommandResult { stdout }
-    expect Peers.calls == 1
+    expect Peers.calls.size == 1
   })
 }
 
@@ -1103,32 +1018,8 @@ test "a closed item stays so, and can still get a finding about its key" with sc
   })
 }
 
-// Each of its first calls is lost before or after it's acted on. It approves all that it acts on,
-// and forgets a key after a day.
-shared type LossyCards {
-  is_acted_on: List<Bool>,
-  sent: List<Text> = [],
-  charged_at: Map<Text, Moment> = Map(),
-  charges: Int = 0,
-}
-
-LossyCards is Peers {
-  fn respond(edit self, request: PeerRequest) -> FakeResponse {
-    key = request.header("idempotency-key") else panic("no key")
-    loss = @is_acted_on.get(@sent.size)
-    @sent.push(key)
-    is_known = @charged_at.get(key) is some(at) and request.at - at <= 24h
-    if loss != false and not is_known {
-      @charged_at[key] = request.at
-      @charges += 1
-    }
-
-    FakeResponse { status: if loss is none { 200 } else { 500 }, body: `{"result":"approved"}` }
-  }
-}
-
 test "the round trip settles an item whose lost call never charged"
-    with Peers = LossyCards { is_acted_on: [false] }, scenarios {
+    with Peers = LossyCards { losses: [:error_before_charging] }, scenarios {
   with_tool(() => {
     write_file("items.csv", "id,attempts,cap\nch_1,1,4\n")
     expect run_command("{command} --for 30m").exit_code == 1
@@ -1139,15 +1030,17 @@ test "the round trip settles an item whose lost call never charged"
     write_file("findings.csv", "{header},finding\n{row},not_charged\n")
     start = Clock.now()
     expect run_command(with_findings).stdout.starts_with("Settled: 1\n  ch_1  3 of 4 attempts\n")
-    expect Peers.sent == ["ch_1:2", "ch_1:3"] and Peers.charges == 1
+    expect Peers.calls.map(call => call.key) == ["ch_1:2", "ch_1:3"] and Peers.charges == 1
     expect Peers.charged_at.get("ch_1:3") is some(at) and at - start >= 30m
   })
 }
 
+const errors: List<Loss> = [:error_before_charging, :error_after_charging]
+
 // Each night's run makes at most one call, whose answer is lost. It may or may not be given the
 // findings so far, and the operator may then export the report and ask the processor about its key.
 test "however late or often true findings are given, no card is charged twice"
-    with Peers = LossyCards { is_acted_on: [each(false, true), each(false, true)] }, scenarios {
+    with Peers = LossyCards { losses: [each(errors), each(errors)] }, scenarios {
   with_tool(() => {
     write_file("items.csv", "id,attempts,cap\nch_1,1,9\n")
     var rows = "id,finding,key,attempts\n"
@@ -1155,9 +1048,9 @@ test "however late or often true findings are given, no card is charged twice"
       write_file("findings.csv", rows)
       has_findings = night > 0 and each(false, true)
       options = "--backoff 1h --max-backoff 1h --for {if night == 0 { "100m" } else { "50m" }}"
-      calls = Peers.sent.size
+      calls = Peers.calls.size
       ended = run_command("{if has_findings { with_findings } else { command }} {options}")
-      expect Peers.sent.size <= calls + 1 and Int(ended.exit_code) == Peers.sent.size - calls
+      expect Peers.calls.size <= calls + 1 and Int(ended.exit_code) == Peers.calls.size - calls
       wait(each(2h, 30h))
       if each(false, true) { continue }
 
@@ -1240,42 +1133,32 @@ test "--rate changes nothing that findings do" with scenarios {
   })
 }
 
-// It approves every charge.
-shared type TimedCards { delay_ms: Size = 0, calls: List<Moment> = [] }
-
-TimedCards is Peers {
-  fn respond(edit self, request: PeerRequest) -> FakeResponse {
-    @calls.push(request.at)
-    FakeResponse { body: `{"result":"approved"}`, delay_ms: @delay_ms }
-  }
-}
-
 fn most_in_a_second(calls: [Moment]) -> Int {
   calls.map(first => calls.count(at => first <= at <= first + 1s)).max() else 0
 }
 
-test "200 calls at --rate 50 take from 3 to 5 seconds" with Peers = TimedCards {}, scenarios {
+test "200 calls at --rate 50 take from 3 to 5 seconds" with Peers = approving_cards(), scenarios {
   with_tool(() => {
     write_last_attempts("ch_", 200)
     ended = run_command("{command} --backoff 1ms --workers 64 --rate 50")
     expect ended.exit_code == 0 and ended.stdout.starts_with("Settled: 200\n")
-    expect Peers.calls.size == 200 and most_in_a_second(Peers.calls) <= 50
-    expect 3s <= Peers.calls[199] - Peers.calls[0] <= 5s
+    expect Peers.calls.size == 200 and most_in_a_second(Peers.calls.map(call => call.at)) <= 50
+    expect 3s <= Peers.calls[199].at - Peers.calls[0].at <= 5s
   })
 }
 
 test "slow answers lower the rate to N calls in each answer's time and 1.05 s"
-    with Peers = TimedCards { delay_ms: 10_000 }, scenarios {
+    with Peers = approving_cards(delay_ms: 10_000), scenarios {
   with_tool(() => {
     write_last_attempts("ch_", 20)
     expect run_command("{command} --backoff 1ms --workers 20 --rate 5").exit_code == 0
-    expect most_in_a_second(Peers.calls) == 5
-    expect 3 * 11s < Peers.calls[19] - Peers.calls[0] < 3 * 11_100ms
+    expect most_in_a_second(Peers.calls.map(call => call.at)) == 5
+    expect 3 * 11s < Peers.calls[19].at - Peers.calls[0].at < 3 * 11_100ms
   })
 }
 
 test "items that the rate keeps out of --for stay due, and a later run counts only its own calls"
-    with Peers = TimedCards {}, scenarios {
+    with Peers = approving_cards(), scenarios {
   with_tool(() => {
     write_last_attempts("ch_", 20)
     start = Clock.now()
@@ -1285,12 +1168,12 @@ test "items that the rate keeps out of --for stay due, and a later run counts on
 
     expect run_command("{command} --rate 2 --for 500ms").exit_code == 0 and Peers.calls.size == 6
     expect run_command("{command} --for 500ms").stdout.starts_with("Settled: 20\n")
-    expect most_in_a_second(Peers.calls) == 18
+    expect most_in_a_second(Peers.calls.map(call => call.at)) == 18
   })
 }
 
 test "Ctrl-C doesn't wait for items that are waiting their turn, and not even a kill counts them"
-    with Peers = TimedCards {}, scenarios {
+    with Peers = approving_cards(), scenarios {
   (signal, exit_code) = each((unix.SignalKind.int, 130), (unix.SignalKind.kill, 137))
   with_tool(() => {
     write_last_attempts("ch_", 20)
@@ -1306,7 +1189,7 @@ test "Ctrl-C doesn't wait for items that are waiting their turn, and not even a 
 }
 
 test "setting the date neither makes room under --rate nor takes it away"
-    with Peers = TimedCards {}, scenarios {
+    with Peers = approving_cards(), scenarios {
   with_tool(() => {
     write_last_attempts("ch_", 20)
     expect run_command("{command} --backoff 1ms --for 0s").exit_code == 0
@@ -1483,7 +1366,7 @@ test "a bad or missing file in any position stops the run, with no call and noth
 }
 
 test "a save that takes over a minute doesn't stop the run"
-    with Peers = TimedCards { delay_ms: 200 }, scenarios {
+    with Peers = approving_cards(delay_ms: 200), scenarios {
   with_tool(() => {
     write_last_attempts("ch_", 4)
     process = start_command("{command} --backoff 1s")
@@ -1500,7 +1383,7 @@ test "however slow the disk is, and even after a signal, every approval is saved
   sync_seconds: SyncSeconds,
   workers: FewItems,
   is_interrupted: Bool,
-) with Peers = TimedCards { delay_ms: 5000 }, scenarios {
+) with Peers = approving_cards(delay_ms: 5000), scenarios {
   with_tool(() => {
     write_last_attempts("ch_", 6)
     process = start_command("{command} --backoff 1ms --workers {workers}")
@@ -1517,16 +1400,8 @@ test "however slow the disk is, and even after a signal, every approval is saved
   })
 }
 
-// It declines the key a:2, and approves any other.
-shared type SecondChanceCards { keys: List<Text> = [] }
-
-SecondChanceCards is Peers {
-  fn respond(edit self, request: PeerRequest) -> FakeResponse {
-    key = request.header("idempotency-key") else panic("no key")
-    @keys.push(key)
-    result = if key == "a:2" { "soft_decline" } else { "approved" }
-    FakeResponse { body: "\{\"result\":\"{result}\"}" }
-  }
+fn approve_second_retry(call: Call, _earlier: [Call]) -> FakeResponse {
+  response_for(if call.key == "a:2" { "soft_decline" } else { "approved" })
 }
 
 // The ways to put a whole copy in the place of --state. The run's own folder is then "old", unless
@@ -1559,7 +1434,7 @@ fn Move.make(self) {
 }
 
 test "an item that's closed in a copy of --state isn't called by a run that had the original"
-    with Peers = SecondChanceCards {}, scenarios {
+    with Peers = ScriptedCards { script: approve_second_retry }, scenarios {
   move = each(Move.renamed, Move.relinked)
   with_tool(() => {
     write_file("items.csv", "id,attempts,cap\na,1,5\n")
@@ -1573,7 +1448,7 @@ test "an item that's closed in a copy of --state isn't called by a run that had 
 
     expect first.wait_for_exit(1m) == 3 and first.stderr().contains("--state")
     expect run_command(command) == CommandResult { stdout: closed }
-    expect Peers.keys.is_empty()
+    expect Peers.calls.is_empty()
   })
 }
 
@@ -1585,7 +1460,7 @@ test "whenever and however --state is moved, the run leaves the copy alone and s
   move_ms: MoveMillis,
   workers: FewItems,
   has_rate: Bool,
-) with Peers = TimedCards { delay_ms: 1000 }, scenarios {
+) with Peers = approving_cards(delay_ms: 1000), scenarios {
   with_tool(() => {
     write_last_attempts("ch_", 6)
     move.prepare()
@@ -1599,7 +1474,7 @@ test "whenever and however --state is moved, the run leaves the copy alone and s
 
     expect process.wait_for_exit(1m) == 3 and process.stderr().contains("--state")
     expect io.read("state/journal") == copied
-    expect Peers.calls.all(at => at < moved_at + 10ms)  // A call takes a moment to arrive.
+    expect Peers.calls.all(call => call.at < moved_at + 10ms)  // A call takes a moment to arrive.
 
     // The run's own folder has every answer, and no attempt that wasn't made.
     if move is not :deleted {
