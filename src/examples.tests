@@ -1,4 +1,4 @@
-// Values that the tests of several modules use.
+// Values and helpers that the tests of several modules use.
 import ./items { Declined, Item }
 import ./schedule { Backoff, Blackouts, Policy, Window }
 
@@ -19,4 +19,14 @@ pub fn policy_with(windows: [(Int, Int)], origin: Moment = Moment.epoch()) -> Po
 // An item that's loaded with no jitter and no blackouts.
 pub fn new_item(id: Str, attempts: Size, cap: Size, now: Moment = Moment.epoch()) -> Item {
   Item.new(Declined { id, attempts, cap }, policy_with([]), now, 0)
+}
+
+// The most of these times that are in any span of one second, including both its ends.
+pub fn most_in_a_second(times: [Moment]) -> Int {
+  times.map(first => times.count(at => first <= at <= first + 1s)).max() else 0
+}
+
+// Moments that are as far apart as these readings of the steady clock.
+pub fn as_moments(times: [MonotonicTime]) -> List<Moment> {
+  times.map(time => Moment.epoch() + (time - times[0]))
 }

@@ -6,12 +6,14 @@ import server/scenarios {
   CommandResult, FakeResponse, PeerRequest, Peers, move_clock, peer_address, power_loss, read_file,
   run_command, set_disk_fault, set_peer, set_peer_deadline, start_command, wait, write_file,
 }
+import ./examples { most_in_a_second }
+import ./scenes/helpers {
+  FewItems, Hours, command, final_report, items_file, journal_line, long_ago, two_items,
+  with_findings, write_findings, write_journal, write_last_attempts,
+}
 import ./scenes/fake_cards {
   Call, Loss, LossyCards, ScriptedCards, StrictCards, approving_cards, response_for,
 }
-
-const items_file = "id,attempts,cap\nbroke,1,3\npaid,1,4\nspent,2,2\nstolen,1,4\n"
-const command = "items.csv --blackouts blackouts.csv --state state"
 
 with Peers = StrictCards {}
 
@@ -30,17 +32,6 @@ fn without_processor(scene: fn()) {
   windows = "start,end\n2020-01-01T00:00:00Z,2072-01-01T00:00:00Z\n"
   scenarios.run(main, autostart: false, files: [("blackouts.csv", windows)], scene)
 }
-
-const final_report = """
-  Settled: 1
-    paid  2 of 4 attempts
-  Still due: 0
-  Given up: 3
-    broke   3 of 3 attempts  reached its cap
-    spent   2 of 2 attempts  reached its cap
-    stolen  2 of 4 attempts  hard decline
-
-  """
 
 test "a batch is worked to its end, and a second run only reports" with scenarios {
   with_tool(() => {
@@ -384,7 +375,6 @@ test "a key whose answer was lost isn't repeated after a weekend"
   })
 }
 
-type Hours = Int where 0 <= it <= 40
 type FewAnswers = Int where 0 <= it <= 8
 
 // A run that's killed if it lasts too long, and the time until the next.
@@ -435,8 +425,6 @@ test "a key's age goes by this run's --key-life, and no crash or rerun resets it
   })
 }
 
-fn write_journal(lines: [Str]) { write_file("state/journal", lines.join("\n") + "\n") }
-
 test "an unanswered key from an older journal is too old, for good" with scenarios {
   without_processor(() => {
     write_file("items.csv", "id,attempts,cap\nch_1,1,5\nch_2,1,5\nch_3,1,5\nch_4,1,5\nch_5,1,2\n")
@@ -480,8 +468,8 @@ test "an item at its cap is given up for that, even if its key is too old" with 
   without_processor(() => {
     write_file("items.csv", "id,attempts,cap\nch_1,4,4\nch_2,1,3\n")
     write_journal([
-      `b421d660 {"id":"ch_1","attempts":2,"cap":4,"status":{"due":{"at":"2027-01-05T10:00:00Z"}},"open_attempt":2,"is_suspect":true}`,
-      `fdd1a2d9 {"id":"ch_2","attempts":3,"cap":3,"status":"in_flight","open_attempt":3,"is_suspect":false}`,
+      journal_line("ch_1", 2, 4, :due("2027-01-05T10:00:00Z"), open_attempt: 2),
+      journal_line("ch_2", 3, 3, :in_flight, open_attempt: 3),
     ])
 
     ended = run_command("{command} --for 0s")
@@ -500,13 +488,6 @@ test "an item at its cap is given up for that, even if its key is too old" with 
 // The answer takes a second.
 fn ask_to_wait(_call: Call, _earlier: [Call], status: Int, retry_after: Duration) -> FakeResponse {
   FakeResponse { status, headers: [("retry-after", "{retry_after.seconds()}")], delay_ms: 1000 }
-}
-
-fn write_last_attempts(prefix: Str, count: Size) {
-  write_file(
-    "items.csv",
-    "id,attempts,cap\n" + List.filled_by(count, n => "{prefix}{n},1,2\n").join(""),
-  )
 }
 
 test "of five runs within a Retry-After, only the first calls"
@@ -530,7 +511,6 @@ type RunEnd = interrupted | killed | power_cut
 
 // A run that has `count` items of its own or the first run's, and the time until the next.
 data Visit { has_own_items: Bool, count: FewItems, longest: Hours, end: RunEnd, gap: Hours }
-type FewItems = Int where 1 <= it <= 5
 
 test "however runs end, and whichever items they load, none calls during a Retry-After" (
   visits: [Visit; 3],
@@ -680,12 +660,12 @@ test "the report can be printed as CSV, and handed back with findings" with scen
     )
 
     write_journal([
-      `8211fbfa {"id":"ch_1","attempts":3,"cap":5,"status":{"given_up":"key_too_old"},"open_attempt":2,"is_suspect":true}`,
-      `45763a7d {"id":"ch_2","attempts":2,"cap":5,"status":{"given_up":"key_too_old"},"open_attempt":2,"is_suspect":true}`,
-      `70c170c1 {"id":"ch_3","attempts":3,"cap":3,"status":{"given_up":"reached_cap"},"open_attempt":3,"is_suspect":true}`,
-      `58f547d4 {"id":"ch_4","attempts":2,"cap":5,"status":"settled","is_suspect":false}`,
-      `cdb30863 {"id":"ch_5","attempts":2,"cap":5,"status":{"given_up":"unknown_charge"},"open_attempt":2,"is_suspect":true}`,
-      `d98e8dd9 {"id":"ch_6","attempts":2,"cap":5,"status":{"due":{"at":"2072-03-01T10:00:00Z"}},"is_suspect":false}`,
+      journal_line("ch_1", 3, 5, :given_up("key_too_old"), open_attempt: 2),
+      journal_line("ch_2", 2, 5, :given_up("key_too_old"), open_attempt: 2),
+      journal_line("ch_3", 3, 3, :given_up("reached_cap"), open_attempt: 3),
+      journal_line("ch_4", 2, 5, :settled),
+      journal_line("ch_5", 2, 5, :given_up("unknown_charge"), open_attempt: 2),
+      journal_line("ch_6", 2, 5, :due("2072-03-01T10:00:00Z")),
     ])
 
     exported = run_command("{command} --for 0s --report csv")
@@ -750,12 +730,6 @@ test "the report can be printed as CSV, and handed back with findings" with scen
 
       """
   })
-}
-
-const with_findings = "{command} --findings findings.csv"
-
-fn write_findings(rows: [Str]) {
-  write_file("findings.csv", "id,finding,key,attempts\n" + rows.join("\n"))
 }
 
 test "a closed item is never called, and one that was also settled is flagged" with scenarios {
@@ -830,8 +804,8 @@ test "a refused findings file closes nothing" with scenarios {
   without_processor(() => {
     write_file("items.csv", "id,attempts,cap\nch_1,1,5\nch_2,1,5\n")
     write_journal([
-      `d4fe60ff {"id":"ch_1","attempts":2,"cap":5,"status":{"due":{"at":"2027-01-05T10:00:00Z"}},"is_suspect":false}`,
-      `28b7f90e {"id":"ch_2","attempts":3,"cap":5,"status":{"given_up":"key_too_old"},"open_attempt":2,"is_suspect":true}`,
+      journal_line("ch_1", 2, 5, :due("2027-01-05T10:00:00Z")),
+      journal_line("ch_2", 3, 5, :given_up("key_too_old"), open_attempt: 2),
     ])
 
     write_file("findings.csv", "id,finding,key,attempts\nch_1,closed,,\nch_99,closed,,\n")
@@ -897,12 +871,12 @@ test "not_charged applies only to the recorded key and count" with scenarios {
     )
 
     write_journal([
-      `8211fbfa {"id":"ch_1","attempts":3,"cap":5,"status":{"given_up":"key_too_old"},"open_attempt":2,"is_suspect":true}`,
-      `76a02ac3 {"id":"ch_2","attempts":4,"cap":5,"status":{"given_up":"key_too_old"},"open_attempt":4,"is_suspect":true}`,
-      `9e6c3b0b {"id":"ch_3","attempts":2,"cap":5,"status":{"due":{"at":"2072-03-01T10:00:00Z"}},"open_attempt":2,"is_suspect":true}`,
-      `cb4b39d4 {"id":"ch_4","attempts":2,"cap":5,"status":{"given_up":"key_too_old"},"open_attempt":2,"is_suspect":true}`,
-      `14e67538 {"id":"ch_5","attempts":3,"cap":5,"status":"in_flight","open_attempt":2,"is_suspect":false}`,
-      `078f3a8c {"id":"ch_6","attempts":2,"cap":5,"status":{"given_up":"key_too_old"},"open_attempt":2,"is_suspect":true}`,
+      journal_line("ch_1", 3, 5, :given_up("key_too_old"), open_attempt: 2),
+      journal_line("ch_2", 4, 5, :given_up("key_too_old"), open_attempt: 4),
+      journal_line("ch_3", 2, 5, :due("2072-03-01T10:00:00Z"), open_attempt: 2),
+      journal_line("ch_4", 2, 5, :given_up("key_too_old"), open_attempt: 2),
+      journal_line("ch_5", 3, 5, :in_flight, open_attempt: 2),
+      journal_line("ch_6", 2, 5, :given_up("key_too_old"), open_attempt: 2),
     ])
 
     write_file(
@@ -941,11 +915,11 @@ test "a closed item stays so, and can still get a finding about its key" with sc
   without_processor(() => {
     write_file("items.csv", "id,attempts,cap\nch_1,1,5\nch_2,1,5\nch_3,1,5\nch_4,1,5\nch_6,1,4\n")
     write_journal([
-      `5b122ca7 {"id":"ch_1","attempts":2,"cap":5,"status":"settled","is_suspect":false}`,
-      `45763a7d {"id":"ch_2","attempts":2,"cap":5,"status":{"given_up":"key_too_old"},"open_attempt":2,"is_suspect":true}`,
-      `23143bd1 {"id":"ch_3","attempts":2,"cap":5,"status":{"given_up":"key_too_old"},"open_attempt":2,"is_suspect":true}`,
-      `f4665213 {"id":"ch_4","attempts":2,"cap":5,"status":"in_flight","open_attempt":2,"is_suspect":false}`,
-      `ee00b181 {"id":"ch_5","attempts":2,"cap":5,"status":{"due":{"at":"2027-01-05T10:00:00Z"}},"is_suspect":false}`,
+      journal_line("ch_1", 2, 5, :settled),
+      journal_line("ch_2", 2, 5, :given_up("key_too_old"), open_attempt: 2),
+      journal_line("ch_3", 2, 5, :given_up("key_too_old"), open_attempt: 2),
+      journal_line("ch_4", 2, 5, :in_flight, open_attempt: 2),
+      journal_line("ch_5", 2, 5, :due("2027-01-05T10:00:00Z")),
     ])
 
     write_file(
@@ -1110,9 +1084,23 @@ test "--rate changes nothing that findings do" with scenarios {
   without_processor(() => {
     write_file("items.csv", "id,attempts,cap\nch_1,1,20\nch_2,1,20\nch_3,1,20\n")
     write_journal([
-      `6eca6e7f {"id":"ch_1","attempts":12,"cap":20,"status":{"given_up":"key_too_old"},"open_attempt":11,"open_since":"2027-01-01T10:00:00Z","is_suspect":true}`,
-      `d7613daa {"id":"ch_2","attempts":16,"cap":20,"status":{"given_up":"key_too_old"},"open_attempt":10,"open_since":"2027-01-01T10:00:00Z","is_suspect":true}`,
-      `54c294f0 {"id":"ch_3","attempts":2,"cap":20,"status":{"given_up":"key_too_old"},"open_attempt":2,"open_since":"2027-01-01T10:00:00Z","is_suspect":true}`,
+      journal_line(
+        "ch_1",
+        12,
+        20,
+        :given_up("key_too_old"),
+        open_attempt: 11,
+        open_since: long_ago,
+      ),
+      journal_line(
+        "ch_2",
+        16,
+        20,
+        :given_up("key_too_old"),
+        open_attempt: 10,
+        open_since: long_ago,
+      ),
+      journal_line("ch_3", 2, 20, :given_up("key_too_old"), open_attempt: 2, open_since: long_ago),
     ])
 
     write_findings([
@@ -1131,10 +1119,6 @@ test "--rate changes nothing that findings do" with scenarios {
 
       """
   })
-}
-
-fn most_in_a_second(calls: [Moment]) -> Int {
-  calls.map(first => calls.count(at => first <= at <= first + 1s)).max() else 0
 }
 
 test "200 calls at --rate 50 take from 3 to 5 seconds" with Peers = approving_cards(), scenarios {
@@ -1207,8 +1191,6 @@ test "setting the date neither makes room under --rate nor takes it away"
   })
 }
 
-const two_items = "id,attempts,cap\nch_1,1,4\nch_2,2,4\n"
-
 test "the windows of two files both count, and each file has its own header" with scenarios {
   without_processor(() => {
     write_file("items.csv", two_items)
@@ -1249,10 +1231,10 @@ test "the findings of two files both count" with scenarios {
   without_processor(() => {
     write_file("items.csv", "id,attempts,cap\nch_1,1,5\nch_2,1,5\nch_3,1,5\nch_4,1,5\nch_5,1,5\n")
     write_journal([
-      `33819460 {"id":"ch_2","attempts":3,"cap":5,"status":{"given_up":"key_too_old"},"open_attempt":2,"open_since":"2027-01-01T10:00:00Z","is_suspect":true}`,
-      `516535ef {"id":"ch_3","attempts":3,"cap":5,"status":{"given_up":"key_too_old"},"open_attempt":2,"open_since":"2027-01-01T10:00:00Z","is_suspect":true}`,
-      `a6ab5703 {"id":"ch_4","attempts":3,"cap":5,"status":{"given_up":"key_too_old"},"open_attempt":2,"open_since":"2027-01-01T10:00:00Z","is_suspect":true}`,
-      `c44ff68c {"id":"ch_5","attempts":3,"cap":5,"status":{"given_up":"key_too_old"},"open_attempt":2,"open_since":"2027-01-01T10:00:00Z","is_suspect":true}`,
+      journal_line("ch_2", 3, 5, :given_up("key_too_old"), open_attempt: 2, open_since: long_ago),
+      journal_line("ch_3", 3, 5, :given_up("key_too_old"), open_attempt: 2, open_since: long_ago),
+      journal_line("ch_4", 3, 5, :given_up("key_too_old"), open_attempt: 2, open_since: long_ago),
+      journal_line("ch_5", 3, 5, :given_up("key_too_old"), open_attempt: 2, open_since: long_ago),
     ])
 
     write_findings([

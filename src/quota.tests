@@ -1,3 +1,5 @@
+import ./examples { as_moments, most_in_a_second }
+
 fn at(time: Duration) -> MonotonicTime { MonotonicTime.distant_past() + time }
 
 fn Quota.call(edit self, now: MonotonicTime) {
@@ -86,5 +88,5 @@ test "there's room just when a plain count of the calls says so" (
     }
   }
 
-  expect starts.all(first => starts.count(start => first <= start <= first + 1s) <= rate)
+  expect most_in_a_second(as_moments(starts)) <= rate
 }

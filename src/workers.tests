@@ -1,7 +1,7 @@
 import sim
 import system { FakeLog }
 import ./backlog { Backlog, Lines }
-import ./examples { new_item, policy_with }
+import ./examples { as_moments, most_in_a_second, new_item, policy_with }
 import ./items { Declined }
 import ./schedule { Backoff }
 
@@ -302,10 +302,7 @@ fn eager_policy() -> Policy {
   Policy { ..policy_with([]), backoff: Backoff { first: 1ms, longest: 1ms } }
 }
 
-fn most_calls_in_a_second() -> Int {
-  times = Seen.now().calls.map(call => call.1)
-  times.map(first => times.count(at => first <= at <= first + 1s)).max() else 0
-}
+fn most_calls_in_a_second() -> Int { most_in_a_second(Seen.now().calls.map(call => call.1)) }
 
 // Each save takes its own time, so that calls which got room seconds apart can start together.
 type UnevenJournal { longest_ms: Size }
@@ -358,7 +355,7 @@ test "whatever fails, the rate holds, with the cap and the single holder"
   // A fault can hold a call up on its way to the fake, so these are the times that it set out.
   starts = RateLimit.start.calls.map(call => call.args.now)
   expect starts.size == Processor.retry.calls.size
-  expect starts.all(first => starts.count(at => first <= at <= first + 1s) <= 2)
+  expect most_in_a_second(as_moments(starts)) <= 2
 }
 
 test "a call that a window stops gives its room back, and items in line wait for the window's end"
