@@ -20,6 +20,14 @@ pub const final_report = """
 
 pub const two_items = "id,attempts,cap\nch_1,1,4\nch_2,2,4\n"
 
+// Their CSV report under `without_processor`.
+pub const two_items_held_back = """
+  id,status,attempts,cap,next_at,note,key
+  ch_1,due,1,4,2072-01-01T00:00:00.000Z,after a blackout,
+  ch_2,due,2,4,2072-01-01T00:00:00.000Z,after a blackout,
+
+  """
+
 // Writes items that each have one attempt left.
 pub fn write_last_attempts(prefix: Str, count: Size) {
   write_file(
