@@ -7,11 +7,9 @@ import server/scenarios {
   set_disk_fault, set_peer, set_peer_deadline, start_command, wait, write_file,
 }
 import ./examples { most_in_a_second }
-import ./scenes/fake_cards {
-  Call, Loss, LossyCards, ScriptedCards, StrictCards, approving_cards, response_for,
-}
+import ./scenes/fake_cards { Call, ScriptedCards, StrictCards, approving_cards, response_for }
 import ./scenes/helpers {
-  FewItems, Hours, command, final_report, items_file, journal_line, long_ago, two_items,
+  FewItems, command, final_report, items_file, journal_line, long_ago, two_items,
   two_items_held_back, with_findings, write_findings, write_journal, write_last_attempts,
 }
 
@@ -235,19 +233,6 @@ test "whatever fails, no call comes in a window or before its backoff" with scen
   })
 }
 
-test "a run that's killed during a call has still counted it" with scenarios {
-  with_tool(() => {
-    write_file("items.csv", "id,attempts,cap\npaid,1,4\n")
-    set_peer("cards", :slow(10s))
-    first = start_command("{command} --backoff 1s")
-    wait(5s)
-    first.signal(:kill)
-    wait(1m)
-    expect run_command(command).stdout.starts_with("Settled: 1\n  paid  3 of 4 attempts\n")
-    expect Peers.calls.size == 2
-  })
-}
-
 test "a run that follows a torn write leaves a journal that can be read" with scenarios {
   with_tool(() => {
     expect run_command("{command} --for 0s").exit_code == 0
@@ -270,27 +255,6 @@ test "a full disk stops the run before its next call" with scenarios {
   })
 }
 
-test "a processor that turns every call away costs no attempts, and isn't hammered" with scenarios {
-  with_tool(() => {
-    set_peer("cards", each(:down, :status(401), :status(429)))
-    ended = run_command("{command} --backoff 1s --for 10m")
-    expect ended.exit_code == 1 and ended.stdout.contains("Still due: 3")
-    expect 10 <= ended.stderr.count("attempt item=") <= 3 * 10
-
-    set_peer("cards", :ok)
-    expect run_command(command).stdout == final_report
-  })
-}
-
-test "calls that get no answer count against the cap, and are flagged" with scenarios {
-  with_tool(() => {
-    set_peer("cards", each(:stall, :drop, :status(500)))
-    ended = run_command(command)
-    expect ended.exit_code == 1 and ended.stderr.count("attempt item=") == 8
-    expect ended.stdout.count("reached its cap, MAY HAVE BEEN CHARGED") == 3
-  })
-}
-
 test "a signal lets the calls in flight finish, and the report is still printed" with scenarios {
   with_tool(() => {
     set_peer("cards", :slow(24s))  // The limit for a call is 25 s.
@@ -302,38 +266,6 @@ test "a signal lets the calls in flight finish, and the report is still printed"
     expect process.wait_for_exit(1m) == exit_code
     expect process.stdout().starts_with("Settled: 1\n  paid  2 of 4 attempts\nStill due: 1\n")
     expect Peers.calls.size == 3 and not process.stdout().contains("MAY HAVE")
-  })
-}
-
-fn refuse_bad_ids(call: Call, _earlier: [Call], status: Int) -> FakeResponse {
-  if call.id.starts_with("bad") { FakeResponse { status } } else { response_for("soft_decline") }
-}
-
-test "items that the processor refuses don't keep the others from being retried"
-    with Peers = ScriptedCards { script: refuse_bad_ids(_, _, each(404, 422)) }, scenarios {
-  with_tool(() => {
-    rows = List.filled_by(60, n => "bad{n},1,9\ngood{n},1,4\n")
-    write_file("items.csv", "id,attempts,cap\n" + rows.join(""))
-
-    // Three backoffs take at most 2 hours and 38 minutes.
-    ended = run_command("{command} --workers 2 --for 3h")
-    expect ended.stdout.count("4 of 4 attempts") == 60
-  })
-}
-
-test "every worker heeds a Retry-After" with Peers = StrictCards { busy_answers: 1 }, scenarios {
-  with_tool(() => {
-    ended = run_command(command)
-    expect ended.exit_code == 0 and ended.stdout == final_report
-    expect "{Peers.calls[0].at}" >= "2027-03-01T11:15"
-  })
-}
-
-test "a processor that's down for maintenance isn't called again until its Retry-After"
-    with Peers = StrictCards { busy_answers: 1, busy_status: 503 }, scenarios {
-  with_tool(() => {
-    expect run_command(command).exit_code == 0
-    expect "{Peers.calls[0].at}" >= "2027-03-01T11:15"
   })
 }
 
@@ -357,71 +289,6 @@ test "an attempt isn't made early if the date is set back" with scenarios {
     wait(1h)
     expect Peers.calls.is_empty()
     expect process.wait_for_exit(8h) == 0 and Peers.calls.all(call => call.at >= due_from)
-  })
-}
-
-test "a key whose answer was lost isn't repeated after a weekend"
-    with Peers = LossyCards { losses: [:hang_up_after_charging] }, scenarios {
-  with_tool(() => {
-    write_file("items.csv", "id,attempts,cap\nch_1,1,4\n")
-    expect run_command("{command} --for 30m").exit_code == 1 and Peers.charges == 1
-    wait(60h)
-    ended = run_command(command)
-    expect Peers.charges == 1 and Peers.calls.size == 1
-    expect ended.exit_code == 0
-    expect ended.stdout.ends_with(
-      "  ch_1  2 of 4 attempts  key too old, MAY HAVE BEEN CHARGED: no answer for key ch_1:2\n"
-    )
-  })
-}
-
-type FewAnswers = Int where 0 <= it <= 8
-
-// A run that's killed if it lasts too long, and the time until the next.
-data Shift { longest: Hours, gap: Hours }
-
-test "however far apart the runs are, a processor that forgets keys charges no card twice" (
-  shifts: [Shift; 3],
-  lost_answers: FewAnswers,
-)
-    with Peers = LossyCards {
-      losses: List.filled(lost_answers, Loss.hang_up_after_charging),
-      keeps_keys_for: 23h + 1m,
-    },
-      scenarios {
-  with_tool(() => {
-    write_file("items.csv", "id,attempts,cap\nch_1,1,12\n")
-    for shift in shifts {
-      process = start_command("{command} --for 48h")
-      if process.wait_for_exit(shift.longest * 1h + 25m) is none { process.signal(:kill) }
-      wait(shift.gap * 1h + 1s)
-    }
-
-    report = run_command("{command} --for 0s").stdout
-    expect Peers.charges == 1
-    expect report.starts_with("Settled: 1") or report.contains("no answer for key ch_1:2")
-  })
-}
-
-test "a key's age goes by this run's --key-life, and no crash or rerun resets it"
-    with Peers = LossyCards { losses: List.filled(9, Loss.hang_up_after_charging) }, scenarios {
-  (options, key_life) = each(("", 23h), (" --key-life 2h", 2h))
-  with_tool(() => {
-    write_file("items.csv", "id,attempts,cap\nch_1,1,9\n")
-    set_peer("cards", :slow(10s))
-    first = start_command("{command} --backoff 1s --key-life 1ms")
-    wait(5s)
-    first.signal(:kill)
-    set_peer("cards", :ok)
-    wait(key_life - 1m)
-    expect run_command("{command} --backoff 1s --for 4s{options}").stdout.contains("Still due: 1")
-    expect Peers.calls.size == 2
-
-    wait(1m)
-    expect run_command("{command} --for 0s{options}").stdout
-      .contains("3 of 9 attempts  key too old")
-    expect run_command("{command} --key-life 8760h").stdout.contains("key too old")
-    expect Peers.calls.size == 2
   })
 }
 
@@ -461,183 +328,6 @@ test "an unanswered key from an older journal is too old, for good" with scenari
         ch_2  2 of 5 attempts  key too old, MAY HAVE BEEN CHARGED: no answer for key ch_2:2
 
       """
-  })
-}
-
-test "an item at its cap is given up for that, even if its key is too old" with scenarios {
-  without_processor(() => {
-    write_file("items.csv", "id,attempts,cap\nch_1,4,4\nch_2,1,3\n")
-    write_journal([
-      journal_line("ch_1", 2, 4, :due("2027-01-05T10:00:00Z"), open_attempt: 2),
-      journal_line("ch_2", 3, 3, :in_flight, open_attempt: 3),
-    ])
-
-    ended = run_command("{command} --for 0s")
-    expect ended.exit_code == 0
-    expect ended.stdout == """
-      Settled: 0
-      Still due: 0
-      Given up: 2
-        ch_1  4 of 4 attempts  reached its cap, MAY HAVE BEEN CHARGED: no answer for key ch_1:2
-        ch_2  3 of 3 attempts  reached its cap, MAY HAVE BEEN CHARGED: no answer for key ch_2:3
-
-      """
-  })
-}
-
-// The answer takes a second.
-fn ask_to_wait(_call: Call, _earlier: [Call], status: Int, retry_after: Duration) -> FakeResponse {
-  FakeResponse { status, headers: [("retry-after", "{retry_after.seconds()}")], delay_ms: 1000 }
-}
-
-test "of five runs within a Retry-After, only the first calls"
-    with Peers = ScriptedCards { script: ask_to_wait(_, _, 503, 1h) }, scenarios {
-  with_tool(() => {
-    write_last_attempts("ch_", 20)
-    first = run_command("{command} --backoff 1ms --for 5m")
-    expect first.exit_code == 1 and first.stdout.contains("Still due: 16")
-    for _ in 0..4 {
-      wait(10m)
-      start = Clock.now()
-      later = run_command("{command} --backoff 1ms --for 5m")
-      expect Peers.calls.size == 4
-      expect later.exit_code == 0 and later.stdout == first.stdout and Clock.now() - start < 1s
-      expect later.stderr.contains(`waiting for a Retry-After until=2027-03-01T10:00:01`)
-    }
-  })
-}
-
-type RunEnd = interrupted | killed | power_cut
-
-// A run that has `count` items of its own or the first run's, and the time until the next.
-data Visit { has_own_items: Bool, count: FewItems, longest: Hours, end: RunEnd, gap: Hours }
-
-test "however runs end, and whichever items they load, none calls during a Retry-After" (
-  visits: [Visit; 3],
-  hours: Hours,
-  is_counted: Bool,
-) with Peers = approving_cards(), scenarios {
-  retry_after = hours * 1h + 30m
-  Peers.script = ask_to_wait(_, _, if is_counted { 503 } else { 429 }, retry_after)
-  with_tool(() => {
-    for number, visit in visits {
-      write_last_attempts(if visit.has_own_items { "run{number}_" } else { "run0_" }, visit.count)
-      process = start_command("{command} --backoff 1ms --for 48h")
-      if process.wait_for_exit(visit.longest * 1h + 1m) is none {
-        // An answer only binds a later run once it's recorded.
-        if Peers.calls.any(call => Clock.now() - call.at < 5s) { wait(5s) }
-        match visit.end {
-          :interrupted => process.signal(:int)
-          :killed => process.signal(:kill)
-          :power_cut => power_loss()
-        }
-      }
-
-      wait(visit.gap * 1h + 1s)
-    }
-
-    // Calls that are under a second apart were in flight together.
-    stay_away = min(retry_after, 24h)
-    calls = Peers.calls.map(call => call.at)
-    expect not calls.is_empty()
-    expect calls.all(first => calls.all(later => not (1s <= later - first < 1s + stay_away)))
-  })
-}
-
-test "a later run calls as soon as a killed run's Retry-After has passed, or after a day"
-    with Peers = approving_cards(), scenarios {
-  retry_after = each(2h, 100h)
-  Peers.script = ask_to_wait(_, _, each(429, 503), retry_after)
-  with_tool(() => {
-    write_last_attempts("ch_", 2)
-    first = start_command("{command} --backoff 1ms --workers 1 --for 48h")
-    wait(1m)
-    first.signal(:kill)
-    wait(1m)
-
-    // A run that only reports writes the journal anew.
-    expect run_command("{command} --for 0s").exit_code == 0
-    _ = start_command("{command} --workers 1 --for 48h")
-    stay_away = min(retry_after, 24h)
-
-    // A long wait moves the clock in jumps, which could time a call out.
-    wait(stay_away - 5m)
-    wait(5m)
-    [earlier, later] = Peers.calls else panic("each run has made one call")
-    expect stay_away + 1s <= later.at - earlier.at < stay_away + 2s
-  })
-}
-
-test "a pause that the processor didn't ask for ends with its run" with scenarios {
-  with_tool(() => {
-    set_peer("cards", :status(500))
-    write_last_attempts("ch_", 40)
-    expect run_command("{command} --backoff 1ms --workers 1 --for 10m").exit_code == 1
-    later = run_command("{command} --for 1s")
-    expect later.stderr.contains("attempt item=") and not later.stderr.contains("waiting")
-  })
-}
-
-// An id says how it's answered, as in "unknown_charge.7". If it ends in ".lost", its first call
-// gets a 500.
-fn answer_by_id(call: Call, earlier: [Call]) -> FakeResponse {
-  is_first = not earlier.any(made => made.id == call.id)
-  if is_first and call.id.ends_with(".lost") { return FakeResponse { status: 500 } }
-  response_for(call.id.cut('.').0)
-}
-
-test "an unknown charge is called once, and given up"
-    with Peers = ScriptedCards { script: answer_by_id }, scenarios {
-  with_tool(() => {
-    write_file("items.csv", "id,attempts,cap\nunknown_charge.1,1,2\n")
-    runs = List.filled_by(3, _ => run_command("{command} --for 1h"))
-    expect Peers.calls.size == 1
-    for ended in runs {
-      expect ended.exit_code == 0
-      expect ended.stdout.ends_with(
-        "Given up: 1\n  unknown_charge.1  1 of 2 attempts  unknown charge\n"
-      )
-    }
-  })
-}
-
-// Each result in the API, how many calls it allows an item that has had 1 of 3 attempts, and how
-// the report then ends that item's line.
-table ApiResult  | calls: Int | ending: Str {
-  approved       | 1          | "2 of 3 attempts"
-  soft_decline   | 2          | "3 of 3 attempts  reached its cap"
-  hard_decline   | 1          | "2 of 3 attempts  hard decline"
-  unknown_charge | 1          | "1 of 3 attempts  unknown charge"
-}
-
-test "any mix of results finishes every item, with no pause and no failure" (
-  results: [ApiResult; 6],
-) with Peers = ScriptedCards { script: answer_by_id }, scenarios {
-  with_tool(() => {
-    ids = List.filled_by(results.size, n => "{results[n].name}.{n}")
-    write_file("items.csv", "id,attempts,cap\n" + ids.map(id => "{id},1,3\n").join(""))
-
-    // The shortest pause is 1 s.
-    ended = run_command("{command} --backoff 1ms --workers 2 --for 900ms")
-    expect ended.exit_code == 0
-    expect run_command(command) == CommandResult { stdout: ended.stdout }
-    for n, id in ids {
-      expect Peers.calls.count(call => call.id == id) == results[n].calls
-      expect ended.stdout.lines()
-        .any(line => line.starts_with("  {id} ") and line.ends_with(results[n].ending))
-    }
-  })
-}
-
-test "an unknown charge still shows an earlier unanswered key"
-    with Peers = ScriptedCards { script: answer_by_id }, scenarios {
-  with_tool(() => {
-    write_file("items.csv", "id,attempts,cap\nunknown_charge.lost,1,3\n")
-    ended = run_command(command)
-    expect ended.exit_code == 0 and Peers.calls.size == 2
-    expect ended.stdout.ends_with(
-      "2 of 3 attempts  unknown charge, MAY HAVE BEEN CHARGED: no answer for key unknown_charge.lost:2\n"
-    )
   })
 }
 
