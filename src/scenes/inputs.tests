@@ -51,6 +51,21 @@ test "bad input stops the run before any call" with scenarios {
   })
 }
 
+test "a run that only reports refuses a repeated id, and a backoff that's over its longest"
+    with scenarios {
+  (rows, options, message) = each(
+    ("ch_1,1,4\nch_2,1,4\nch_1,1,4\n", "", "ch_1"),
+    ("ch_1,1,4\n", " --backoff 2h --max-backoff 1h", "--max-backoff"),
+  )
+
+  without_processor(() => {
+    write_file("items.csv", "id,attempts,cap\n{rows}")
+    write_file("blackouts.csv", "start,end\n")
+    refused = run_command("{command} --for 0s{options}")
+    expect refused.exit_code == 2 and refused.stdout == "" and refused.stderr.contains(message)
+  })
+}
+
 test "only a run with no time can do without the processor's settings" with scenarios {
   without_processor(() => {
     write_file("items.csv", "id,attempts,cap\nch_1,4,4\nch_2,1,4\n")

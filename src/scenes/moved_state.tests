@@ -16,6 +16,13 @@ fn approve_second_retry(call: Call, _earlier: [Call]) -> FakeResponse {
   response_for(if call.key == "a:2" { "soft_decline" } else { "approved" })
 }
 
+fn approve_first_call_slowly(_call: Call, earlier: [Call]) -> FakeResponse {
+  FakeResponse {
+    ..response_for("approved"),
+    delay_ms: if earlier.is_empty() { 20_000 } else { 2000 },
+  }
+}
+
 // The ways to put a whole copy in the place of --state. The run's own folder is then "old", unless
 // it's deleted, as it is by a move to another disk.
 type Move = renamed | relinked | deleted
@@ -109,5 +116,29 @@ test "a run that only saves findings fails if --state is moved meanwhile" with s
     Move.renamed.make()
     expect process.wait_for_exit(1m) == 3 and process.stdout() == ""
     expect process.stderr().contains("--state has been moved")
+  })
+}
+
+// One worker's call is in flight throughout, and the other sees the move when its own call ends.
+test "a run that has seen a move stops, even if --state is put back before it ends"
+    with Peers = ScriptedCards { script: approve_first_call_slowly }, scenarios {
+  is_put_back = each(false, true)
+  with_tool(() => {
+    write_last_attempts("ch_", 3)
+    expect run_command("{command} --backoff 1ms --for 0s").exit_code == 0
+    process = start_command("{command} --workers 2")
+    wait(1s)
+    io.rename("state", "old")
+    wait(5s)
+    if is_put_back { io.rename("old", "state") }
+
+    expect process.wait_for_exit(1m) == 3 and process.stdout() == "" and Peers.calls.size == 2
+    expect process.stderr().ends_with(
+      if is_put_back {
+        "stopped, as the journal can't be written: --state was moved\n"
+      } else {
+        "stopped, as --state has been moved or replaced, or can't be reached\n"
+      }
+    )
   })
 }

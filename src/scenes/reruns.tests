@@ -4,7 +4,7 @@ import server/scenarios {
 }
 import /src/main { with_tool, without_processor }
 import ./fake_cards { StrictCards }
-import ./helpers { command, final_report, items_file, write_journal }
+import ./helpers { command, final_report, items_file, journal_line, write_journal }
 
 with Peers = StrictCards {}
 
@@ -28,6 +28,45 @@ test "an item that's left out of the file isn't attempted or forgotten" with sce
   })
 }
 
+test "a later run takes the higher count and the file's cap, and brings no finished item back"
+    with scenarios {
+  without_processor(() => {
+    write_file("items.csv", "id,attempts,cap\nch_1,3,6\nch_2,1,9\nch_3,1,2\nch_4,0,9\n")
+    write_journal([
+      journal_line("ch_1", 2, 5, :due("2072-06-01T00:00:00Z")),
+      journal_line("ch_2", 3, 5, :due("2072-06-01T00:00:00Z")),
+      journal_line("ch_3", 3, 5, :due("2072-06-01T00:00:00Z")),
+      journal_line("ch_4", 2, 5, :given_up("hard_decline")),
+      journal_line("ch_5", 2, 5, :settled),
+    ])
+
+    first = run_command("{command} --for 0s --report csv")
+    expect first.exit_code == 0
+    expect first.stdout == """
+      id,status,attempts,cap,next_at,note,key
+      ch_1,due,3,6,2072-01-01T00:00:00.000Z,after a blackout,
+      ch_2,due,3,9,2072-06-01T00:00:00.000Z,,
+      ch_3,given_up,3,2,,reached its cap,
+      ch_4,given_up,2,5,,hard decline,
+
+      """
+
+    // The columns may come in any order, and an id's case matters.
+    rows = ["cap,note,id,attempts", `9,"low, funds",ch_3,1`, "9,,ch_5,0", "1,,CH_5,0", "0,,ch_10,0"]
+    write_file("items.csv", rows.join("\r\n") + "\r\n")
+    second = run_command("{command} --for 0s --report csv")
+    expect second.exit_code == 0
+    expect second.stdout == """
+      id,status,attempts,cap,next_at,note,key
+      CH_5,due,0,1,2072-01-01T00:00:00.000Z,after a blackout,
+      ch_10,given_up,0,0,,reached its cap,
+      ch_3,given_up,3,2,,reached its cap,
+      ch_5,settled,2,5,,,
+
+      """
+  })
+}
+
 test "a second run can't use the state while the first does" with scenarios {
   with_tool(() => {
     first = start_command(command)
@@ -45,6 +84,53 @@ test "a run that follows a torn write leaves a journal that can be read" with sc
     write_file("state/journal", journal + `0a1b2c3d {"id`)
     expect run_command(command).stdout == final_report
     expect run_command(command) == CommandResult { stdout: final_report }
+  })
+}
+
+// The journals below are literal, to show that state which is already on disk still opens.
+
+test "an item's last whole line counts, and so does a Retry-After that another item got"
+    with scenarios {
+  without_processor(() => {
+    write_file("items.csv", "id,attempts,cap\nch_1,1,4\nch_2,1,4\n")
+    write_file("blackouts.csv", "start,end\n")
+    lines = [
+      `f8752dde {"id":"ch_1","attempts":1,"cap":4,"status":{"due":{"at":"2027-01-05T10:00:00Z"}},"is_suspect":false}`,
+      `b9276f43 {"id":"ch_2","attempts":1,"cap":4,"status":{"due":{"at":"2072-01-15T00:00:00Z"}},"is_suspect":false}`,
+      `01d0a1db {"id":"ch_9","attempts":2,"cap":2,"status":{"given_up":"reached_cap"},"is_suspect":false,"retry_after":"2072-02-01T00:00:00Z"}`,
+      `49a0edc9 {"id":"ch_1","attempts":2,"cap":4,"status":"in_flight","is_suspect":false,"open_attempt":2,"open_since":"2027-01-05T10:00:01Z"}`,
+      `f456bee0 {"id":"ch_1","attempts":2,"cap":4,"status":"settled","is_suspect":false}`,
+      `6a47f422 {"id":"ch_2","attempts":2,"cap"`,
+    ]
+
+    write_file("state/journal", lines.join("\n"))
+    ended = run_command("{command} --for 0s")
+    expect ended.exit_code == 0 and ended.stderr.contains("Retry-After")
+    expect ended.stdout == """
+      Settled: 1
+        ch_1  2 of 4 attempts
+      Still due: 1
+        ch_2  1 of 4 attempts  next at 2072-01-15T00:00:00.000Z
+      Given up: 0
+
+      """
+  })
+}
+
+test "a line with a wrong checksum stops the run, even if the file leaves its item out"
+    with scenarios {
+  without_processor(() => {
+    write_file("items.csv", "id,attempts,cap\nch_1,1,4\n")
+    write_file("blackouts.csv", "start,end\n")
+    write_journal([
+      `f456bee0 {"id":"ch_1","attempts":2,"cap":4,"status":"settled","is_suspect":false}`,
+      `7ed30b7e {"id":"ch_2","attempts":1,"cap":4,"status":{"due":{"at":"2072-01-15T00:00:00Z"}},"is_suspect":false}`,
+      `43107841 {"id":"ch_3","attempts":2,"cap":4,"status":"settled","is_suspect":false}`,
+    ])
+
+    refused = run_command("{command} --for 0s")
+    expect refused.exit_code == 2 and refused.stdout == ""
+    expect refused.stderr.contains("line 2 of the journal in --state is damaged")
   })
 }
 
