@@ -1,29 +1,26 @@
-#!/usr/bin/env python3
+#!/usr/bin/env -S python3 -B
 """Works a large batch with the built program, through a kill and a blackout, and checks the rules
 from the processor's side. ITEMS sets the batch's size."""
 import os
-import subprocess
 import sys
 import time
 from collections import Counter
 from datetime import datetime, timezone
 from pathlib import Path
 
-sys.dont_write_bytecode = True
-sys.path.insert(0, str(Path(__file__).resolve().parent.parent / "demo"))
-from processor import Processor
+from harness import StandIn, start, write_inputs
 
 SIZE = int(os.environ.get("ITEMS", 2000))
 ATTEMPTS, CAP = 1, 5
 
 
-class Watcher(Processor):
-    def __init__(self, port):
-        super().__init__(port)
+class Watcher(StandIn):
+    def __init__(self):
         self.calls = []  # (item, time)
         self.active = Counter()
         self.most_active = 0
         self.held_twice = []
+        super().__init__()
 
     def retry(self, item, key):
         with self.lock:
@@ -42,12 +39,9 @@ class Watcher(Processor):
             super().handle_error(request, address)
 
 
-def start():
-    options = "items.csv --blackouts blackouts.csv --state state --workers 32 --backoff 20ms"
-    settings = {**os.environ, "PROCESSOR_URL": os.environ["URL"], "PROCESSOR_TOKEN": "secret"}
+def start_run():
     with open("log", "a") as log:
-        command = [os.environ["PROGRAM"], *options.split()]
-        return subprocess.Popen(command, env=settings, stdout=subprocess.PIPE, stderr=log, text=True)
+        return start("--workers 32 --backoff 20ms", processor, stderr=log)
 
 
 def timestamp(seconds):
@@ -55,12 +49,10 @@ def timestamp(seconds):
 
 
 ids = [f"{('ch', 'broke', 'stolen', 'unknown')[n % 4]}_{n}" for n in range(SIZE)]
-Path("items.csv").write_text("id,attempts,cap\n" + "".join(f"{id},{ATTEMPTS},{CAP}\n" for id in ids))
-Path("blackouts.csv").write_text("start,end\n")
-processor = Watcher(int(os.environ["PORT"]))
-processor.start()
+write_inputs(ids, ATTEMPTS, CAP)
+processor = Watcher()
 
-first = start()
+first = start_run()
 while len(processor.calls) < SIZE // 2:
     assert first.poll() is None, Path("log").read_text()[-2000:]
     time.sleep(0.01)
@@ -71,7 +63,7 @@ time.sleep(1)  # The processor finishes the calls that the first run had sent.
 calls_before = len(processor.calls)
 window_end = int(time.time()) + 2
 Path("blackouts.csv").write_text(f"start,end\n{timestamp(window_end - 60)},{timestamp(window_end)}\n")
-second = start()
+second = start_run()
 report = second.communicate()[0].splitlines()
 assert second.returncode == 0, Path("log").read_text()[-2000:]
 
