@@ -335,6 +335,7 @@ fn run(options: Options) {
     if processor is some(http) {
       until = Clock.now() + options.run_time
       backlog.write_during(() => {
+        // The default HTTP pool would write its lines straight to the log, and could block there.
         with Log = BackloggedLog {},
             SaveTurns = Semaphore.new(1),
             Journal = file,
