@@ -26,9 +26,22 @@ pub fn Finding.word(self) -> Str {
   }
 }
 
-// How an attempt ended. After `:unknown_charge` or `:not_tried` the processor is known not to have
-// tried the card. After `:unanswered` it may have. Those last two aren't results.
-pub type Outcome = approved | soft_decline | hard_decline | unknown_charge | not_tried | unanswered
+// How an attempt ended. A result is the processor's word on the item. Without one, the call was
+// either turned away with the card `not_tried`, or is `unanswered` and may have charged it. The
+// card isn't tried for an `unknown_charge` either.
+pub table Outcome | is_result: Bool {
+  approved        | true
+  soft_decline    | true
+  hard_decline    | true
+  unknown_charge  | true
+  not_tried       | false
+  unanswered      | false
+}
+
+// Other claims go by that column, so this one keeps a slip in it from changing them too.
+claim every outcome: Outcome {
+  outcome.is_result == (outcome is not :not_tried | :unanswered)
+}
 
 pub type Item {
   pub readonly id: Id,
@@ -258,7 +271,7 @@ pub fn Item.end_attempt(
     :soft_decline | :not_tried | :unanswered => is_rescheduled(self, policy, now, jitter)
   }
 
-  claim @is_suspect == (outcome is :not_tried | :unanswered)
+  claim @is_suspect == (not outcome.is_result)
   claim if retry_after is some(asked) {
     @retry_after is some(kept) and kept >= asked and (kept == asked or kept == old @retry_after)
   } else {
@@ -285,7 +298,7 @@ pub fn Item.end_attempt(
   }
 
   if outcome is :unknown_charge | :not_tried { @attempts -= 1 }
-  @is_suspect = outcome is :not_tried | :unanswered
+  @is_suspect = not outcome.is_result
   if retry_after is some(asked) { @retry_after = max(asked, @retry_after else asked) }
   @status = match outcome {
     :approved => :settled

@@ -78,7 +78,7 @@ pub HttpProcessor is Processor {
     claim last web.Client.send returned sent
       and if sent is :response(response) {
         match result {
-          :answer(:not_tried | :unanswered) =>
+          :answer(outcome) if not outcome.is_result =>
             web.Response.retry_after(response, _, _) returned none
           :busy(_, time) => web.Response.retry_after(response, _, _) returned some(time)
           else => true
@@ -99,7 +99,7 @@ pub HttpProcessor is Processor {
 
     sent = @api.send("/retries", call)
     outcome = outcome_of(sent)
-    if outcome is :not_tried | :unanswered {
+    if not outcome.is_result {
       logging.warn("no result from the processor", [("item", "{id}"), ("got", "{sent.describe()}")])
       if sent is :response(response) and response.retry_after(Clock.now()) is some(time) {
         return :busy(outcome, time)

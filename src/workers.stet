@@ -255,7 +255,7 @@ fn send(item: Item, held: Item, policy: Policy) -> (Outcome, Moment?)? {
 
   // A call that gets no result pauses the workers, for at least as long as the processor asked.
   claim after Processor.retry(_, _) returned reply {
-    if result is some((:not_tried | :unanswered, retry_after)) {
+    if result is some((outcome, retry_after)) and not outcome.is_result {
       any Pace.note_failure(now, pause) returned _ {
         Clock.now() returned now
           and if reply is :busy(_, asked) {
@@ -268,7 +268,7 @@ fn send(item: Item, held: Item, policy: Policy) -> (Outcome, Moment?)? {
   }
 
   // A result pauses nobody.
-  claim if result is some((outcome, _)) and outcome is not :not_tried | :unanswered {
+  claim if result is some((outcome, _)) and outcome.is_result {
     Pace.note_result called and Pace.note_failure never called
   }
 
@@ -289,10 +289,7 @@ fn send(item: Item, held: Item, policy: Policy) -> (Outcome, Moment?)? {
 
   RateLimit.end(Clock.monotonic())
   now = Clock.now()
-  match outcome {
-    :approved | :soft_decline | :hard_decline | :unknown_charge => Pace.note_result()
-    :not_tried | :unanswered => Pace.note_failure(now, stay_away else 0s)
-  }
+  if outcome.is_result { Pace.note_result() } else { Pace.note_failure(now, stay_away else 0s) }
 
   log_item(:info, "attempt", item, [("outcome", "{outcome.name}")])
   (outcome, stay_away.map(time => now + time))
