@@ -49,11 +49,10 @@ pub type Item {
   pub readonly cap: Size,
   pub readonly status: Status,
 
-  // The number of the first attempt since the last answer. Later attempts repeat its idempotency
-  // key, so that the processor can't charge the card twice.
+  // These two are its unanswered key: an idempotency key that may have charged the card, and that
+  // later attempts repeat until it gets a result. They're the number of the attempt that first used
+  // it, and when that began, which older journals don't say. The journal has them by these names.
   pub readonly open_attempt: Size? = none,
-
-  // When that attempt began. Older journals don't say.
   pub readonly open_since: Moment? = none,
 
   // Whether its last call got no result, which may be this item's fault and not the processor's.
@@ -252,6 +251,14 @@ pub fn Item.unanswered_key(self) -> Text? {
   if @open_attempt is none { none } else { @idempotency_key() }
 }
 
+// It's known what became of the key, so the next attempt has a new one.
+fn clear_unanswered_key(edit item: Item) {
+  claim item == Item { ..old item, open_attempt: none, open_since: none }
+
+  item.open_attempt = none
+  item.open_since = none
+}
+
 pub fn Item.end_attempt(
   edit self,
   outcome: Outcome,
@@ -286,17 +293,13 @@ pub fn Item.end_attempt(
     @open_attempt is none and @open_since is none
   }
 
-  is_still_open = match outcome {
+  is_still_unanswered = match outcome {
     :unanswered => true
     :unknown_charge | :not_tried => @open_attempt != @attempts
     :approved | :soft_decline | :hard_decline => false
   }
 
-  if not is_still_open {
-    @open_attempt = none
-    @open_since = none
-  }
-
+  if not is_still_unanswered { clear_unanswered_key(edit self) }
   if outcome is :unknown_charge | :not_tried { @attempts -= 1 }
   @is_suspect = not outcome.is_result
   if retry_after is some(asked) { @retry_after = max(asked, @retry_after else asked) }
@@ -314,13 +317,14 @@ pub fn Item.is_closed(self) -> Bool {
   @status == :given_up(:closed) or @remark == :also_closed
 }
 
-spec fn Item.has_open_key(self, key: Str) -> Bool {
+spec fn Item.has_unanswered_key(self, key: Str) -> Bool {
   @open_attempt is some(number) and key == "{@id}:{number}"
 }
 
 // Whether the finding is of a charge that this item's record can't account for.
 pub fn Item.contradicts(self, finding: Finding) -> Bool {
-  claim result == (finding is :charged(key) and @status is not :settled and not @has_open_key(key))
+  claim result
+    == (finding is :charged(key) and @status is not :settled and not @has_unanswered_key(key))
 
   finding is :charged(key) and @status is not :settled and @unanswered_key() != key
 }
@@ -336,7 +340,7 @@ pub fn Item.apply(edit self, finding: Finding, policy: Policy, now: Moment, jitt
   claim (@id, @attempts, @cap, @retry_after) == (old @id, old @attempts, old @cap, old @retry_after)
 
   claim if finding is :charged(key) {
-    if old @status is not :settled and (old self).has_open_key(key) {
+    if old @status is not :settled and (old self).has_unanswered_key(key) {
       @status is :settled
         and @open_attempt is none
         and @remark
@@ -347,7 +351,7 @@ pub fn Item.apply(edit self, finding: Finding, policy: Policy, now: Moment, jitt
   }
 
   claim if finding is :not_charged(key, attempts) {
-    if (old self).has_open_key(key) and attempts == old @attempts {
+    if (old self).has_unanswered_key(key) and attempts == old @attempts {
       @open_attempt is none
         and @remark == old @remark
         and if old @status is :given_up(:key_too_old) {
@@ -372,11 +376,11 @@ pub fn Item.apply(edit self, finding: Finding, policy: Policy, now: Moment, jitt
   match finding {
     :charged(key) => if @status is not :settled and @unanswered_key() == key {
       remark: Remark = if @is_closed() { :also_closed } else { :confirmed_by_hand }
-      self = Item { ..self, status: :settled, remark, open_attempt: none, open_since: none }
+      self = Item { ..self, status: :settled, remark }
+      clear_unanswered_key(edit self)
     }
     :not_charged(_, _) => if not @has_outdated(finding) {
-      @open_attempt = none
-      @open_since = none
+      clear_unanswered_key(edit self)
       if @status is :given_up(:key_too_old) {
         @status = after_failure(@attempts, @cap, policy, now, jitter)
       }
