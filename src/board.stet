@@ -138,3 +138,28 @@ pub fn Board.unheld(self) -> List<Item> {
     + @waiting.unordered().map(entry => entry.item)
     + @suspects.unordered().map(entry => entry.item)
 }
+
+// The board as the workers share it. This port is written out so that it can have a claim, which
+// one that's made from Board wouldn't.
+pub port Work {
+  next_due() readonly -> Moment?
+
+  hold_due(now: Moment, suspects_last: Bool) -> Item?
+    claim if result is some(item) { item.due_at() is some(at) and at <= now }
+
+  release(take item: Item)
+  unheld() readonly -> List<Item>
+}
+
+pub shared data SharedBoard { board: Board }
+
+pub SharedBoard is Work {
+  fn next_due(self) -> Moment? { @board.next_due() }
+
+  fn hold_due(edit self, now: Moment, suspects_last: Bool) -> Item? {
+    @board.hold_due(now, suspects_last)
+  }
+
+  fn release(edit self, take item: Item) { @board.release(item) }
+  fn unheld(self) -> List<Item> { @board.unheld() }
+}

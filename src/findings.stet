@@ -1,8 +1,8 @@
 // Applies what an operator has found out about items to the state that the last run left.
 import logging
+import ./item_log { log_item, log_status }
 import ./items { Declined, Finding, Id, Item, keeps_ending }
-import ./schedule { Policy }
-import ./workers
+import ./schedule { Policy, random_jitter }
 
 // The id is as the operator wrote it, so it may not be any item's.
 pub data Entry { id: Text, finding: Finding }
@@ -45,7 +45,7 @@ fn new_items(
   var items = Map<Id, Item>()
   for row in rows {
     if named.has(row.id) and not state.has(row.id) {
-      items[row.id] = Item.new(row, policy, now, workers.random_jitter())
+      items[row.id] = Item.new(row, policy, now, random_jitter())
     }
   }
 
@@ -53,7 +53,7 @@ fn new_items(
 }
 
 fn log(level: logging.Level, message: LogLine, entry: Entry, item: Item) {
-  workers.log_item(level, message, item, [("found", "{entry.finding.word()}")])
+  log_item(level, message, item, [("found", "{entry.finding.word()}")])
 }
 
 // Returns the state with every finding applied, or fails before it has logged any.
@@ -88,7 +88,7 @@ pub fn apply(
   }
 
   claim before Item.apply(_, _, used, time, jitter) {
-    (used, time) == (policy, now) and last workers.random_jitter() returned jitter
+    (used, time) == (policy, now) and last random_jitter() returned jitter
   }
 
   unrecorded = new_items(entries, state, rows, policy, now)
@@ -111,10 +111,10 @@ pub fn apply(
     earlier = state.get(entry.id) else unrecorded.get(entry.id) else panic("the id was checked")
     if earlier.has_outdated(entry.finding) { log(:warn, "finding is out of date", entry, earlier) }
     var item = earlier
-    item.apply(entry.finding, policy, now, workers.random_jitter())
+    item.apply(entry.finding, policy, now, random_jitter())
     if item == earlier { continue }
     log(:info, "finding", entry, item)
-    if item.status != earlier.status { workers.log_status(item) }
+    if item.status != earlier.status { log_status(item) }
     state[copy item.id] = item
   }
 

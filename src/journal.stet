@@ -6,7 +6,14 @@ import json
 import semaphore { Semaphore }
 import tasks
 import ./items { Id, Item }
-import ./workers { Journal }
+
+// A save has no time limit, since one that ran out would throw an answer away.
+pub port Journal {
+  record(item: Item) keeps within forever -> saved | failed(Text)
+
+  // Once this is false, another run may be working the same items from a copy.
+  is_in_place() readonly -> Bool
+}
 
 pub data Damaged { line: Int }
 

@@ -11,17 +11,18 @@ import system
 import tasks
 import web { Http }
 import ./backlog { Backlog, BackloggedLog, Lines }
-import ./board { Board }
+import ./board { Board, SharedBoard, Work }
 import ./findings { Entry }
 import ./inputs
+import ./item_log { log_status }
 import ./items { Declined, Id, Item }
-import ./journal { JournalFile, SaveTurns }
-import ./processor { HttpProcessor }
-import ./quota { Quota, Rate }
+import ./journal { Journal, JournalFile, SaveTurns }
+import ./processor { HttpProcessor, Processor }
+import ./quota { Quota, Rate, RateLimit }
 import ./report
-import ./schedule { Backoff, Blackouts, Delay, Jitter, Policy, Window }
-import ./throttle { Throttle }
-import ./workers { Journal, Pace, Processor, RateLimit, SharedBoard, Work }
+import ./schedule { Backoff, Blackouts, Delay, Jitter, Policy, Window, random_jitter }
+import ./throttle { Pace, Throttle }
+import ./workers
 
 // Retries declined card charges at PROCESSOR_URL, with PROCESSOR_TOKEN, and reports on them.
 data Options {
@@ -144,7 +145,7 @@ spec fn is_item_for(item: Item, row: Declined) -> Bool {
 }
 
 spec fn is_fresh(now: Moment, jitter: Jitter) -> Bool {
-  Clock.now() returned now and last workers.random_jitter() returned jitter
+  Clock.now() returned now and last random_jitter() returned jitter
 }
 
 fn latest_retry_after(items: Map<Id, Item>) -> Moment {
@@ -253,12 +254,12 @@ fn load(rows: [Declined], entries: [Entry], file: JournalFile, policy: Policy) -
       if amended.get(item.id) is some(earlier) { carries_on(item, earlier) }
     }
 
-    jitter = workers.random_jitter()
+    jitter = random_jitter()
     earlier = saved.get(row.id)
     var item = earlier else Item.new(row, policy, now, jitter)
     item.resume(row, policy, now, jitter)
     _ = item.expire(policy, now)
-    if earlier?.status != item.status { workers.log_status(item) }
+    if earlier?.status != item.status { log_status(item) }
     saved[row.id] = item
     loaded.push(item)
   }

@@ -3,7 +3,13 @@ import json { Json }
 import logging
 import web { Http }
 import ./items { Outcome }
-import ./workers { Processor }
+
+// There's no time limit here, since one that ran out would throw an answer away. It's for the
+// provider to give up on a call that gets none.
+pub port Processor {
+  // `:busy` is a call that got no result, and was told how long to stay away.
+  retry(id: Str, idempotency_key: Str) within forever -> answer(Outcome) | busy(Outcome, Duration)
+}
 
 data Retry is Json { id: Text }
 

@@ -11,6 +11,8 @@ const span = 1050ms
 
 pub type Wait = Duration where it >= 0s
 
+pub shared port RateLimit = Quota { time_until_room, reserve, start, end, cancel }
+
 pub type Quota {
   rate: Rate?,         // There's no limit if this is none.
   reserved: Size = 0,  // These calls have room, and haven't started yet.

@@ -67,6 +67,12 @@ pub fn Backoff.lower_bound(self, attempts: Size) -> Delay {
 pub const jitter_steps = 100_000
 pub type Jitter = Int where 0 <= it < jitter_steps
 
+pub fn random_jitter() -> Jitter {
+  claim last Random.below(jitter_steps) returned draw and result == draw
+
+  Random.below(jitter_steps)
+}
+
 // The shortest wait, and the jitter's share of half as long again.
 pub spec fn Backoff.jittered(self, attempts: Size, jitter: Jitter) -> Duration {
   shortest = @lower_bound(attempts).micros()

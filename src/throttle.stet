@@ -5,6 +5,8 @@ import backoff
 const first_pause = 1s
 const longest_pause = 5m
 
+pub shared port Pace = Throttle { resumes_at, is_failing, note_result, note_failure }
+
 pub type Throttle { pauses_in_a_row: Size = 0, paused_until: Moment }
   // Nothing cuts a pause short, not even a result for a call that was already in flight.
   claim every method { @paused_until >= old @paused_until }

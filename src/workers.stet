@@ -2,87 +2,19 @@
 import logging
 import tasks
 import ./backlog
-import ./board { Board }
+import ./board { Work }
+import ./item_log { log_item, log_status }
 import ./items { Item, Outcome }
-import ./quota { Quota }
-import ./schedule { Jitter, Policy, jitter_steps }
-import ./throttle { Throttle }
-
-// Neither of these has a time limit, since one that ran out would throw an answer away. It's for
-// the provider to give up on a call that gets none.
-pub port Processor {
-  // `:busy` is a call that got no result, and was told how long to stay away.
-  retry(id: Str, idempotency_key: Str) within forever -> answer(Outcome) | busy(Outcome, Duration)
-}
-
-pub port Journal {
-  record(item: Item) keeps within forever -> saved | failed(Text)
-
-  // Once this is false, another run may be working the same items from a copy.
-  is_in_place() readonly -> Bool
-}
-
-// This port is written out so that it can have a claim, which one that's made from Board wouldn't.
-pub port Work {
-  next_due() readonly -> Moment?
-
-  hold_due(now: Moment, suspects_last: Bool) -> Item?
-    claim if result is some(item) { item.due_at() is some(at) and at <= now }
-
-  release(take item: Item)
-  unheld() readonly -> List<Item>
-}
-
-pub shared data SharedBoard { board: Board }
-
-pub SharedBoard is Work {
-  fn next_due(self) -> Moment? { @board.next_due() }
-
-  fn hold_due(edit self, now: Moment, suspects_last: Bool) -> Item? {
-    @board.hold_due(now, suspects_last)
-  }
-
-  fn release(edit self, take item: Item) { @board.release(item) }
-  fn unheld(self) -> List<Item> { @board.unheld() }
-}
-
-pub shared port Pace = Throttle { resumes_at, is_failing, note_result, note_failure }
-pub shared port RateLimit = Quota { time_until_room, reserve, start, end, cancel }
+import ./journal { Journal }
+import ./processor { Processor }
+import ./quota { RateLimit }
+import ./schedule { Policy, random_jitter }
+import ./throttle { Pace }
 
 pub data NotRecorded { reason: Text }
 
 // A sleep doesn't notice the date being set, so a worker looks at the clock at least this often.
 const longest_sleep = 1m
-
-pub fn random_jitter() -> Jitter {
-  claim last Random.below(jitter_steps) returned draw and result == draw
-
-  Random.below(jitter_steps)
-}
-
-pub fn log_item(
-  level: logging.Level,
-  message: LogLine,
-  item: Item,
-  fields: [(LogLine, LogLine)] = [],
-) {
-  logging.log(level, message, [("item", "{item.id}")] + fields, [
-    ("attempts", item.attempts),
-    ("cap", item.cap),
-  ])
-}
-
-pub fn log_status(item: Item) {
-  match item.status {
-    :due(slot) => if slot.postponed_from is some(wanted) {
-      log_item(:info, "postponed", item, [("from", "{wanted}"), ("to", "{slot.at}")])
-    } else {
-      log_item(:info, "scheduled", item, [("at", "{slot.at}")])
-    }
-    :given_up(reason) => log_item(:warn, "given up", item, [("reason", "{reason.name}")])
-    :in_flight | :settled => {}  // The attempt's own line says so.
-  }
-}
 
 // An attempt has the item as it is in flight, and as it was on the board, and room is reserved for
 // its call. An item that has expired is still held.

@@ -1,9 +1,12 @@
 import sim
 import system { FakeLog }
 import ./backlog { Backlog, Lines }
+import ./board { Board, SharedBoard }
 import ./examples { as_moments, most_in_a_second, new_item, policy_with }
 import ./items { Declined }
+import ./quota { Quota }
 import ./schedule { Backoff }
+import ./throttle { Throttle }
 
 // Each id says how the processor answers it.
 const batch: List<Declined> = [
