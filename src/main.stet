@@ -10,18 +10,18 @@ import sockets
 import system
 import tasks
 import web { Http }
-import ./backlog { Backlog, BackloggedLog, Lines }
 import ./board { Board, SharedBoard, Work }
 import ./findings { Entry }
 import ./inputs
 import ./item_log { log_status }
 import ./items { Declined, Id, Item }
 import ./journal { Journal, JournalFile, SaveTurns }
+import ./log_queue { LogQueue, LogQueueState, QueuedLog }
+import ./pause { Pause, PauseState }
 import ./processor { HttpProcessor, Processor }
-import ./quota { Quota, Rate, RateLimit }
+import ./rate_limit { Rate, RateLimit, RateLimitState }
 import ./report
 import ./schedule { Backoff, Blackouts, Delay, Jitter, Policy, Window, random_jitter }
-import ./throttle { Pace, Throttle }
 import ./workers
 
 // Retries declined card charges at PROCESSOR_URL, with PROCESSOR_TOKEN, and reports on them.
@@ -309,13 +309,13 @@ fn run(options: Options) {
   }
 
   // The workers begin in the pause that loading found.
-  claim before Throttle.new(until) {
+  claim before PauseState.new(until) {
     any load(_, _, _, _) returned loaded { loaded.paused_until == until }
   }
 
-  // All the workers share one quota, which has the operator's rate.
-  claim Quota.new.calls.size <= 1
-  claim before Quota.new(rate) { rate == options.rate }
+  // All the workers share one limit, which is the operator's rate.
+  claim RateLimitState.new.calls.size <= 1
+  claim before RateLimitState.new(rate) { rate == options.rate }
 
   // The journal isn't read until other runs are locked out.
   claim before load(_, _, _, _) { lock_state(_) returned _ }
@@ -332,17 +332,17 @@ fn run(options: Options) {
   file = lock_state(options.state.path())
   Loaded { items, paused_until } = load(rows, entries, file, policy)
   board = SharedBoard { board: Board.new(items) }
-  with Work = take board, Pace = Throttle.new(paused_until), Backlog = Lines {} {
+  with Work = take board, Pause = PauseState.new(paused_until), LogQueue = LogQueueState {} {
     if processor is some(http) {
       until = Clock.now() + options.run_time
-      backlog.write_during(() => {
+      log_queue.write_during(() => {
         // The default HTTP pool would write its lines straight to the log, and could block there.
-        with Log = BackloggedLog {},
+        with Log = QueuedLog {},
             SaveTurns = Semaphore.new(1),
             Journal = file,
             Http = client.new_pool(),
             Processor = http,
-            RateLimit = Quota.new(options.rate) {
+            RateLimit = RateLimitState.new(options.rate) {
           workers.run(min(options.workers, rows.size), policy, until)
         }
       }) catch e {
@@ -360,7 +360,7 @@ fn run(options: Options) {
       fail Failure.cannot_write("the report is incomplete: {e}")
     }
 
-    if Pace.is_failing() { fail Failure.processor_failing }
+    if Pause.is_failing() { fail Failure.processor_failing }
   }
 }
 

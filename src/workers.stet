@@ -1,15 +1,15 @@
 // The workers, which take items off the board as they come due and retry them.
 import logging
 import tasks
-import ./backlog
 import ./board { Work }
 import ./item_log { log_item, log_status }
 import ./items { Item, Outcome }
 import ./journal { Journal }
+import ./log_queue
+import ./pause { Pause }
 import ./processor { Processor }
-import ./quota { RateLimit }
+import ./rate_limit { RateLimit }
 import ./schedule { Policy, random_jitter }
-import ./throttle { Pace }
 
 pub data NotRecorded { reason: Text }
 
@@ -23,7 +23,7 @@ type Turn = attempt(Item, Item) | expired(Item) | postponed(Item) | wait(Duratio
 // Whether this is when the board's earliest item is due, any pause is over and the rate has room.
 spec fn is_next_start(start: Moment, now: Moment) -> Bool {
   last Work.next_due() returned some(due_at)
-    and last Pace.resumes_at() returned resumes_at
+    and last Pause.resumes_at() returned resumes_at
     and last RateLimit.time_until_room(_) returned delay
     and start == max(max(due_at, resumes_at), now + delay)
 }
@@ -95,14 +95,14 @@ fn take_turn(policy: Policy, now: Moment, until: Moment) -> Turn {
     // A worker that still holds an item will see to its next attempt, so this one can stop.
     due_at = Work.next_due() else return :stop
     steady_now = Clock.monotonic()  // Setting the date mustn't make room for more calls.
-    start = max(max(due_at, Pace.resumes_at()), now + RateLimit.time_until_room(steady_now))
+    start = max(max(due_at, Pause.resumes_at()), now + RateLimit.time_until_room(steady_now))
     if start >= until { return :stop }
     if start > now { return :wait(start - now) }
 
     // An item that isn't a suspect shows whether it's the processor that's failing. Otherwise a row
     // of bad items would look like an outage, and hold up all that are behind them.
     held =
-      Work.hold_due(now, suspects_last: Pace.is_failing()) else panic("the earliest item is due")
+      Work.hold_due(now, suspects_last: Pause.is_failing()) else panic("the earliest item is due")
     var item = held
     if item.expire(policy, now) { return :expired(item) }
     if item.postpone(policy, now) {
@@ -138,7 +138,7 @@ fn save_and_release(take item: Item) {
 // attempt was being saved.
 fn may_call_now(held: Item, policy: Policy) -> Bool {
   claim last Clock.now() returned now
-    and last Pace.resumes_at() returned resumes_at
+    and last Pause.resumes_at() returned resumes_at
     and last Journal.is_in_place() returned is_in_place
     and result
       == (is_in_place
@@ -148,7 +148,7 @@ fn may_call_now(held: Item, policy: Policy) -> Bool {
 
   is_in_place = Journal.is_in_place()
   now = Clock.now()
-  now >= Pace.resumes_at()
+  now >= Pause.resumes_at()
     and is_in_place
     and policy.blackouts.first_clear(now) == now
     and not held.is_key_too_old(policy, now)
@@ -188,7 +188,7 @@ fn send(item: Item, held: Item, policy: Policy) -> (Outcome, Moment?)? {
   // A call that gets no result pauses the workers, for at least as long as the processor asked.
   claim after Processor.retry(_, _) returned reply {
     if result is some((outcome, retry_after)) and not outcome.is_result {
-      any Pace.note_failure(now, pause) returned _ {
+      any Pause.note_failure(now, pause) returned _ {
         Clock.now() returned now
           and if reply is :busy(_, asked) {
             pause >= asked and retry_after == now + asked
@@ -201,7 +201,7 @@ fn send(item: Item, held: Item, policy: Policy) -> (Outcome, Moment?)? {
 
   // A result pauses nobody.
   claim if result is some((outcome, _)) and outcome.is_result {
-    Pace.note_result called and Pace.note_failure never called
+    Pause.note_result called and Pause.note_failure never called
   }
 
   if not may_call_now(held, policy) {
@@ -221,7 +221,7 @@ fn send(item: Item, held: Item, policy: Policy) -> (Outcome, Moment?)? {
 
   RateLimit.end(Clock.monotonic())
   now = Clock.now()
-  if outcome.is_result { Pace.note_result() } else { Pace.note_failure(now, stay_away else 0s) }
+  if outcome.is_result { Pause.note_result() } else { Pause.note_failure(now, stay_away else 0s) }
 
   log_item(:info, "attempt", item, [("outcome", "{outcome.name}")])
   (outcome, stay_away.map(time => now + time))
@@ -301,7 +301,7 @@ fn work(policy: Policy, until: Moment) {
       and (begun, taken) == (item, held)
   }
 
-  while backlog.wait_for_room() {
+  while log_queue.wait_for_room() {
     if not Journal.is_in_place() { fail NotRecorded { reason: "--state was moved" } }
     match take_turn(policy, Clock.now(), until) {
       // Canceling a call would use up an attempt and lose its answer.

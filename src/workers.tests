@@ -1,12 +1,12 @@
 import sim
 import system { FakeLog }
-import ./backlog { Backlog, Lines }
 import ./board { Board, SharedBoard }
 import ./examples { as_moments, most_in_a_second, new_item, policy_with }
 import ./items { Declined }
-import ./quota { Quota }
+import ./log_queue { LogQueue, LogQueueState }
+import ./pause { PauseState }
+import ./rate_limit { RateLimitState }
 import ./schedule { Backoff }
-import ./throttle { Throttle }
 
 // Each id says how the processor answers it.
 const batch: List<Declined> = [
@@ -87,8 +87,8 @@ fn loaded_board() -> Board {
 }
 
 with Seen = Observations {}, Processor = FakeProcessor {}, Journal = FakeJournal {}
-with Work = SharedBoard { board: loaded_board() }, Pace = Throttle.new(), Log = FakeLog.new()
-with RateLimit = Quota.new(none), Backlog = Lines {}
+with Work = SharedBoard { board: loaded_board() }, Pause = PauseState.new(), Log = FakeLog.new()
+with RateLimit = RateLimitState.new(none), LogQueue = LogQueueState {}
 
 fn statuses() -> List<Text> {
   Work.unheld().map(item => "{item.id} {item.attempts} {item.status}").sorted()
@@ -161,7 +161,7 @@ test "a turn that comes a moment early waits for the item, and for a pause" {
   expect take_turn(policy_with([]), due_at - 1us, until) == :wait(1us)
   expect take_turn(policy_with([]), due_at, until) is :attempt(_, _)
 
-  Pace.note_failure(due_at, 1m)
+  Pause.note_failure(due_at, 1m)
   expect take_turn(policy_with([]), due_at + 1m - 1us, until) == :wait(1us)
   expect take_turn(policy_with([]), due_at + 1m, until) is :attempt(_, _)
   expect take_turn(policy_with([]), until, until) == :stop
@@ -330,7 +330,7 @@ test "however long saves and calls take, and whatever the answers, the rate hold
   call_ms: Millis,
   is_answered: Bool,
 )
-    with RateLimit = Quota.new(rate),
+    with RateLimit = RateLimitState.new(rate),
       Work = SharedBoard { board: board_of(if is_answered { "decline" } else { "unanswered" }, 8) },
       Journal = UnevenJournal { longest_ms: save_ms },
       Processor = FakeProcessor { call_time: call_ms * 1ms } {
@@ -340,7 +340,7 @@ test "however long saves and calls take, and whatever the answers, the rate hold
 }
 
 test "calls that are turned away count against the rate"
-    with RateLimit = Quota.new(2),
+    with RateLimit = RateLimitState.new(2),
       Work = SharedBoard { board: board_of("not_tried", 8) },
       Journal = UnevenJournal { longest_ms: 0 },
       Processor = FakeProcessor { call_time: 1ms } {
@@ -350,7 +350,7 @@ test "calls that are turned away count against the rate"
 }
 
 test "whatever fails, the rate holds, with the cap and the single holder"
-    with RateLimit = Quota.new(2), Processor = FakeProcessor { call_time: 1ms } {
+    with RateLimit = RateLimitState.new(2), Processor = FakeProcessor { call_time: 1ms } {
   always(no_item_is_over_its_cap, () => always(no_item_has_two_holders, () => {
     simulate(() => run(4, eager_policy(), Clock.now() + 24h) catch NotRecorded(_) {})
   }))
@@ -362,7 +362,7 @@ test "whatever fails, the rate holds, with the cap and the single holder"
 }
 
 test "a call that a window stops gives its room back, and items in line wait for the window's end"
-    with RateLimit = Quota.new(1) {
+    with RateLimit = RateLimitState.new(1) {
   sim.set_max_delay(0ms)
   start = Clock.now()
   run(4, policy_with([(10, 11)], start + 500ms), start + 12m)
@@ -371,7 +371,7 @@ test "a call that a window stops gives its room back, and items in line wait for
 }
 
 test "items that are waiting their turn heed a Retry-After that comes meanwhile"
-    with RateLimit = Quota.new(1) {
+    with RateLimit = RateLimitState.new(1) {
   start = Clock.now()
   Processor.retry.answer_next(:busy(:not_tried, 2h))
   run(4, policy_with([]), start + 24h)
@@ -411,7 +411,7 @@ test "however long each call takes to arrive, the processor reads no more than t
   save_ms: Millis,
   travel_ms: Millis,
 )
-    with RateLimit = Quota.new(rate),
+    with RateLimit = RateLimitState.new(rate),
       Work = SharedBoard { board: board_of("decline", 8) },
       Journal = UnevenJournal { longest_ms: save_ms },
       Processor = DistantProcessor { longest_ms: travel_ms } {

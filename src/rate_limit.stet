@@ -11,9 +11,9 @@ const span = 1050ms
 
 pub type Wait = Duration where it >= 0s
 
-pub shared port RateLimit = Quota { time_until_room, reserve, start, end, cancel }
+pub shared port RateLimit = RateLimitState { time_until_room, reserve, start, end, cancel }
 
-pub type Quota {
+pub type RateLimitState {
   rate: Rate?,         // There's no limit if this is none.
   reserved: Size = 0,  // These calls have room, and haven't started yet.
   in_flight: Size = 0,
@@ -50,27 +50,27 @@ pub type Quota {
   claim every method except [end] { @ends() == (old self).ends() }
 
 // When each of the run's calls ended, if there's a rate.
-spec fn Quota.ends(self) -> [MonotonicTime] { @forgotten + @recent.items() }
+spec fn RateLimitState.ends(self) -> [MonotonicTime] { @forgotten + @recent.items() }
 
-pub fn Quota.new(rate: Rate?) -> Quota {
+pub fn RateLimitState.new(rate: Rate?) -> RateLimitState {
   claim result.rate == rate
     and result.reserved == 0
     and result.in_flight == 0
     and result.starts.is_empty()
 
-  Quota { rate }
+  RateLimitState { rate }
 }
 
-fn Quota.is_full(self) -> Bool {
+fn RateLimitState.is_full(self) -> Bool {
   @rate is some(rate) and @recent.size + @in_flight + @reserved >= rate
 }
 
-fn Quota.has_room(self, now: MonotonicTime) -> Bool {
+fn RateLimitState.has_room(self, now: MonotonicTime) -> Bool {
   not @is_full() or (@recent.first() is some(oldest) and now - oldest >= span)
 }
 
 // How long it is at the least until there's room for another call, unless one is canceled.
-pub fn Quota.time_until_room(self, now: MonotonicTime) -> Wait {
+pub fn RateLimitState.time_until_room(self, now: MonotonicTime) -> Wait {
   require now >= @latest
   claim result <= 1050ms and (result == 0s) == @has_room(now)
 
@@ -91,7 +91,7 @@ pub fn Quota.time_until_room(self, now: MonotonicTime) -> Wait {
 }
 
 // Keeps room for one call, which the caller has to `start` and `end`, or `cancel`.
-pub fn Quota.reserve(edit self, now: MonotonicTime) {
+pub fn RateLimitState.reserve(edit self, now: MonotonicTime) {
   require now >= @latest and @has_room(now)
   claim @reserved == old @reserved + 1
 
@@ -103,7 +103,7 @@ pub fn Quota.reserve(edit self, now: MonotonicTime) {
   @latest = now
 }
 
-pub fn Quota.start(edit self, now: MonotonicTime) {
+pub fn RateLimitState.start(edit self, now: MonotonicTime) {
   require now >= @latest and @reserved > 0
   claim @reserved == old @reserved - 1 and @in_flight == old @in_flight + 1
   claim if @rate is not none { @starts == old @starts + [now] }
@@ -125,7 +125,7 @@ pub fn Quota.start(edit self, now: MonotonicTime) {
   }
 }
 
-pub fn Quota.end(edit self, now: MonotonicTime) {
+pub fn RateLimitState.end(edit self, now: MonotonicTime) {
   require now >= @latest and @in_flight > 0
   claim @reserved == old @reserved and @in_flight == old @in_flight - 1
   claim if @rate is not none { @ends() == (old self).ends() + [now] }
@@ -135,7 +135,7 @@ pub fn Quota.end(edit self, now: MonotonicTime) {
   @latest = now
 }
 
-pub fn Quota.cancel(edit self) {
+pub fn RateLimitState.cancel(edit self) {
   require @reserved > 0
   claim @reserved == old @reserved - 1
 

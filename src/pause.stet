@@ -5,28 +5,28 @@ import backoff
 const first_pause = 1s
 const longest_pause = 5m
 
-pub shared port Pace = Throttle { resumes_at, is_failing, note_result, note_failure }
+pub shared port Pause = PauseState { resumes_at, is_failing, note_result, note_failure }
 
-pub type Throttle { pauses_in_a_row: Size = 0, paused_until: Moment }
+pub type PauseState { pauses_in_a_row: Size = 0, paused_until: Moment }
   // Nothing cuts a pause short, not even a result for a call that was already in flight.
   claim every method { @paused_until >= old @paused_until }
 
 // A run can begin in a pause that an earlier one was asked for. No call of its own has failed then.
-pub fn Throttle.new(paused_until: Moment = Moment.epoch()) -> Throttle {
+pub fn PauseState.new(paused_until: Moment = Moment.epoch()) -> PauseState {
   claim result.resumes_at() == paused_until and not result.is_failing()
 
-  Throttle { paused_until }
+  PauseState { paused_until }
 }
 
-pub fn Throttle.resumes_at(self) -> Moment { @paused_until }
+pub fn PauseState.resumes_at(self) -> Moment { @paused_until }
 
 // Whether the latest call got no result.
-pub fn Throttle.is_failing(self) -> Bool { @pauses_in_a_row > 0 }
+pub fn PauseState.is_failing(self) -> Bool { @pauses_in_a_row > 0 }
 
-pub fn Throttle.note_result(edit self) { @pauses_in_a_row = 0 }
+pub fn PauseState.note_result(edit self) { @pauses_in_a_row = 0 }
 
 // `at_least` is how long the processor has asked us to stay away.
-pub fn Throttle.note_failure(edit self, now: Moment, at_least: Duration) {
+pub fn PauseState.note_failure(edit self, now: Moment, at_least: Duration) {
   claim @paused_until >= now + at_least
 
   // Calls that were in flight together count as one failure.
@@ -36,15 +36,15 @@ pub fn Throttle.note_failure(edit self, now: Moment, at_least: Duration) {
 }
 
 test "the pause doubles up to its longest, and starts again after a result" {
-  var throttle = Throttle.new(), now = Moment.epoch()
+  var pause = PauseState.new(), now = Moment.epoch()
   for seconds in [1, 2, 4, 8, 16, 32, 64, 128, 256, 300, 300] {
-    for _ in 0..3 { throttle.note_failure(now, 0s) }
-    expect throttle.resumes_at() == now + seconds * 1s
-    now = throttle.resumes_at()
+    for _ in 0..3 { pause.note_failure(now, 0s) }
+    expect pause.resumes_at() == now + seconds * 1s
+    now = pause.resumes_at()
   }
 
-  throttle.note_result()
-  expect not throttle.is_failing()
-  throttle.note_failure(now, 0s)
-  expect throttle.resumes_at() == now + 1s
+  pause.note_result()
+  expect not pause.is_failing()
+  pause.note_failure(now, 0s)
+  expect pause.resumes_at() == now + 1s
 }

@@ -10,50 +10,52 @@ const full_size = 100
 const added = tasks.Notify.new()
 const has_room = tasks.Notify.new()
 
-pub data Lines { waiting: Deque<LogLine> = Deque(), is_closed: Bool = false }
+pub data LogQueueState { waiting: Deque<LogLine> = Deque(), is_closed: Bool = false }
 
-pub locked port Backlog = Lines { add, next, close, is_full, is_ready }
+pub locked port LogQueue = LogQueueState { add, next, close, is_full, is_ready }
 
-fn Lines.add(edit self, take line: LogLine) {
+fn LogQueueState.add(edit self, take line: LogLine) {
   @waiting.push_back(line)
   added.wake_all()
 }
 
-fn Lines.next(edit self) -> LogLine? {
+fn LogQueueState.next(edit self) -> LogLine? {
   if @waiting.size == full_size { has_room.wake_all() }
   @waiting.pop_front()
 }
 
-fn Lines.close(edit self) {
+fn LogQueueState.close(edit self) {
   @is_closed = true
   added.wake_all()
 }
 
-fn Lines.is_full(self) -> Bool { @waiting.size >= full_size }
-fn Lines.is_ready(self) -> Bool { @is_closed or not @waiting.is_empty() }
+fn LogQueueState.is_full(self) -> Bool { @waiting.size >= full_size }
+fn LogQueueState.is_ready(self) -> Bool { @is_closed or not @waiting.is_empty() }
 
 // A log that never blocks. Provide it outside any other provider that logs.
-pub data BackloggedLog {}
+pub data QueuedLog {}
 
-pub BackloggedLog is Log {
+pub QueuedLog is Log {
   forward is_enabled
-  fn line(self, line: LogLine) { Backlog.add(line) }
-  fn record(self, record: LogRecord) { Backlog.add(record.text()) }
+  fn line(self, line: LogLine) { LogQueue.add(line) }
+  fn record(self, record: LogRecord) { LogQueue.add(record.text()) }
 }
 
 // Returns false if the task is canceled.
 pub fn wait_for_room() -> Bool {
-  has_room.wait_until(forever, () => not Backlog.is_full()) and not tasks.is_canceled()
+  has_room.wait_until(forever, () => not LogQueue.is_full()) and not tasks.is_canceled()
 }
 
-unique type Closer {} cleanup Backlog.close()
+unique type Closer {} cleanup LogQueue.close()
 
 fn write_lines() {
-  while added.wait_until(forever, () => Backlog.is_ready()) { Log.line(Backlog.next() else return) }
+  while added.wait_until(forever, () => LogQueue.is_ready()) {
+    Log.line(LogQueue.next() else return)
+  }
 }
 
-// Writes the backlog while `work` runs, and returns once it's all written. Only main's own task can
-// call this.
+// Writes the queued lines while `work` runs, and returns once they're all written. Only main's own
+// task can call this.
 pub fn write_during<E>(work: concurrent fn() fails E) fails E {
   _ = tasks.all(
     // Core 0 is this one. A signal mustn't lose the lines of the calls that it lets finish.
