@@ -16,9 +16,12 @@ pub data NotRecorded { reason: Text }
 // A sleep doesn't notice the date being set, so a worker looks at the clock at least this often.
 const longest_sleep = 1m
 
-// An attempt has the item as it is in flight, and as it was on the board, and room is reserved for
-// its call. An item that has expired is still held.
-type Turn = attempt(Item, Item) | expired(Item) | postponed(Item) | wait(Duration) | stop
+type Turn =
+  | attempt(in_flight: Item, as_due: Item)  // Room under the rate is reserved for its call.
+  | expired(Item)                           // It's still held.
+  | postponed(Item)
+  | wait(Duration)
+  | stop
 
 // Whether this is when the board's earliest item is due, any pause is over and the rate has room.
 spec fn is_next_start(start: Moment, now: Moment) -> Bool {
@@ -31,32 +34,36 @@ spec fn is_next_start(start: Moment, now: Moment) -> Bool {
 // Claims an item if one is due, and counts its attempt, postpones it or gives it up, in one step.
 fn take_turn(policy: Policy, now: Moment, until: Moment) -> Turn {
   // An attempt starts only once its item is due, and not in a window, in a pause or after the run.
-  claim if result is :attempt(item, held) {
+  claim if result is :attempt(in_flight, as_due) {
     last Work.hold_due(_, _) returned some(taken)
-      and taken == held
-      and held.due_at() is some(due_at)
+      and taken == as_due
+      and as_due.due_at() is some(due_at)
       and due_at <= now < until
       and not policy.blackouts.covers(now)
-      and item.status is :in_flight
-      and (item.id, item.attempts, item.cap) == (held.id, held.attempts + 1, held.cap)
-      and item.open_attempt == (held.open_attempt else item.attempts)
-      and not held.is_key_too_old(policy, now)
-      and if held.open_attempt is none {
-        item.open_since == now
+      and in_flight.status is :in_flight
+      and (in_flight.id, in_flight.attempts, in_flight.cap)
+        == (as_due.id, as_due.attempts + 1, as_due.cap)
+      and in_flight.open_attempt == (as_due.open_attempt else in_flight.attempts)
+      and not as_due.is_key_too_old(policy, now)
+      and if as_due.open_attempt is none {
+        in_flight.open_since == now
       } else {
-        item.open_since == held.open_since
+        in_flight.open_since == as_due.open_since
       }
   }
 
   // An item expires if and only if its key is too old, and it keeps its count and its key.
   claim every Work.hold_due(_, _) returned taken {
-    if taken is some(held) { (result is :expired(_)) == held.is_key_too_old(policy, now) }
+    if taken is some(as_due) {
+      (result is :expired(_)) == as_due.is_key_too_old(policy, now)
+    }
   }
 
   claim if result is :expired(item) {
-    last Work.hold_due(_, _) returned some(held)
+    last Work.hold_due(_, _) returned some(as_due)
       and item.status == :given_up(:key_too_old)
-      and (item.id, item.attempts, item.open_attempt) == (held.id, held.attempts, held.open_attempt)
+      and (item.id, item.attempts, item.open_attempt)
+        == (as_due.id, as_due.attempts, as_due.open_attempt)
   }
 
   claim before Work.hold_due(_, _) {
@@ -74,8 +81,9 @@ fn take_turn(policy: Policy, now: Moment, until: Moment) -> Turn {
   // An item that's taken is either the caller's to see to, or back on the board.
   claim Work.hold_due.calls.size <= 1
   claim every Work.hold_due(_, _) returned taken {
-    if taken is some(held) {
-      result is :attempt(_, _) | :expired(_) or (result is :postponed(item) and item.id == held.id)
+    if taken is some(as_due) {
+      result is :attempt(_, _) | :expired(_)
+        or (result is :postponed(item) and item.id == as_due.id)
     }
   }
 
@@ -101,9 +109,9 @@ fn take_turn(policy: Policy, now: Moment, until: Moment) -> Turn {
 
     // An item that isn't a suspect shows whether it's the processor that's failing. Otherwise a row
     // of bad items would look like an outage, and hold up all that are behind them.
-    held =
+    as_due =
       Work.hold_due(now, suspects_last: Pause.is_failing()) else panic("the earliest item is due")
-    var item = held
+    var item = as_due
     if item.expire(policy, now) { return :expired(item) }
     if item.postpone(policy, now) {
       Work.release(item)
@@ -112,7 +120,7 @@ fn take_turn(policy: Policy, now: Moment, until: Moment) -> Turn {
 
     RateLimit.reserve(steady_now)
     item.begin_attempt(now)
-    :attempt(item, held)
+    :attempt(item, as_due)
   }
 }
 
@@ -136,7 +144,7 @@ fn save_and_release(take item: Item) {
 
 // The journal may have been moved, a pause started, a window opened or a key grown too old while an
 // attempt was being saved.
-fn may_call_now(held: Item, policy: Policy) -> Bool {
+fn may_call_now(as_due: Item, policy: Policy) -> Bool {
   claim last Clock.now() returned now
     and last Pause.resumes_at() returned resumes_at
     and last Journal.is_in_place() returned is_in_place
@@ -144,97 +152,84 @@ fn may_call_now(held: Item, policy: Policy) -> Bool {
       == (is_in_place
         and now >= resumes_at
         and not policy.blackouts.covers(now)
-        and not held.is_key_too_old(policy, now))
+        and not as_due.is_key_too_old(policy, now))
 
   is_in_place = Journal.is_in_place()
   now = Clock.now()
   now >= Pause.resumes_at()
     and is_in_place
     and policy.blackouts.first_clear(now) == now
-    and not held.is_key_too_old(policy, now)
+    and not as_due.is_key_too_old(policy, now)
 }
 
-// Returns the outcome and the end of any Retry-After, or none if the call wasn't made.
-fn send(item: Item, held: Item, policy: Policy) -> (Outcome, Moment?)? {
-  claim before Processor.retry(_, _) { last may_call_now(held, policy) returned true }
+// `stay_away` is the Retry-After of a call that got no result.
+data Answer { outcome: Outcome, stay_away: Duration? = none }
 
-  // Each call is counted once against the rate, from before it starts until after it ends. If
-  // there's no call, its room is given back.
-  claim before Processor.retry(_, _) {
-    after may_call_now(_, _) returned _ {
-      any RateLimit.start(now) returned _ { Clock.monotonic() returned now }
-    }
-  }
-
+// Makes the call, in the room that's reserved for it under the rate.
+fn call_processor(in_flight: Item) -> Answer {
+  // The call is counted once against the rate, until after it ends.
+  claim Processor.retry.calls.size == 1
+  claim RateLimit.start.calls.size == 1 and RateLimit.end.calls.size == 1
   claim before RateLimit.end(now) {
     Processor.retry returned _
       and after Processor.retry(_, _) returned _ { Clock.monotonic() returned now }
   } except [Processor.retry]
 
-  claim RateLimit.start.calls.size == Processor.retry.calls.size
-  claim RateLimit.end.calls.size == Processor.retry.calls.size
-  claim RateLimit.cancel.calls.size == Int(result is none)
-
-  // The outcome is the processor's answer, and a call that got none is taken to have been made.
-  claim (result is none) == (Processor.retry never called)
+  // The answer is the processor's, and a call that got none is taken to have been made.
   claim every Processor.retry(_, _) returned reply {
-    result is some((outcome, _))
-      and outcome == match reply {
-        :answer(answer) | :busy(answer, _) => answer
-        else => :unanswered
-      }
-  }
-
-  // A call that gets no result pauses the workers, for at least as long as the processor asked.
-  claim after Processor.retry(_, _) returned reply {
-    if result is some((outcome, retry_after)) and not outcome.is_result {
-      any Pause.note_failure(now, pause) returned _ {
-        Clock.now() returned now
-          and if reply is :busy(_, asked) {
-            pause >= asked and retry_after == now + asked
-          } else {
-            retry_after is none
-          }
-      }
+    match reply {
+      :answer(outcome) => result.outcome == outcome and result.stay_away is none
+      :busy(outcome, asked) => result.outcome == outcome and result.stay_away == asked
+      else => result.outcome is :unanswered and result.stay_away is none
     }
   }
 
-  // A result pauses nobody.
-  claim if result is some((outcome, _)) and outcome.is_result {
-    Pause.note_result called and Pause.note_failure never called
-  }
-
-  if not may_call_now(held, policy) {
-    RateLimit.cancel()
-    return none
-  }
-
   RateLimit.start(Clock.monotonic())
-  (outcome, stay_away): (Outcome, Duration?) = match Processor.retry(
-    item.id,
-    item.idempotency_key(),
-  ) {
-    :answer(answer) => (answer, none)
-    :busy(answer, time) => (answer, time)
-    :timed_out | :canceled | :malformed => (:unanswered, none)
-  }
-
+  reply = Processor.retry(in_flight.id, in_flight.idempotency_key())
   RateLimit.end(Clock.monotonic())
-  now = Clock.now()
-  if outcome.is_result { Pause.note_result() } else { Pause.note_failure(now, stay_away else 0s) }
-
-  log_item(:info, "attempt", item, [("outcome", "{outcome.name}")])
-  (outcome, stay_away.map(time => now + time))
+  match reply {
+    :answer(outcome) => Answer { outcome }
+    :busy(outcome, stay_away) => Answer { outcome, stay_away }
+    :timed_out | :canceled | :malformed => Answer { outcome: :unanswered }
+  }
 }
 
-fn attempt(take item: Item, held: Item, policy: Policy) {
-  require item.status is :in_flight
+// Returns when the answer's Retry-After ends, if it has one.
+fn update_pause(answer: Answer) -> Moment? {
+  // A result pauses nobody. Anything else pauses the workers, for at least as long as it asked.
+  claim if answer.outcome.is_result {
+    Pause.note_result called and Pause.note_failure never called
+  } else {
+    any Pause.note_failure(now, pause) returned _ {
+      Clock.now() returned now
+        and if answer.stay_away is some(asked) {
+          pause >= asked and result == now + asked
+        } else {
+          result is none
+        }
+    }
+  }
 
-  // The processor is called at most once, and only after the attempt is saved.
+  now = Clock.now()
+  if answer.outcome.is_result {
+    Pause.note_result()
+  } else {
+    Pause.note_failure(now, answer.stay_away else 0s)
+  }
+
+  answer.stay_away.map(time => now + time)
+}
+
+// These are one item at two moments. `as_due` is how it was on the board, and how it goes back if
+// no call is made. `in_flight` has this attempt counted.
+fn attempt(take in_flight: Item, as_due: Item, policy: Policy) {
+  require in_flight.status is :in_flight
+
+  // The processor is called at most once, and only after the attempt is saved and checked again.
   claim Processor.retry.calls.size <= 1
   claim before Processor.retry(id, key) {
     last Journal.record(saved) returned :saved
-      and saved == old item
+      and saved == old in_flight
       and saved.open_attempt is some(number)
       and id == saved.id
       and key == "{saved.id}:{number}"
@@ -242,16 +237,35 @@ fn attempt(take item: Item, held: Item, policy: Policy) {
       and saved.attempts <= saved.cap
   }
 
-  claim before send(_, taken, used) { (taken, used) == (held, policy) }
-  claim never uses Processor except [send]
+  claim before Processor.retry(_, _) { last may_call_now(as_due, policy) returned true }
+  claim never uses Processor except [call_processor]
+
+  // A call counts against the rate from between that check and its start. If there's no call, its
+  // room is given back.
+  claim before Processor.retry(_, _) {
+    after may_call_now(_, _) returned _ {
+      any RateLimit.start(now) returned _ { Clock.monotonic() returned now }
+    }
+  }
+
+  claim RateLimit.start.calls.size == Processor.retry.calls.size
+  claim RateLimit.end.calls.size == Processor.retry.calls.size
+  claim RateLimit.cancel.calls.size == Int(may_call_now called and Processor.retry never called)
+
+  // The pause goes by the call's answer, and by nothing else.
+  claim after call_processor(_) returned answer { update_pause(answer) called }
+  claim before update_pause(answer) { call_processor(_) returned answer }
+  claim never uses Pause.note_failure except [update_pause]
 
   // It ends with the call's outcome and Retry-After, a time that was read after the call, and a new
   // draw of jitter.
   claim before Item.end_attempt(begun, outcome, used, now, jitter, retry_after) {
-    (begun, used) == (old item, policy)
-      and send(_, _, _) returned some((outcome, retry_after))
+    (begun, used) == (old in_flight, policy)
+      and last call_processor(_) returned answer
+      and outcome == answer.outcome
+      and update_pause(answer) returned retry_after
       and random_jitter() returned jitter
-      and after send(_, _, _) returned _ { Clock.now() returned now }
+      and after call_processor(_) returned _ { Clock.now() returned now }
   } except [Processor.retry]
 
   // The item goes back on the board as that left it, or as it was if no call was made, and only
@@ -260,16 +274,16 @@ fn attempt(take item: Item, held: Item, policy: Policy) {
   claim before Work.release(released) {
     last Journal.record(released) returned :saved
       and if Processor.retry never called {
-        released == held
+        released == as_due
       } else {
-        any Item.end_attempt(ended, _, _, _, _, _) returned _ { ended == released }
+        any Item.end_attempt(item, _, _, _, _, _) returned _ { item == released }
       }
   }
 
   // However slow a call was, the card gets its whole backoff after it.
   claim before Work.release(released) {
     if Processor.retry called and released.due_at() is some(due_at) {
-      after send(_, _, _) returned _ {
+      after call_processor(_) returned _ {
         any Clock.now() returned now {
           due_at >= now + policy.backoff.lower_bound(released.attempts)
         }
@@ -277,16 +291,22 @@ fn attempt(take item: Item, held: Item, policy: Policy) {
     }
   } except [Processor.retry]
 
-  record(item)
-  (outcome, retry_after) = send(item, held, policy) else {
+  record(in_flight)
+  if not may_call_now(as_due, policy) {
     // It's still due, so a later turn postpones it, gives it up or tries again.
-    record(held)
-    Work.release(held)
+    RateLimit.cancel()
+    record(as_due)
+    Work.release(as_due)
     return
   }
 
-  item.end_attempt(outcome, policy, Clock.now(), random_jitter(), retry_after)
-  save_and_release(item)
+  answer = call_processor(in_flight)
+  retry_after = update_pause(answer)
+  log_item(:info, "attempt", in_flight, [("outcome", "{answer.outcome.name}")])
+
+  var ended = take in_flight
+  ended.end_attempt(answer.outcome, policy, Clock.now(), random_jitter(), retry_after)
+  save_and_release(ended)
 }
 
 fn work(policy: Policy, until: Moment) {
@@ -295,17 +315,18 @@ fn work(policy: Policy, until: Moment) {
     used == policy and end == until and last Clock.now() returned time and time == now
   } except [Processor.retry]
 
-  claim before attempt(item, held, used) {
+  claim before attempt(in_flight, as_due, used) {
     used == policy
       and last take_turn returned :attempt(begun, taken)
-      and (begun, taken) == (item, held)
+      and (begun, taken) == (in_flight, as_due)
   }
 
   while log_queue.wait_for_room() {
     if not Journal.is_in_place() { fail NotRecorded { reason: "--state was moved" } }
     match take_turn(policy, Clock.now(), until) {
       // Canceling a call would use up an attempt and lose its answer.
-      :attempt(item, held) => tasks.uncanceled(forever, () => attempt(item, held, policy))
+      :attempt(in_flight, as_due) =>
+        tasks.uncanceled(forever, () => attempt(in_flight, as_due, policy))
       :expired(item) => tasks.uncanceled(forever, () => save_and_release(item))
       :postponed(item) => log_status(item)
       :wait(time) => _ = tasks.sleep(min(time, longest_sleep))
