@@ -10,6 +10,7 @@ import sockets
 import system
 import tasks
 import web { Http }
+import ./attempts
 import ./board { Board, SharedBoard, Work }
 import ./findings { Entry }
 import ./inputs
@@ -55,8 +56,8 @@ type RunTime = Duration where it >= 0s, "can't be negative"
 
 // Every call to the processor is part of an attempt, which a worker's turn has begun.
 claim never uses network except [Processor.retry]
-claim never uses Processor except [workers.attempt]
-claim never uses workers.attempt except [workers.work]
+claim never uses Processor except [attempts.attempt]
+claim never uses attempts.attempt except [workers.work]
 
 // Nothing is saved by its path, which may have come to lead to a folder that another run has.
 claim never uses files except [

@@ -2,7 +2,7 @@ import sim
 import system { FakeLog }
 import ./board { Board, SharedBoard }
 import ./examples { as_moments, most_in_a_second, new_item, policy_with }
-import ./items { Declined }
+import ./items { Declined, Outcome }
 import ./log_queue { LogQueue, LogQueueState }
 import ./pause { PauseState }
 import ./rate_limit { RateLimitState }
