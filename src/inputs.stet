@@ -1,8 +1,11 @@
 // Reads the CSV files that an operator gives: the failed items, the blackout windows and findings.
+import cli
 import csv
+import io
+import ./failure { Failure }
 import ./findings { Entry }
 import ./items { Declined, Finding, Id }
-import ./schedule { Window }
+import ./schedule { Blackouts, Window }
 
 pub type BadTable =
   | missing_column(Text)
@@ -79,5 +82,42 @@ pub fn parse_findings(text: Str) -> List<Entry> {
     if not row.finding.is_empty() { entries.push(Entry { id: row.id, finding: finding_in(row) }) }
   }
 
+  entries
+}
+
+fn read_table<T: Owned, E: Shown>(file: cli.File, parse: fn(Str) -> T fails E) -> T {
+  text = io.read_text(file.path()) catch e { fail Failure.cannot_start("{e}") }
+  parse(text) catch e { fail Failure.cannot_start("{file.text()}: {e}") }
+}
+
+pub fn read_items(file: cli.File) -> List<Declined> {
+  claim if succeeds { parse_items(_) returned result }
+
+  read_table(file, parse_items)
+}
+
+pub fn read_blackouts(files: [cli.File]) -> Blackouts {
+  // It has the windows of every file, and no others.
+  claim if succeeds {
+    parse_blackouts.calls.size == files.size and every window: Window {
+      result.windows.has(window) == any parse_blackouts(_) returned rows { rows.has(window) }
+    }
+  }
+
+  var windows = List<Window>()
+  for file in files { windows.append(read_table(file, parse_blackouts)) }
+  Blackouts.new(windows)
+}
+
+pub fn read_findings(files: [cli.File]) -> List<Entry> {
+  // It has the findings of every file, and no others.
+  claim if succeeds {
+    parse_findings.calls.size == files.size and every entry: Entry {
+      result.has(entry) == any parse_findings(_) returned rows { rows.has(entry) }
+    }
+  }
+
+  var entries = List<Entry>()
+  for file in files { entries.append(read_table(file, parse_findings)) }
   entries
 }

@@ -12,47 +12,20 @@ import tasks
 import web { Http }
 import ./attempts
 import ./board { Board, SharedBoard, Work }
+import ./failure { Failure }
 import ./findings { Entry }
 import ./inputs
 import ./item_log { log_status }
 import ./items { Declined, Id, Item }
 import ./journal { Journal, JournalFile, SaveTurns }
 import ./log_queue { LogQueue, LogQueueState, QueuedLog }
+import ./options { Options, RunTime }
 import ./pause { Pause, PauseState }
 import ./processor { HttpProcessor, Processor }
-import ./rate_limit { Rate, RateLimit, RateLimitState }
+import ./rate_limit { RateLimit, RateLimitState }
 import ./report
-import ./schedule { Backoff, Blackouts, Delay, Jitter, Policy, Window, random_jitter }
+import ./schedule { Backoff, Jitter, Policy, random_jitter }
 import ./workers
-
-// Retries declined card charges at PROCESSOR_URL, with PROCESSOR_TOKEN, and reports on them.
-data Options {
-  items: cli.File,                // a CSV file with the columns id, attempts and cap
-  blackouts: Files,               // CSV files with the columns start and end
-  state: cli.File,                // the folder that keeps attempt counts between runs
-  workers: WorkerCount = 4,       // how many items to work on at once
-  rate: Rate?,                    // send the processor at most this many calls in any one second
-  run_time: RunTime = 8h,         // start no attempt after this long
-  backoff: Delay = 15m,           // the shortest wait after a first attempt, which then doubles
-  max_backoff: Delay = 24h,       // where the doubling stops
-  key_life: Delay = 23h,          // repeat no unanswered idempotency key that's this old
-  findings: List<cli.File>,       // CSV files with the columns id, finding, key and attempts
-  report: report.Format = :text,  // how to print the report
-} where backoff <= max_backoff, "--backoff is longer than --max-backoff"
-
-Options is cli.Cli {
-  items as "ITEMS"
-  blackouts as "--blackouts FILE"
-  state as "--state DIR"
-  rate as "--rate N"
-  run_time as "--for"
-  findings as "--findings FILE"
-  report as "--report"
-}
-
-type Files = List<cli.File> where it.size > 0
-type WorkerCount = Int where it >= 1
-type RunTime = Duration where it >= 0s, "can't be negative"
 
 // Every call to the processor is part of an attempt, which a worker's turn has begun.
 claim never uses network except [Processor.retry]
@@ -66,40 +39,6 @@ claim never uses files except [
   io.Folder.save_with,
   io.Folder.append_lines,
 ]
-
-// The ways that a run can fail. Each one holds the message for the user.
-type Failure = processor_failing | cannot_start(Text) | cannot_write(Text)
-
-fn read_table<T: Owned, E: Shown>(file: cli.File, parse: fn(Str) -> T fails E) -> T {
-  text = io.read_text(file.path()) catch e { fail Failure.cannot_start("{e}") }
-  parse(text) catch e { fail Failure.cannot_start("{file.text()}: {e}") }
-}
-
-fn read_blackouts(files: [cli.File]) -> Blackouts {
-  // It has the windows of every file, and no others.
-  claim if succeeds {
-    inputs.parse_blackouts.calls.size == files.size and every window: Window {
-      result.windows.has(window) == any inputs.parse_blackouts(_) returned rows { rows.has(window) }
-    }
-  }
-
-  var windows = List<Window>()
-  for file in files { windows.append(read_table(file, inputs.parse_blackouts)) }
-  Blackouts.new(windows)
-}
-
-fn read_findings(files: [cli.File]) -> List<Entry> {
-  // It has the findings of every file, and no others.
-  claim if succeeds {
-    inputs.parse_findings.calls.size == files.size and every entry: Entry {
-      result.has(entry) == any inputs.parse_findings(_) returned rows { rows.has(entry) }
-    }
-  }
-
-  var entries = List<Entry>()
-  for file in files { entries.append(read_table(file, inputs.parse_findings)) }
-  entries
-}
 
 fn lock_state(folder: Path) -> JournalFile {
   JournalFile.open(folder) catch e {
@@ -283,12 +222,12 @@ fn run(options: Options) {
   // Items are loaded and worked with the operator's backoff, windows, key life and running time.
   claim before load(rows, _, _, policy) {
     inputs.parse_items(_) returned rows
-      and read_blackouts(options.blackouts) returned (policy.blackouts)
+      and inputs.read_blackouts(options.blackouts) returned (policy.blackouts)
       and policy.backoff == Backoff { first: options.backoff, longest: options.max_backoff }
       and policy.key_life == options.key_life
   }
 
-  claim before load(_, entries, _, _) { read_findings(options.findings) returned entries }
+  claim before load(_, entries, _, _) { inputs.read_findings(options.findings) returned entries }
 
   claim before workers.run(count, policy, _) {
     any load(rows, _, _, used) returned _ {
@@ -322,14 +261,14 @@ fn run(options: Options) {
   claim before load(_, _, _, _) { lock_state(_) returned _ }
 
   processor = processor_for(options.run_time)
-  rows = read_table(options.items, inputs.parse_items)
+  rows = inputs.read_items(options.items)
   policy = Policy {
     backoff: Backoff { first: options.backoff, longest: options.max_backoff },
-    blackouts: read_blackouts(options.blackouts),
+    blackouts: inputs.read_blackouts(options.blackouts),
     key_life: options.key_life,
   }
 
-  entries = read_findings(options.findings)
+  entries = inputs.read_findings(options.findings)
   file = lock_state(options.state.path())
   Loaded { items, paused_until } = load(rows, entries, file, policy)
   board = SharedBoard { board: Board.new(items) }
@@ -365,17 +304,9 @@ fn run(options: Options) {
   }
 }
 
-fn report_error(exit_code: u8, message: Str) -> u8 {
-  io.report(exit_code, "payment-retry: {system.unquoted_line(message)}")
-}
-
 fn exit_code_of(options: Options) -> u8 {
-  run(options) catch failure {
-    return match failure {
-      :processor_failing => report_error(1, "the last call to the processor got no result")
-      :cannot_start(message) => report_error(2, message)
-      :cannot_write(message) => report_error(3, message)
-    }
+  run(options) catch failed {
+    return io.report(failed.exit_code(), "payment-retry: {system.unquoted_line(failed.message())}")
   }
 
   0
