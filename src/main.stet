@@ -2,26 +2,24 @@
 //
 // Loads the failed items and what earlier runs recorded, runs the workers, and prints the report.
 import cli
-import client
 import io
-import semaphore { Semaphore }
 import sockets
 import system
 import tasks
-import web { Http }
 import ./attempts
-import ./board { Board, SharedBoard, Work }
+import ./board { Board, SharedBoard }
 import ./failure { Failure }
 import ./inputs
-import ./journal { Journal, JournalFile, SaveTurns }
-import ./loading { Loaded }
-import ./log_queue { LogQueue, LogQueueState, QueuedLog }
+import ./items { Item }
+import ./journal { JournalFile }
+import ./loading
 import ./options { Options, RunTime }
-import ./pause { Pause, PauseState }
+import ./pause { PauseState }
 import ./processor { HttpProcessor, Processor }
-import ./rate_limit { RateLimit, RateLimitState }
+import ./rate_limit { RateLimitState }
 import ./report
 import ./schedule { Backoff, Policy }
+import ./wiring
 import ./workers
 
 // Every call to the processor is part of an attempt, which a worker's turn has begun.
@@ -55,6 +53,14 @@ fn fail_if_moved(file: JournalFile) {
 fn processor_for(run_time: RunTime) -> HttpProcessor? {
   if run_time == 0s { return none }
   HttpProcessor.from_env() catch e { fail Failure.cannot_start("{e}") }
+}
+
+// The report is printed even after a signal.
+fn print_report(items: [Item], format: report.Format) {
+  text = report.render(items, format)
+  tasks.uncanceled(forever, () => io.write_stdout(text)) catch e {
+    fail Failure.cannot_write("the report is incomplete: {e}")
+  }
 }
 
 fn run(options: Options) {
@@ -111,38 +117,16 @@ fn run(options: Options) {
 
   entries = inputs.read_findings(options.findings)
   file = lock_state(options.state.path())
-  Loaded { items, paused_until } = loading.load(rows, entries, file, policy)
-  board = SharedBoard { board: Board.new(items) }
-  with Work = take board, Pause = PauseState.new(paused_until), LogQueue = LogQueueState {} {
-    if processor is some(http) {
-      until = Clock.now() + options.run_time
-      log_queue.write_during(() => {
-        // The default HTTP pool would write its lines straight to the log, and could block there.
-        with Log = QueuedLog {},
-            SaveTurns = Semaphore.new(1),
-            Journal = file,
-            Http = client.new_pool(),
-            Processor = http,
-            RateLimit = RateLimitState.new(options.rate) {
-          workers.run(min(options.workers, rows.size), policy, until)
-        }
-      }) catch e {
-        fail_if_moved(file)
-        fail Failure.cannot_write("stopped, as the journal can't be written: {e.reason}")
-      }
-    }
-
-    // What was saved last, even a finding, may be missing from a copy.
+  loaded = loading.load(rows, entries, file, policy)
+  worked = wiring.work(loaded, processor, file, policy, options) catch e {
     fail_if_moved(file)
-
-    // The report is printed even after a signal.
-    text = report.render(Work.unheld(), options.report)
-    tasks.uncanceled(forever, () => io.write_stdout(text)) catch e {
-      fail Failure.cannot_write("the report is incomplete: {e}")
-    }
-
-    if Pause.is_failing() { fail Failure.processor_failing }
+    fail Failure.cannot_write("stopped, as the journal can't be written: {e.reason}")
   }
+
+  // What was saved last, even a finding, may be missing from a copy.
+  fail_if_moved(file)
+  print_report(worked.items, options.report)
+  if worked.is_failing { fail Failure.processor_failing }
 }
 
 fn exit_code_of(options: Options) -> u8 {
