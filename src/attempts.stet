@@ -8,13 +8,14 @@ import ./processor { Processor }
 import ./rate_limit { RateLimit }
 import ./schedule { Policy, random_jitter }
 
-pub data NotRecorded { reason: Text }
+// Why the workers had to stop early.
+pub type Halt = not_recorded(reason: Text) | state_moved
 
 fn record(item: Item) {
   match Journal.record(item) {
     :saved => {}
-    :failed(reason) => fail NotRecorded { reason }
-    :timed_out | :canceled | :malformed => fail NotRecorded { reason: "the write was interrupted" }
+    :failed(reason) => fail Halt.not_recorded(reason)
+    :timed_out | :canceled | :malformed => fail Halt.not_recorded("the write was interrupted")
   }
 }
 

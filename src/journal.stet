@@ -54,9 +54,22 @@ fn parse(contents: [u8]) -> Map<Id, Item> {
   latest
 }
 
-// It's read and written through the folder that it has locked, even if `path` comes to lead to
-// another one, which some other run may be using.
-pub type JournalFile { folder: io.Folder, lock: io.Lock, name: Text, path: Path, real_path: Text }
+// It's read and written through the folder that it has locked, even if --state comes to lead to
+// another one, which some other run may be using. The two paths are only for noticing that.
+pub type JournalFile {
+  folder: io.Folder,
+  lock: io.Lock,  // It's held until this is dropped.
+
+  // The journal's name in the folder, which differs if "journal" is a link.
+  file_name: Text,
+
+  // --state as it was typed, which each check looks up again.
+  given_path: Path,
+
+  // Where that led when it was opened. A relative path alone wouldn't show a move of the working
+  // folder, since it would follow it.
+  real_path: Text,
+}
 
 // Keeps a second run out, whose workers could take the same items as this one's. Fails with `busy`
 // if another run has the folder.
@@ -69,8 +82,8 @@ pub fn JournalFile.open(path: Path) -> JournalFile {
 
   // The journal may be a link to another file in the folder, and a Folder follows no links.
   target = io.real_path("{path}/journal") catch io.Error { reason: :missing, .. } { "" }
-  name = target.strip_prefix("{real_path}/") else "journal"
-  JournalFile { folder, lock, name, path, real_path }
+  file_name = target.strip_prefix("{real_path}/") else "journal"
+  JournalFile { folder, lock, file_name, given_path: path, real_path }
 }
 
 pub fn JournalFile.read(self) -> Map<Id, Item> {
@@ -83,7 +96,7 @@ pub fn JournalFile.read(self) -> Map<Id, Item> {
     every io.Folder.read(_, _, _) failed problem { problem.reason is :missing }
   }
 
-  parse(@folder.read(@name) catch io.Error { reason: :missing, .. } { [] })
+  parse(@folder.read(@file_name) catch io.Error { reason: :missing, .. } { [] })
 }
 
 // Replaces the journal with one line for each item. Do this before recording anything, so that no
@@ -91,7 +104,7 @@ pub fn JournalFile.read(self) -> Map<Id, Item> {
 pub fn JournalFile.rewrite(self, items: Map<Id, Item>) {
   claim before io.Folder.save_with(durable: is_durable) { is_durable }
 
-  @folder.save_with(@name, add => for _, item in items { add(line_for(item)) })
+  @folder.save_with(@file_name, add => for _, item in items { add(line_for(item)) })
 }
 
 // Saves wait here in order. Otherwise they'd race for the file's lock, and some would keep losing.
@@ -104,7 +117,10 @@ pub JournalFile is Journal {
       any io.Folder.append_lines(_, _, lines, _) returned _ { lines == line_for(item).bytes }
     }
 
-    semaphore.with_permit(SaveTurns, () => @folder.append_lines(@name, line_for(item))) catch e {
+    semaphore.with_permit(
+      SaveTurns,
+      () => @folder.append_lines(@file_name, line_for(item)),
+    ) catch e {
       return match e {
         io.Error(reason) => :failed("{reason}")
         tasks.CancelReason(_) => :canceled
@@ -114,14 +130,13 @@ pub JournalFile is Journal {
     :saved
   }
 
-  // Whether the folder is still where it was opened, as far as can be told. The real path shows a
-  // move of the working folder too, which a relative path would follow.
+  // Whether the folder is still where it was opened, as far as can be told.
   pub fn is_in_place(self) -> Bool {
     {
-      io.stat(@path) is some(found)
+      io.stat(@given_path) is some(found)
         and @folder.stat() is some(own)
         and found.is_same_file(own)
-        and io.real_path(@path) == @real_path
+        and io.real_path(@given_path) == @real_path
     } catch _ {
       false
     }

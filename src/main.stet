@@ -43,12 +43,6 @@ fn lock_state(folder: Path) -> JournalFile {
   }
 }
 
-fn fail_if_moved(file: JournalFile) {
-  if not file.is_in_place() {
-    fail Failure.cannot_write("stopped, as --state has been moved or replaced, or can't be reached")
-  }
-}
-
 // A run with no time makes no calls, so it needs no processor.
 fn processor_for(run_time: RunTime) -> HttpProcessor? {
   if run_time == 0s { return none }
@@ -95,6 +89,9 @@ fn run(options: Options) {
     any SharedBoard.unheld(_) returned unheld { unheld == items }
   }
 
+  // There's no report if the workers were halted, since it could lack the items that they held.
+  claim before report.render(_, _) { workers.run never failed }
+
   // The workers begin in the pause that loading found.
   claim before PauseState.new(until) {
     any loading.load(_, _, _, _) returned loaded { loaded.paused_until == until }
@@ -118,14 +115,17 @@ fn run(options: Options) {
   entries = inputs.read_findings(options.findings)
   file = lock_state(options.state.path())
   loaded = loading.load(rows, entries, file, policy)
-  worked = wiring.work(loaded, processor, file, policy, options) catch e {
-    fail_if_moved(file)
-    fail Failure.cannot_write("stopped, as the journal can't be written: {e.reason}")
+  worked = wiring.work(loaded, processor, file, policy, options)
+
+  // A move comes before any other ending. It can make a save fail, and the workers can't see one
+  // that follows their last save, which a copy may lack.
+  if not file.is_in_place() { fail Failure.state_moved }
+  match worked.halt {
+    some(:not_recorded(reason)) => fail Failure.cannot_save(reason)
+    some(:state_moved) => fail Failure.state_moved_back
+    none => print_report(worked.items, options.report)
   }
 
-  // What was saved last, even a finding, may be missing from a copy.
-  fail_if_moved(file)
-  print_report(worked.items, options.report)
   if worked.is_failing { fail Failure.processor_failing }
 }
 

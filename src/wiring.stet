@@ -2,6 +2,7 @@
 import client
 import semaphore { Semaphore }
 import web { Http }
+import ./attempts { Halt }
 import ./board { Board, SharedBoard, Work }
 import ./items { Item }
 import ./journal { Journal, JournalFile, SaveTurns }
@@ -14,8 +15,11 @@ import ./rate_limit { RateLimit, RateLimitState }
 import ./schedule { Policy }
 import ./workers
 
-// `is_failing` is whether the last call got no result.
-pub data Worked { items: List<Item>, is_failing: Bool }
+pub data Worked {
+  items: List<Item>,  // Some may be missing after a halt.
+  halt: Halt?,
+  is_failing: Bool,  // Whether the last call got no result.
+}
 
 // With no processor, the items stay as they were loaded.
 pub fn work(
@@ -28,8 +32,12 @@ pub fn work(
   Loaded { items, paused_until } = take loaded
   worker_count = min(options.workers, items.size)
   with Work = SharedBoard { board: Board.new(items) }, Pause = PauseState.new(paused_until) {
-    if processor is some(http) { run_workers(worker_count, http, file, policy, options) }
-    Worked { items: Work.unheld(), is_failing: Pause.is_failing() }
+    var halt: Halt? = none
+    if processor is some(http) {
+      run_workers(worker_count, http, file, policy, options) catch reason { halt = reason }
+    }
+
+    Worked { items: Work.unheld(), halt, is_failing: Pause.is_failing() }
   }
 }
 

@@ -1,7 +1,7 @@
 // The workers, which take items off the board as they come due and retry them.
 import logging
 import tasks
-import ./attempts { NotRecorded, attempt, save_and_release }
+import ./attempts { Halt, attempt, save_and_release }
 import ./board { Work }
 import ./item_log { log_status }
 import ./items { Item }
@@ -136,7 +136,7 @@ fn work(policy: Policy, until: Moment) {
   }
 
   while log_queue.wait_for_room() {
-    if not Journal.is_in_place() { fail NotRecorded { reason: "--state was moved" } }
+    if not Journal.is_in_place() { fail Halt.state_moved }
     match take_turn(policy, Clock.now(), until) {
       // Canceling a call would use up an attempt and lose its answer.
       :attempt(in_flight, as_due) =>

@@ -117,7 +117,7 @@ test "three workers finish a batch side by side" {
 
 test "whatever fails, the cap holds and no item has two holders" {
   always(no_item_is_over_its_cap, () => always(no_item_has_two_holders, () => {
-    simulate(() => run(3, policy_with([]), Clock.now() + 24h) catch NotRecorded(_) {})
+    simulate(() => run(3, policy_with([]), Clock.now() + 24h) catch :not_recorded(_) {})
   }))
 
   expect Seen.now().charged_keys.size <= 1
@@ -209,7 +209,7 @@ test "the run ends as soon as nothing more is due in its time" {
 
 test "an attempt that can't be recorded isn't made" {
   Journal.record.answer_next(each(:failed("the disk is full"), :timed_out))
-  expect run(1, policy_with([]), Clock.now() + 24h) fails NotRecorded { .. }
+  expect run(1, policy_with([]), Clock.now() + 24h) fails :not_recorded(_)
   expect Seen.now().calls.is_empty()
 }
 
@@ -352,7 +352,7 @@ test "calls that are turned away count against the rate"
 test "whatever fails, the rate holds, with the cap and the single holder"
     with RateLimit = RateLimitState.new(2), Processor = FakeProcessor { call_time: 1ms } {
   always(no_item_is_over_its_cap, () => always(no_item_has_two_holders, () => {
-    simulate(() => run(4, eager_policy(), Clock.now() + 24h) catch NotRecorded(_) {})
+    simulate(() => run(4, eager_policy(), Clock.now() + 24h) catch :not_recorded(_) {})
   }))
 
   // A fault can hold a call up on its way to the fake, so these are the times that it set out.
