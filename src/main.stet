@@ -1,6 +1,8 @@
 // payment-retry ITEMS --blackouts FILE --state DIR
 //
 // Loads the failed items and what earlier runs recorded, runs the workers, and prints the report.
+part wiring
+
 import cli
 import io
 import sockets
@@ -19,7 +21,6 @@ import ./processor { HttpProcessor, Processor }
 import ./rate_limit { RateLimitState }
 import ./report
 import ./schedule { Backoff, Policy }
-import ./wiring
 import ./workers
 
 // Every call to the processor is part of an attempt, which a worker's turn has begun.
@@ -115,7 +116,7 @@ fn run(options: Options) {
   entries = inputs.read_findings(options.findings)
   file = lock_state(options.state.path())
   loaded = loading.load(rows, entries, file, policy)
-  worked = wiring.work(loaded, processor, file, policy, options)
+  worked = work_items(loaded, processor, file, policy, options)
 
   // A move comes before any other ending. It can make a save fail, and the workers can't see one
   // that follows their last save, which a copy may lack.

@@ -1,4 +1,7 @@
-// Gives the workers the real providers of their ports, and runs them.
+// Gives the workers the real providers of their ports, and runs them. This is a part of main,
+// because an HTTP pool that any other module provides counts as an opt-out in `stet needs`.
+part of main
+
 import client
 import semaphore { Semaphore }
 import web { Http }
@@ -15,14 +18,14 @@ import ./rate_limit { RateLimit, RateLimitState }
 import ./schedule { Policy }
 import ./workers
 
-pub data Worked {
+data Worked {
   items: List<Item>,  // Some may be missing after a halt.
   halt: Halt?,
   is_failing: Bool,  // Whether the last call got no result.
 }
 
 // With no processor, the items stay as they were loaded.
-pub fn work(
+fn work_items(
   take loaded: Loaded,
   processor: HttpProcessor?,
   file: JournalFile,
