@@ -18,35 +18,50 @@ None.
 12. Once `--state` is moved or replaced, a run starts no further call, and saves nothing in the folder that took its place.
 
 ## Other rules
+
+### Options and files
+- `--backoff`, `--max-backoff` and `--key-life` are from 1 ms to a year, and `--backoff` can't be longer than `--max-backoff`.
+- Each `--blackouts` or `--findings` file has its own header, and the answer is as if their rows were in one file. If any other option is repeated, its last value counts.
+- An unreadable file, a repeated id or a damaged journal stops the run before any call. Only a journal's last line is dropped, if a crash tore it.
+- An id is ASCII with no spaces, and its case matters. Columns that aren't used are ignored.
+- The CSV report has the columns `id,status,attempts,cap,next_at,note,key`, and is sorted by id. `status` is `settled`, `due` or `given_up`, and `key` is any unanswered key.
+
+### Scheduling
 - A window includes its start and not its end. Windows may overlap, and come in any order.
 - An item that comes due outside a window, but isn't reached until one has opened, moves to that window's end.
-- If a window opens or a pause starts while an attempt is being saved, its call isn't made. The attempt isn't counted, and the item waits for that to end. The end of `--for`, or a signal, doesn't stop such a call.
-- If an unanswered key grows too old while an attempt is being saved, its call isn't made either. The attempt isn't counted, and the item is given up when it next comes up or is loaded.
-- An item stays due until its key is too old, even if its next attempt is later than that.
-- A backoff counts from when the call ended.
 - An item's first backoff counts from when it's first loaded. One with no attempts yet waits as if it had one.
-- An item that's loaded at or over its cap is given up with no attempt.
-- A run ends early if nothing more is due within `--for`, or if `--rate` leaves no room for another call in that time.
-- A worker waits its turn under `--rate` before it takes an item. So an item that's waiting has no attempt saved, even if the run is killed, and windows, pauses and its key's age are checked when its turn comes.
-- If an attempt's call isn't made, its room under `--rate` is free again at once.
-- Setting the date doesn't affect `--rate`.
-- On a later run, an item's count is the higher of the file's and the journal's, and its cap is the file's. A higher cap doesn't bring back an item that was given up.
-- New backoff options don't move a time that was already picked. But if the file's count is higher than the journal's, a new backoff counts from when it's loaded.
+- Items are taken in the order that they came due. But while calls are getting no result, an item whose own last call got none goes after the others that are due.
+- If a window opens, a pause starts, a key grows too old or `--state` is moved while an attempt is being saved, its call isn't made and it isn't counted. The end of `--for`, or a signal, doesn't stop such a call.
+- A run ends early if no more calls can start within `--for`, because of the items' times, a pause or `--rate`.
+
+### Pauses and the rate
+- A pause lasts 1 s, and doubles up to 5 minutes while calls get no result. The doubling starts again in each run.
+- A recorded `Retry-After` holds a later run back even if the item that got it is finished, or is left out of ITEMS. That run logs until when it's waiting, and exits with 0 if that's past `--for`.
+- Every call counts against `--rate`, whatever its answer, from before its attempt is saved. If the call isn't made, its room is free again at once. Setting the date doesn't affect `--rate`.
+- A worker waits its turn under `--rate` before it takes an item. So an item that's waiting has no attempt counted, however the run ends, and Ctrl-C doesn't wait for it.
+
+### Unanswered keys
+- An attempt that a crash cut off counts as one that got no answer, and starts a new backoff.
+- A key's age counts through repeats, reruns and crashes, and goes by this run's `--key-life`. A key in state from before `--key-life` existed is too old.
+- An item whose key is too old is given up when it's next loaded or comes up, with no attempt counted. If it's at its cap, the reason stays `reached its cap`.
+- An item that's given up as `unknown charge` or `closed` still shows its unanswered key, and can still get a finding about it.
+
+### Later runs
+- An item's count is the higher of ITEMS' and the journal's, and its cap is ITEMS'. One that's then at or over its cap is given up with no attempt.
+- New backoff options don't move a time that was already picked. But if ITEMS has the higher count, a new backoff counts from when it's loaded.
 - Each run goes by its own windows. If one has been shortened or removed, the items that it held back come forward, though never to before their backoff has passed.
-- An item that's left out of the file isn't attempted or reported, but its record is kept, and findings apply to it.
-- An attempt that a crash cut off counts as one that got no answer.
-- After a call that gets no result, all workers pause: for 1 s, doubling to 5 minutes while that goes on, or for the answer's `Retry-After` (up to a day) if that's longer. One on a 2xx or 3xx answer whose body breaks off is ignored. The doubling starts again in each run.
-- A recorded `Retry-After` holds a later run back even if the item that got it is finished, or is left out of the file.
-- Items are taken in the order that they came due. But while calls are getting no result, an item whose own last call got none goes after the others that are due, so that bad items don't hold up good ones for hours.
+- An item that ITEMS leaves out isn't attempted or reported, but its record is kept, and findings apply to it.
+
+### Findings
+- A findings file needs the columns `id`, `finding`, `key` and `attempts`, even if it only closes items. A `finding` and a `key` have to match exactly, and `attempts` is digits alone, so `Closed`, `2.0` and `-1` are refused.
+- A row is refused, naming its id, if that id is in neither ITEMS nor the state, if it's `not_charged` with no key or count, or if it's `charged` for an unsettled item with anything but its unanswered key. That includes a key that an earlier run's `not_charged` has cleared.
+- Every finding is checked against the state as the last run left it, so one row can't excuse another. An id may have several rows, in any order, and `charged` and `closed` each win over `not_charged`.
+- A finding that changes something is logged.
+- An item that's closed keeps the count and cap that were recorded, or those in ITEMS if it's new.
+- After `not_charged`, a due item keeps its time, and an attempt that a crash cut off still counts. An item that it brings back goes by ITEMS' count and cap, and its backoff counts from that run's start. No other given-up item comes back.
+- A `not_charged` is logged as `out of date` if it's given again after it has applied. One that's out of date isn't remembered, so a count that was mistyped too high applies if it's given again once the item has that count.
+
+### The state folder and the log
 - Only one run can use a state folder at a time. A second is refused, unless it has a copy.
-- A run that can't look `--state` up stops as if it had been moved. One that finds it moved as it ends also exits with 3, even with `--for 0s`. An attempt that was being saved at the move isn't made, and isn't counted in the run's own folder.
-- A bad row, a repeated id or a damaged journal stops the run before any call. Only a journal's last line is dropped, if a crash tore it.
-- An id is ASCII with no spaces, and its case matters. Columns that aren't used are ignored.
-- A findings file needs all four columns, even if it only closes items. A `finding` and a `key` have to match exactly, and `attempts` is digits alone, so `Closed`, `2.0` and `-1` are refused.
-- Every finding is checked against the state as the last run left it. So a `charged` with the wrong key is refused even if another row would settle that item.
-- An item that's closed keeps the count and cap that were recorded, or the file's if it's new.
-- The backoff of an item that `not_charged` brings back counts from that run's start, even if the file leaves the item out.
-- If `not_charged` clears the key of an attempt that a crash cut off, the attempt still counts, and the item is loaded like any other that was cut off.
-- A `not_charged` that has been applied is logged as `out of date` each time that it's given again.
-- A `not_charged` that's out of date isn't remembered. So one whose `attempts` was mistyped too high applies if it's given again once the item has that count.
-- `--backoff` and `--max-backoff` are from 1 ms to a year.
+- `--state` counts as moved if it or a folder above it is moved or replaced, a link to it is pointed elsewhere, or it can't be looked up. The run then prints no report, even if it only finds that as it ends. One that's asleep notices within a minute. Answers to its calls in flight are saved in its own folder, or lost if that was deleted.
+- While the log isn't being read, calls in flight still end and are saved. If a signal comes meanwhile, the lines that are waiting are dropped after 5 s.

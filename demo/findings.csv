@@ -1,0 +1,2 @@
+id,finding,key,attempts
+broke_1005,closed,,
