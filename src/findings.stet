@@ -102,6 +102,8 @@ pub fn apply(
   for done, entry in ordered {
     invariant every id, item in state { item.id == id }
     invariant closes_all(ordered[..done], state)
+
+    // However many findings an item has had, it still goes on from its first record.
     invariant every id, first in old state {
       state.get(id) is some(item)
         and is_amended_from(item, first)

@@ -140,6 +140,8 @@ fn carry_over(
     invariant every id, item in saved { item.id == id }
     invariant keeps_all(saved, old saved)
     invariant loaded.size == done and every at, item in loaded { is_item_for(item, rows[at]) }
+
+    // The run starts from these items and not from `saved`, so they have to forget nothing too.
     invariant every item in loaded {
       if (old saved).get(item.id) is some(earlier) { carries_on(item, earlier) }
     }

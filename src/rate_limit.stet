@@ -119,10 +119,6 @@ pub fn RateLimitState.start(edit self, now: MonotonicTime) {
       if now - from <= 1s { @starts.size - @ends().count(at => at < from) <= rate }
     }
   }
-
-  prove every from: MonotonicTime {
-    @starts.count(at => 0s <= at - from <= 1s) + @starts.count(at => at < from) <= @starts.size
-  }
 }
 
 pub fn RateLimitState.end(edit self, now: MonotonicTime) {
